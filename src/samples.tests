@@ -1,0 +1,12 @@
+// Small values for the tests of the modules that use no ports.
+import sha256
+import ./drives { Drive }
+import ./records { Contents, File }
+
+pub fn drives_in(places: [Str]) -> List<Drive> {
+  List.filled_by(places.size, at => Drive { folder: "drive-{at}", place: places[at] })
+}
+
+pub fn file_on(drive: Size, path: Str, text: Str) -> File {
+  File { drive, path, contents: Contents { size: text.size, digest: sha256.sha256(text) } }
+}
