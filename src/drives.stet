@@ -13,3 +13,7 @@ pub fn places_of(drives: [Drive]) -> List<Text> {
   for drive in drives { places.push_unique(drive.place) }
   places
 }
+
+pub fn Drive.path_of(self, below: Str) -> Text {
+  if @folder.ends_with("/") { "{@folder}{below}" } else { "{@folder}/{below}" }
+}
