@@ -2,14 +2,15 @@
 import cli
 import io
 import unicode
-import ./drives { Drive }
+import ./disks
 import ./report
-import ./survey
+import ./survey { Survey }
 
 // Counts the independent copies of each record on an expedition's drives, and shows what the loss
 // of one truck or tent would take with it.
 data Options {
   drives: List<(cli.File, Text)>,  // a drive's folder, and the truck or tent that it travels in
+  pretend_separate: Bool,          // treat folders on one disk as separate drives, for a trial
 }
   where not drives.is_empty(), "name each drive, as in --drive /media/red truck",
     drives.all(((_, place)) => not unicode.trim(place).is_empty()), "a place can't be blank"
@@ -24,16 +25,21 @@ fn first_spelling(place: Str, options: Options) -> Text {
   unicode.trim(first.1)
 }
 
+fn survey_drives(options: Options) -> Survey {
+  folders = options.drives.map(((folder, _)) => folder.path())
+  drives = options.drives.map(((folder, place)) => {
+    disks.examine(folder.path(), folder.text(), first_spelling(place, options))
+  })
+
+  disks.check_separate(drives, folders, options.pretend_separate)
+  survey.take_survey(drives, folders)
+}
+
 fn main() -> u8 {
   claim never uses files except [files.read]
 
   options = cli.read<Options>("real-copies") catch e { return cli.report(e) }
-  folders = options.drives.map(((folder, _)) => folder.path())
-  drives = options.drives.map(((folder, place)) => {
-    Drive { folder: folder.text(), place: first_spelling(place, options) }
-  })
-
-  found = survey.take_survey(drives, folders) catch e { return io.report(2, "real-copies: {e}") }
+  found = survey_drives(options) catch e { return io.report(2, "real-copies: {e}") }
   io.write_stdout(report.describe(found)) catch e {
     return io.report(3, "real-copies: the output is incomplete: {e}")
   }

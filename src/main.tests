@@ -78,6 +78,56 @@ test "a link to a folder isn't a backup" with scenarios {
   })
 }
 
+test "hard links on one drive are one copy" with scenarios {
+  with_drives([("red/rex/a", "skull")], () => {
+    file_details.make_hard_link("red/rex/a", "red/rex/b")
+    expect has_line(run_command(both), "red truck 1 1")
+  })
+}
+
+test "two folders on one disk aren't two drives" with scenarios {
+  with_drives([("red/one/a", "skull"), ("red/two/a", "skull")], () => {
+    refused = run_command("-d red/one truck -d red/two tent")
+    expect refused.exit_code == 2 and refused.stderr.contains("are on one disk")
+    expect run_command("-d red/one truck -d red/two tent --pretend-separate").exit_code == 0
+  })
+}
+
+test "a hard link isn't a backup, even when the folders pretend to be drives" with scenarios {
+  with_drives([("red/one/a", "skull"), ("red/two/b", "femur")], () => {
+    file_details.make_hard_link("red/one/a", "red/two/a")
+    result = run_command("-d red/one truck -d red/two tent --pretend-separate")
+    expect has_line(result, "truck 1 1 5 B")
+    expect has_line(result, "red/two/a only a hard link to red/one/a")
+  })
+}
+
+test "one folder can't be named twice" with scenarios {
+  with_drives([("red/rex/a", "skull")], () => {
+    file_details.make_symlink("red", "alias")
+    other = each("red", "red/", "alias", "red/rex")
+    refused = run_command("-d red truck -d {other} tent --pretend-separate")
+    expect refused.exit_code == 2 and refused.stderr.contains("are the same folder, or")
+  })
+}
+
+test "a disk that's mounted inside a drive isn't part of it" with scenarios {
+  with_drives([("red/stick/a", "skull")], () => {
+    main_host().edit_disk(disk => disk.mount("red/stick"))
+    result = run_command("-d red truck -d red/stick tent")
+    expect has_line(result, "red truck 0 0") and has_line(result, "tent 0 1 5 B")
+    expect has_line(result, "red/stick/ on another disk that's mounted here")
+  })
+}
+
+test "a copy in the trash isn't a backup" with scenarios {
+  with_drives([("red/rex/a", "skull"), ("blue/.Trash-1000/files/a", "skull")], () => {
+    result = run_command(both)
+    expect has_line(result, "truck 0 1 5 B")
+    expect has_line(result, "blue/.Trash-1000/ trash, or a folder of the system's")
+  })
+}
+
 test "an unreadable file or folder isn't a backup" with scenarios {
   with_drives([("red/rex/a", "skull"), ("blue/rex/a", "skull")], () => {
     shown = each("blue/rex/a", "blue/rex/")

@@ -71,6 +71,9 @@ fn uncounted_section(survey: Survey) -> Text {
 fn explain(reason: Reason) -> Text {
   match reason {
     :link(target) => "only a link to {target}"
+    :hard_link(other_name) => "only a hard link to {other_name}"
+    :other_disk => "on another disk that's mounted here"
+    :housekeeping => "trash, or a folder of the system's"
     :unreadable(cause) => "unreadable: {cause}"
     :special => "not a regular file"
   }

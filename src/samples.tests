@@ -4,7 +4,7 @@ import ./drives { Drive }
 import ./records { Contents, File }
 
 pub fn drives_in(places: [Str]) -> List<Drive> {
-  List.filled_by(places.size, at => Drive { folder: "drive-{at}", place: places[at] })
+  List.filled_by(places.size, at => Drive { folder: "drive-{at}", place: places[at], disk: at })
 }
 
 pub fn file_on(drive: Size, path: Str, text: Str) -> File {

@@ -1,28 +1,38 @@
-// Walks one drive and reads every file on it. No link is followed.
+// Walks one drive and reads every file on it. It follows no link, and stays on the drive's disk.
 import file_details
 import io
 import system
+import unix { Metadata }
+import ./drives { Drive }
 import ./reading
-import ./records { File }
+import ./records { Contents, File }
 import ./uncounted { Reason, Uncounted }
+
+// The disk and the inode of a file that has several names.
+pub type Identity = (Int, Int)
+
+// `identity` is none if the file has only one name.
+pub data Found { file: File, identity: Identity? }
 
 pub type Scan {
   drive: Size,
-  pub readonly files: List<File> = [],
+  disk: Int,
+  pub readonly found: List<Found> = [],
   pub readonly uncounted: List<Uncounted> = [],
   folders_to_visit: List<Text> = [],
+  already_read: Map<Identity, Contents> = Map(),
 }
 
 // Fails only if the drive's own folder can't be listed. Trouble below it is kept in the result.
-pub fn scan_drive(drive: Size, folder: Path) -> Scan {
+pub fn scan_drive(at: Size, drive: Drive, folder: Path) -> Scan {
   top = io.Folder.open_to_read(folder)
-  var scan = Scan { drive }
+  var scan = Scan { drive: at, disk: drive.disk }
   scan.visit_folder(top, "")
   while scan.folders_to_visit.pop() is some(path) {
     scan.visit_folder(top, path) catch e { scan.leave_out("{path}/", :unreadable(e.reason)) }
   }
 
-  scan.files.sort_by(file => file.path[..])
+  scan.found.sort_by(each => each.file.path[..])
   scan
 }
 
@@ -37,13 +47,36 @@ fn Scan.visit_folder(edit self, top: io.Folder, folder: Str) {
 fn Scan.visit(edit self, top: io.Folder, path: Str) {
   metadata = file_details.metadata_in(top, path) else fail top.error(path, :missing)
   match metadata.kind {
+    :folder if metadata.device != @disk => @leave_out("{path}/", :other_disk)
+    :folder if is_housekeeping(path) => @leave_out("{path}/", :housekeeping)
     :folder => @folders_to_visit.push(path)
-    :file =>
-      @files.push(File { drive: @drive, path, contents: reading.read_contents(top.open(path)) })
+    :file if metadata.device != @disk => @leave_out(path, :other_disk)
+    :file => @visit_file(top, path, metadata)
     :link =>
       @leave_out(path, :link(system.decode_file_name(file_details.link_target_in(top, path))))
     :pipe | :socket | :char_device | :block_device | :unknown => @leave_out(path, :special)
   }
+}
+
+// A file with several names is read once.
+fn Scan.visit_file(edit self, top: io.Folder, path: Str, metadata: Metadata) {
+  identity: Identity? = if metadata.links > 1 { (metadata.device, metadata.inode) } else { none }
+  contents = if identity is some(key) and @already_read.get(key) is some(known) {
+    known
+  } else {
+    reading.read_contents(top.open(path))
+  }
+
+  if identity is some(key) { @already_read[key] = contents }
+  @found.push(Found { file: File { drive: @drive, path, contents }, identity })
+}
+
+// Systems make these at the top of a drive. What's in the trash may be emptied at any time, and
+// only root can read lost+found.
+fn is_housekeeping(path: Str) -> Bool {
+  path.starts_with(".Trash-")
+    or path is ".Trash" | ".Trashes" | "$RECYCLE.BIN" | "lost+found"
+    or path is ".Spotlight-V100" | ".fseventsd" | "System Volume Information"
 }
 
 fn Scan.leave_out(edit self, path: Str, reason: Reason) {

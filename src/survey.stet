@@ -1,9 +1,9 @@
 // Reads all the drives, and puts together what's on them.
 import cores
 import ./drives { Drive }
-import ./records { Record }
-import ./scan
-import ./uncounted { Uncounted }
+import ./records { File, Record }
+import ./scan { Found, Identity }
+import ./uncounted { Reason, Uncounted }
 
 pub data Survey { drives: List<Drive>, records: List<Record>, uncounted: List<Uncounted> }
 
@@ -12,14 +12,35 @@ pub fn take_survey(drives: [Drive], folders: [Path]) -> Survey {
   require folders.size == drives.size
 
   // Each drive has one reader, since more would only make a spinning disk seek.
-  scans = cores.map(List.filled_by(drives.size, at => at), at => scan.scan_drive(at, folders[at]))
-  Survey {
-    drives,
-    records: records.match_by_contents(scans.flat_map(each => each.files)),
-    uncounted: scans
-      .flat_map(each => each.uncounted)
-      .sorted_by(each => (each.drive, each.path[..])),
+  positions = List.filled_by(drives.size, at => at)
+  scans = cores.map(positions, at => scan.scan_drive(at, drives[at], folders[at]))
+  var uncounted = scans.flat_map(each => each.uncounted)
+  files = without_shared_links(scans.flat_map(each => each.found), drives, edit uncounted)
+  uncounted.sort_by(each => (each.drive, each.path[..]))
+  Survey { drives, records: records.match_by_contents(files), uncounted }
+}
+
+// Drives that share a disk can have hard links to one file. Only the first of them has a copy.
+fn without_shared_links(
+  found: [Found],
+  drives: [Drive],
+  edit uncounted: List<Uncounted>,
+) -> List<File> {
+  var files = List<File>(), first_names = Map<Identity, File>()
+  for Found { file, identity } in found {
+    if identity is some(key) {
+      first = first_names.get_or_insert(key, file)
+      if first.drive != file.drive {
+        reason: Reason = :hard_link(drives[first.drive].path_of(first.path))
+        uncounted.push(Uncounted { drive: file.drive, path: file.path, reason })
+        continue
+      }
+    }
+
+    files.push(file)
   }
+
+  files
 }
 
 pub fn Survey.at_risk(self) -> List<Record> {

@@ -3,8 +3,11 @@ import system
 
 pub type Reason =
   | link(target: Text)
+  | hard_link(other_name: Text)  // to a file that's counted on an earlier drive
   | unreadable(system.FsError)
-  | special  // a pipe, a socket or a device
+  | other_disk    // mounted inside the drive's folder
+  | housekeeping  // a system's own folder, such as its trash
+  | special       // a pipe, a socket or a device
 
 // `path` starts below the drive's folder, and ends with a slash if it's known to be a folder.
 pub data Uncounted { drive: Size, path: Text, reason: Reason }
