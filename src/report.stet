@@ -75,6 +75,9 @@ fn explain(reason: Reason) -> Text {
     :other_disk => "on another disk that's mounted here"
     :housekeeping => "trash, or a folder of the system's"
     :unreadable(cause) => "unreadable: {cause}"
+    :shortened(size, whole_size, name) =>
+      "shortened: {size.with_commas()} of the {whole_size.with_commas()} bytes of {name}"
+    :empty => "empty"
     :special => "not a regular file"
   }
 }

@@ -6,6 +6,7 @@ import unix { Metadata }
 import ./drives { Drive }
 import ./reading
 import ./records { Contents, File }
+import ./shortened { Marks }
 import ./uncounted { Reason, Uncounted }
 
 // The disk and the inode of a file that has several names.
@@ -19,6 +20,7 @@ pub type Scan {
   disk: Int,
   pub readonly found: List<Found> = [],
   pub readonly uncounted: List<Uncounted> = [],
+  pub readonly marks: Marks = Map(),
   folders_to_visit: List<Text> = [],
   already_read: Map<Identity, Contents> = Map(),
 }
@@ -64,7 +66,9 @@ fn Scan.visit_file(edit self, top: io.Folder, path: Str, metadata: Metadata) {
   contents = if identity is some(key) and @already_read.get(key) is some(known) {
     known
   } else {
-    reading.read_contents(top.open(path))
+    whole = reading.read_whole(top.open(path))
+    @marks[whole.contents] = whole.marks
+    whole.contents
   }
 
   if identity is some(key) { @already_read[key] = contents }

@@ -3,6 +3,7 @@ import cores
 import ./drives { Drive }
 import ./records { File, Record }
 import ./scan { Found, Identity }
+import ./shortened { Marks }
 import ./uncounted { Reason, Uncounted }
 
 pub data Survey { drives: List<Drive>, records: List<Record>, uncounted: List<Uncounted> }
@@ -14,10 +15,17 @@ pub fn take_survey(drives: [Drive], folders: [Path]) -> Survey {
   // Each drive has one reader, since more would only make a spinning disk seek.
   positions = List.filled_by(drives.size, at => at)
   scans = cores.map(positions, at => scan.scan_drive(at, drives[at], folders[at]))
-  var uncounted = scans.flat_map(each => each.uncounted)
-  files = without_shared_links(scans.flat_map(each => each.found), drives, edit uncounted)
+  var found = List<Found>(), uncounted = List<Uncounted>(), marks: Marks = Map()
+  for each in take scans {
+    found.extend(each.found)
+    uncounted.extend(each.uncounted)
+    for contents, own in each.marks { marks[contents] = own }
+  }
+
+  files = without_shared_links(found, drives, edit uncounted)
+  whole = shortened.keep_whole(files, marks, drives, folders, edit uncounted)
   uncounted.sort_by(each => (each.drive, each.path[..]))
-  Survey { drives, records: records.match_by_contents(files), uncounted }
+  Survey { drives, records: records.match_by_contents(whole), uncounted }
 }
 
 // Drives that share a disk can have hard links to one file. Only the first of them has a copy.

@@ -5,6 +5,8 @@ pub type Reason =
   | link(target: Text)
   | hard_link(other_name: Text)  // to a file that's counted on an earlier drive
   | unreadable(system.FsError)
+  | shortened(size: Size, whole_size: Size, whole_name: Text)
+  | empty
   | other_disk    // mounted inside the drive's folder
   | housekeeping  // a system's own folder, such as its trash
   | special       // a pipe, a socket or a device

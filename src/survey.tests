@@ -1,0 +1,47 @@
+import io
+import system { FakeDisk }
+import ./samples { drives_in }
+
+fn two_drives() -> FakeDisk {
+  var disk = FakeDisk.new()
+  for path in ["drive-0/rex/a", "drive-1/rex/a"] { disk.write_file(path, "the whole skull") }
+  disk.write_file("drive-1/rex/cut", "the whole")
+  disk
+}
+
+test "whichever call of the disk fails, the file that it was for is listed and not counted"
+    with Fs, Disk, FileInfo, FileControl = two_drives() {
+  disk = (io.stat("drive-0") else panic("it was made")).device
+  drives = drives_in(["truck", "tent"]).map(drive => Drive { ..drive, disk })
+  failing = each(0..100)
+  Fs.failing_calls = [failing]
+  found = take_survey(drives, ["drive-0", "drive-1"]) catch e {
+    expect e.path is "drive-0" | "drive-1"
+    return
+  }
+
+  // Every file is accounted for exactly once, by itself or by its folder.
+  counted = found.records.flat_map(record => record.files)
+  for (drive, path) in [(0, "rex/a"), (1, "rex/a"), (1, "rex/cut")] {
+    times_counted = counted.count(file => file.drive == drive and file.path == path)
+    times_listed =
+      found.uncounted.count(each => each.drive == drive and path.starts_with(each.path))
+    expect times_counted + times_listed == 1
+  }
+
+  expect found.records.map(record => record.contents.size) == [15]
+  if found.unreadable_count() == 0 { expect found.at_risk().is_empty() }
+
+  // The last run gets through with no failure, so every call has been tried.
+  if failing == 99 { expect Fs.failing_calls.size == 1 }
+}
+
+test "a read that fails or ends early doesn't make a copy"
+    with Fs, Disk, FileInfo, FileControl = two_drives() {
+  disk = (io.stat("drive-0") else panic("it was made")).device
+  drives = drives_in(["truck", "tent"]).map(drive => Drive { ..drive, disk })
+  Disk.read_at_yielding.answer_next(each(:failed(:other), :ok(0)))
+  found = take_survey(drives, ["drive-0", "drive-1"])
+  expect found.uncounted[0] is Uncounted { drive: 0, path: "rex/a", reason: :unreadable(_) }
+  expect found.records.size == 1 and found.at_risk().size == 1
+}
