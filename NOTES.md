@@ -2,7 +2,7 @@
 
 ## Open questions about the spec
 - **Which specimen does a file belong to?** The spec doesn't say. It's taken to be the file's first
-  folder below the drive's.
+  folder below the drive's, or with `--specimens`, the first that matches the pattern.
 - **How is a shortened file known?** There's no list of what the files should be, so a file is
   shortened if it's empty, or is the exact beginning of a longer file on any drive. If no longer
   one can be read anywhere, it's the best that's left, and is a record of its own.
@@ -18,3 +18,13 @@
 5. A proposed copy really protects its record: it goes to another truck or tent, and replaces
    nothing.
 6. The survey changes nothing on my drives.
+
+## Other rules
+- Places that differ only in case, or in spaces at their ends, are one place.
+- A record that's filed under several specimens is listed under each. It's only under
+  "(no specimen)" if none of its files is in a specimen's folder.
+- Trash, lost+found and the like at the top of a drive are listed, but not read or counted. So is
+  another disk or subvolume that's mounted inside a drive's folder.
+- A file that changes while it's read counts as unreadable.
+- A drive whose own folder can't be listed stops the survey, since it's probably not plugged in.
+- With `--pretend-separate`, a file that's hard-linked between drives belongs to the first named.

@@ -4,18 +4,23 @@ import io
 import unicode
 import ./disks
 import ./report
+import ./specimens { sort_by_specimen }
 import ./survey { Survey }
 
 // Counts the independent copies of each record on an expedition's drives, and shows what the loss
 // of one truck or tent would take with it.
 data Options {
   drives: List<(cli.File, Text)>,  // a drive's folder, and the truck or tent that it travels in
+  specimens: Text = "*",           // what specimens' folders are called, such as 'MOR-*'
+  all: Bool,                       // list the safe records too
   pretend_separate: Bool,          // treat folders on one disk as separate drives, for a trial
 }
   where not drives.is_empty(), "name each drive, as in --drive /media/red truck",
     drives.all(((_, place)) => not unicode.trim(place).is_empty()), "a place can't be blank"
 
-Options is cli.Cli { drives as "-d --drive FOLDER PLACE" }
+Options is cli.Cli {
+  drives as "-d --drive FOLDER PLACE", specimens as "--specimens PATTERN"
+}
 
 // "Truck" and "truck" are one place, or a slip in typing would pass for an independent copy.
 fn first_spelling(place: Str, options: Options) -> Text {
@@ -40,7 +45,8 @@ fn main() -> u8 {
 
   options = cli.read<Options>("real-copies") catch e { return cli.report(e) }
   found = survey_drives(options) catch e { return io.report(2, "real-copies: {e}") }
-  io.write_stdout(report.describe(found)) catch e {
+  text = report.describe(found, sort_by_specimen(found, options.specimens), options.all)
+  io.write_stdout(text) catch e {
     return io.report(3, "real-copies: the output is incomplete: {e}")
   }
 

@@ -46,9 +46,21 @@ test "the whole report" with scenarios {
         blue    tent              2          1
 
       If one place is lost
-        place  records left  records lost  size lost
-        truck             2             2        9 B
-        tent              3             1        5 B
+        place  records left  records lost  size lost  specimens hit
+        truck             2             2        9 B              2
+        tent              3             1        5 B              1
+
+      Each specimen's records, by their number of independent copies
+        specimen  records  1 (at risk)  2  3 or more  not counted
+        rex             2            1  1          0            1
+        trike           2            2  0          0            0
+
+      Records at risk
+        rex
+          red/rex/skull again.jpg  5 B  1 copy  only in truck
+        trike
+          blue/trike/frill.jpg  5 B  1 copy    only in tent
+          red/trike/horn.jpg    4 B  2 copies  only in truck
 
       Not counted as copies
         blue/rex/skull.jpg  only a link to ../../red/rex/skull.jpg
@@ -65,7 +77,7 @@ test "copies in two places are safe, unless that's one place spelled two ways" w
     safe = run_command(both)
     expect safe.exit_code == 0 and safe.stdout.starts_with("Safe: ")
     unsafe = run_command("-d red Truck -d blue ' truck'")
-    expect unsafe.exit_code == 1 and has_line(unsafe, "Truck 0 1 5 B")
+    expect unsafe.exit_code == 1 and has_line(unsafe, "Truck 0 1 5 B 1")
   })
 }
 
@@ -73,7 +85,7 @@ test "a link to a folder isn't a backup" with scenarios {
   with_drives([("red/rex/a", "skull")], () => {
     file_details.make_symlink("../red/rex", "blue/rex")
     result = run_command(both)
-    expect has_line(result, "truck 0 1 5 B")
+    expect has_line(result, "truck 0 1 5 B 1")
       and has_line(result, "blue/rex only a link to ../red/rex")
   })
 }
@@ -97,7 +109,7 @@ test "a hard link isn't a backup, even when the folders pretend to be drives" wi
   with_drives([("red/one/a", "skull"), ("red/two/b", "femur")], () => {
     file_details.make_hard_link("red/one/a", "red/two/a")
     result = run_command("-d red/one truck -d red/two tent --pretend-separate")
-    expect has_line(result, "truck 1 1 5 B")
+    expect has_line(result, "truck 1 1 5 B 0")
     expect has_line(result, "red/two/a only a hard link to red/one/a")
   })
 }
@@ -115,7 +127,7 @@ test "a disk that's mounted inside a drive isn't part of it" with scenarios {
   with_drives([("red/stick/a", "skull")], () => {
     main_host().edit_disk(disk => disk.mount("red/stick"))
     result = run_command("-d red truck -d red/stick tent")
-    expect has_line(result, "red truck 0 0") and has_line(result, "tent 0 1 5 B")
+    expect has_line(result, "red truck 0 0") and has_line(result, "tent 0 1 5 B 0")
     expect has_line(result, "red/stick/ on another disk that's mounted here")
   })
 }
@@ -123,7 +135,7 @@ test "a disk that's mounted inside a drive isn't part of it" with scenarios {
 test "a copy in the trash isn't a backup" with scenarios {
   with_drives([("red/rex/a", "skull"), ("blue/.Trash-1000/files/a", "skull")], () => {
     result = run_command(both)
-    expect has_line(result, "truck 0 1 5 B")
+    expect has_line(result, "truck 0 1 5 B 1")
     expect has_line(result, "blue/.Trash-1000/ trash, or a folder of the system's")
   })
 }
@@ -133,7 +145,7 @@ test "an unreadable file or folder isn't a backup" with scenarios {
     shown = each("blue/rex/a", "blue/rex/")
     file_details.chmod(if shown.ends_with("/") { "blue/rex" } else { "blue/rex/a" }, 0)
     result = run_command(both)
-    expect result.exit_code == 1 and has_line(result, "truck 0 1 5 B")
+    expect result.exit_code == 1 and has_line(result, "truck 0 1 5 B 1")
     expect has_line(result, "{shown} unreadable: access is denied")
   })
 }
@@ -181,6 +193,41 @@ test "a file is shortened wherever it's cut, but not if its last byte differs" w
       result,
       "blue/cut shortened: {size.with_commas()} of the 200,000 bytes of red/whole",
     )
+  })
+}
+
+test "a pattern finds specimens at any depth, and a record is under each of its own"
+    with scenarios {
+  files: List<(Str, [u8])> = [
+    ("red/june/MOR-1/map.jpg", "map"),
+    ("red/MOR-2/quarry.jpg", "map"),
+    ("red/june/loose.jpg", "map"),
+    ("red/MOR-2/jaw.jpg", "jaw"),
+    ("green/dump/IMG_1.jpg", "jaw"),
+    ("blue/IMG_1.jpg", "jaw"),
+    ("blue/camp.jpg", "camp"),
+  ]
+
+  with_drives(files, () => {
+    result = run_command("{both} -d green jeep --specimens MOR-* --all")
+    expect result.stdout.contains("""
+      All records
+        MOR-1
+          red/june/MOR-1/map.jpg  3 B  1 copy  only in truck
+        MOR-2
+          red/MOR-2/jaw.jpg     3 B  3 copies  in truck and tent and jeep
+          red/MOR-2/quarry.jpg  3 B  1 copy    only in truck
+        (no specimen)
+          blue/camp.jpg  4 B  1 copy  only in tent
+      """)
+    expect has_line(result, "MOR-2 2 1 0 1 0")
+  })
+}
+
+test "a specimen that has only links is shown with no records" with scenarios {
+  with_drives([("red/rex/empty", "")], () => {
+    file_details.make_symlink("gone", "red/rex/skull.jpg")
+    expect has_line(run_command(both), "rex 0 0 0 0 2")
   })
 }
 

@@ -3,14 +3,17 @@ import printf
 import unicode
 import ./drives { places_of }
 import ./records { Record }
+import ./specimens { Entry, Specimen }
 import ./survey { Survey }
 import ./uncounted { Reason }
 
-pub fn describe(survey: Survey) -> Text {
+pub fn describe(survey: Survey, specimens: [Specimen], lists_all: Bool) -> Text {
   sections: List<Text> = [
     verdict(survey),
     drives_section(survey),
-    losses_section(survey),
+    losses_section(survey, specimens),
+    specimens_section(survey, specimens),
+    records_section(survey, specimens, lists_all),
     uncounted_section(survey),
   ]
 
@@ -48,16 +51,78 @@ fn drives_section(survey: Survey) -> Text {
   section("Drives", rows, [:left, :left, :right, :right])
 }
 
-fn losses_section(survey: Survey) -> Text {
-  var rows: List<List<Text>> = [["place", "records left", "records lost", "size lost"]]
+fn losses_section(survey: Survey, specimens: [Specimen]) -> Text {
+  var rows: List<List<Text>> = [
+    ["place", "records left", "records lost", "size lost", "specimens hit"],
+  ]
+
   for place in places_of(survey.drives) {
     lost = survey.records.filter(record => not record.survives_loss_of(place, survey.drives))
     left = survey.records.size - lost.size
-    rows.push([place, left.with_commas(), lost.size.with_commas(), total_size(lost)])
+    hit = specimens.count(specimen => {
+      specimen.name is not none
+        and specimen.entries.any(entry => not entry.record.survives_loss_of(place, survey.drives))
+    })
+
+    rows.push([
+      place,
+      left.with_commas(),
+      lost.size.with_commas(),
+      total_size(lost),
+      hit.with_commas(),
+    ])
   }
 
-  section("If one place is lost", rows, [:left, :right, :right, :right])
+  section("If one place is lost", rows, [:left, :right, :right, :right, :right])
 }
+
+fn specimens_section(survey: Survey, specimens: [Specimen]) -> Text {
+  if specimens.is_empty() { return "" }
+  var rows: List<List<Text>> = [
+    ["specimen", "records", "1 (at risk)", "2", "3 or more", "not counted"],
+  ]
+
+  for specimen in specimens {
+    places = specimen.entries.map(entry => entry.record.places(survey.drives).size)
+    rows.push([
+      title_of(specimen),
+      places.size.with_commas(),
+      places.count(count => count == 1).with_commas(),
+      places.count(count => count == 2).with_commas(),
+      places.count(count => count >= 3).with_commas(),
+      specimen.uncounted.with_commas(),
+    ])
+  }
+
+  title = "Each specimen's records, by their number of independent copies"
+  section(title, rows, [:left, :right, :right, :right, :right, :right])
+}
+
+fn records_section(survey: Survey, specimens: [Specimen], lists_all: Bool) -> Text {
+  var text = ""
+  for specimen in specimens {
+    rows = specimen.entries
+      .filter(entry => lists_all or entry.record.is_at_risk(survey.drives))
+      .map(entry => record_row(entry, survey))
+
+    text.add(section(printf.replace_control_chars(title_of(specimen)), rows, [:left, :right]))
+  }
+
+  under(if lists_all { "All records" } else { "Records at risk" }, text)
+}
+
+fn record_row(entry: Entry, survey: Survey) -> List<Text> {
+  Entry { record, file } = entry
+  places = record.places(survey.drives).join(" and ")
+  [
+    survey.drives[file.drive].path_of(file.path),
+    printf.format_size(record.contents.size, :decimal),
+    record.copies(survey.drives).with_noun("copy", "copies"),
+    if record.is_at_risk(survey.drives) { "only in {places}" } else { "in {places}" },
+  ]
+}
+
+fn title_of(specimen: Specimen) -> Text { specimen.name else "(no specimen)" }
 
 fn uncounted_section(survey: Survey) -> Text {
   rows = survey.uncounted.map(each => {
@@ -86,10 +151,15 @@ fn total_size(records: [Record]) -> Text {
   printf.format_size(records.sum(record => record.contents.size), :decimal)
 }
 
-// A section with no rows is left out. The table replaces any control characters in its cells.
+// The table replaces any control characters in its cells.
 fn section(title: Str, rows: [List<Text>], alignments: [unicode.Align]) -> Text {
-  if rows.is_empty() { return "" }
+  under(title, unicode.format_table(rows, alignments))
+}
+
+// Indents the body below the title. With no body, there's no title either.
+fn under(title: Str, body: Str) -> Text {
+  if body.is_empty() { return "" }
   var text = "{title}\n"
-  for line in unicode.format_table(rows, alignments).lines() { text.add("  {line}\n") }
+  for line in body.lines() { text.add("  {line}\n") }
   text
 }
