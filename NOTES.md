@@ -28,3 +28,9 @@
 - A file that changes while it's read counts as unreadable.
 - A drive whose own folder can't be listed stops the survey, since it's probably not plugged in.
 - With `--pretend-separate`, a file that's hard-linked between drives belongs to the first named.
+- A copy is charged for whole blocks, under 1% more for their index, a block for its name, two for
+  each new folder, and its inodes. Space that's kept for root isn't used. Drives that share a disk
+  share its free space.
+- A drive that's read-only, or whose free space is unknown, gets no copies.
+- When not everything fits, the plan favors saving many records over saving large ones. It's the
+  best of three greedy tries, so a cleverer packing may exist.

@@ -1,13 +1,44 @@
 // Asks the system about the disks that the drives' folders are on.
 import file_details
 import io
+import unix { FileInfo }
 import ./drives { Drive }
+import ./ledger { BlockSize, Room, Space, Target }
 
 pub type NotSeparate = overlapping(Text, Text) | same_disk(Text, Text)
 
 pub fn examine(folder: Path, name: Str, place: Str) -> Drive {
   metadata = file_details.metadata_of(io.Folder.open_to_read(folder))
   Drive { folder: name, place, disk: metadata.device }
+}
+
+// A drive that can't be measured gets no copies, but doesn't spoil the survey of what's on it.
+pub fn measure(drive: Drive, folder: Path) -> Target {
+  {
+    Target { drive, room: room_in(drive, folder), names: io.list_names(folder) }
+  } catch _ {
+    Target { drive, room: :unknown }
+  }
+}
+
+fn room_in(drive: Drive, folder: Path) -> Room {
+  // The drive may have been unplugged since it was read.
+  metadata = file_details.metadata_of(io.Folder.open_to_read(folder))
+  if metadata.device != drive.disk { return :unknown }
+  match FileInfo.check_access(folder, :write) {
+    :done => {}
+    :failed(:denied | :read_only) => return :read_only
+    :failed(_) | :unsupported => return :unknown
+  }
+
+  :ok(space) = FileInfo.disk_space(folder) else return :unknown
+  if space.total == 0 { return :unknown }  // The file system doesn't say.
+
+  // `available` leaves out the blocks that are kept for root.
+  bytes = Size.of(space.available) else return :unknown
+  block_size = BlockSize.of(metadata.block_size) else return :unknown
+  files: Int? = if space.files == 0 { none } else { space.files_free }
+  :free(Space { bytes, files, block_size })
 }
 
 // Two folders on one disk would pass for two copies. The usual cause is a drive that isn't plugged

@@ -6,12 +6,12 @@ import ./records { File }
 pub type BlockSize = Size where it > 0
 
 // What a drive has free. `files` is none if its file system has no limit on their number.
-pub data Space { bytes: Size, files: Size?, block_size: BlockSize }
+pub data Space { bytes: Size, files: Int?, block_size: BlockSize }
 
 pub type Room = free(Space) | read_only | unknown
 
-// A drive, as a place for new copies.
-pub data Target { drive: Drive, room: Room }
+// A drive, as a place for new copies. `names` are those at the top of its folder.
+pub data Target { drive: Drive, room: Room, names: List<Text> = [] }
 
 // `to` is the position of the drive that gets a copy of `file`.
 pub data Proposal { file: File, to: Size }

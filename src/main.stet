@@ -3,12 +3,13 @@ import cli
 import io
 import unicode
 import ./disks
+import ./plan { Plan }
 import ./report
 import ./specimens { sort_by_specimen }
 import ./survey { Survey }
 
-// Counts the independent copies of each record on an expedition's drives, and shows what the loss
-// of one truck or tent would take with it.
+// Counts the independent copies of each record on an expedition's drives, shows what the loss of
+// one truck or tent would take with it, and proposes copies that fit. It only reads the drives.
 data Options {
   drives: List<(cli.File, Text)>,  // a drive's folder, and the truck or tent that it travels in
   specimens: Text = "*",           // what specimens' folders are called, such as 'MOR-*'
@@ -40,12 +41,22 @@ fn survey_drives(options: Options) -> Survey {
   survey.take_survey(drives, folders)
 }
 
+// Free space is measured after the survey, which may have taken hours.
+fn plan_copies(found: Survey, options: Options) -> Plan {
+  targets = List.filled_by(found.drives.size, at => {
+    disks.measure(found.drives[at], options.drives[at].0.path())
+  })
+
+  plan.propose(found.at_risk(), targets)
+}
+
 fn main() -> u8 {
   claim never uses files except [files.read]
 
   options = cli.read<Options>("real-copies") catch e { return cli.report(e) }
   found = survey_drives(options) catch e { return io.report(2, "real-copies: {e}") }
-  text = report.describe(found, sort_by_specimen(found, options.specimens), options.all)
+  proposed = plan_copies(found, options)
+  text = report.describe(found, sort_by_specimen(found, options.specimens), proposed, options.all)
   io.write_stdout(text) catch e {
     return io.report(3, "real-copies: the output is incomplete: {e}")
   }

@@ -38,12 +38,13 @@ test "the whole report" with scenarios {
     file_details.make_symlink("../../red/rex/skull.jpg", "blue/rex/skull.jpg")
     stdout = """
       At risk: 3 of 4 records could be lost with one truck or tent.
+      Proposed: 3 new copies, 14 B in all.
 
       Drives
-        folder  travels in  records  only here
-        red     truck             3          1
-        green   truck             1          0
-        blue    tent              2          1
+        folder  travels in  records  only here    free
+        red     truck             3          1  1.0 GB
+        green   truck             1          0  1.0 GB
+        blue    tent              2          1  1.0 GB
 
       If one place is lost
         place  records left  records lost  size lost  specimens hit
@@ -64,6 +65,13 @@ test "the whole report" with scenarios {
 
       Not counted as copies
         blue/rex/skull.jpg  only a link to ../../red/rex/skull.jpg
+
+      Proposed copies
+        from blue (tent) into red/real-copies-1 (truck)
+          trike/frill.jpg  5 B
+        from red (truck) into blue/real-copies-1 (tent)
+          rex/skull again.jpg  5 B
+          trike/horn.jpg       4 B
 
       """
 
@@ -93,7 +101,7 @@ test "a link to a folder isn't a backup" with scenarios {
 test "hard links on one drive are one copy" with scenarios {
   with_drives([("red/rex/a", "skull")], () => {
     file_details.make_hard_link("red/rex/a", "red/rex/b")
-    expect has_line(run_command(both), "red truck 1 1")
+    expect has_line(run_command(both), "red truck 1 1 1.0 GB")
   })
 }
 
@@ -127,7 +135,7 @@ test "a disk that's mounted inside a drive isn't part of it" with scenarios {
   with_drives([("red/stick/a", "skull")], () => {
     main_host().edit_disk(disk => disk.mount("red/stick"))
     result = run_command("-d red truck -d red/stick tent")
-    expect has_line(result, "red truck 0 0") and has_line(result, "tent 0 1 5 B 0")
+    expect has_line(result, "red truck 0 0 1.0 GB") and has_line(result, "tent 0 1 5 B 0")
     expect has_line(result, "red/stick/ on another disk that's mounted here")
   })
 }
@@ -228,6 +236,46 @@ test "a specimen that has only links is shown with no records" with scenarios {
   with_drives([("red/rex/empty", "")], () => {
     file_details.make_symlink("gone", "red/rex/skull.jpg")
     expect has_line(run_command(both), "rex 0 0 0 0 2")
+  })
+}
+
+test "only what fits is proposed, and the rest is listed" with scenarios {
+  with_drives([("red/rex/big", "b".repeat(90_000)), ("red/rex/small", "s".repeat(9000))], () => {
+    main_host().edit_disk(disk => { disk.free_bytes = 100_000 })
+    result = run_command(both)
+    expect has_line(result, "No room: 1 record, 90.0 kB in all, would still be at risk.")
+    expect result.stdout.ends_with("""
+      Proposed copies
+        from red (truck) into blue/real-copies-1 (tent)
+          rex/small  9.0 kB
+
+      No room on any drive in another place
+        red/rex/big  90.0 kB
+
+      """)
+  })
+}
+
+test "nothing is proposed for a drive that can't be written" with scenarios {
+  with_drives([("red/rex/a", "skull")], () => {
+    file_details.chmod("blue", 0o555)
+    result = run_command(both)
+    expect has_line(result, "blue tent 0 0 read-only") and not result.stdout.contains("Proposed")
+  })
+}
+
+test "copies go into folders whose names are free" with scenarios {
+  files: List<(Str, [u8])> = [
+    ("red/rex/a", "skull"),
+    ("green/rex/a", "femur"),
+    ("blue/Real-Copies-1/rex/a", "sk"),
+  ]
+
+  with_drives(files, () => {
+    file_details.make_symlink("../red", "blue/real-copies-2")
+    result = run_command("{both} -d green truck")
+    expect has_line(result, "from red (truck) into blue/real-copies-3 (tent)")
+    expect has_line(result, "from green (truck) into blue/real-copies-4 (tent)")
   })
 }
 

@@ -1,20 +1,24 @@
 // Words the survey for the expedition's leader.
-import printf
-import unicode
+import ./batches { batches_of }
 import ./drives { places_of }
+import ./ledger { Room }
+import ./plan { Plan }
 import ./records { Record }
 import ./specimens { Entry, Specimen }
 import ./survey { Survey }
 import ./uncounted { Reason }
+import ./wording { section, size_text, under }
 
-pub fn describe(survey: Survey, specimens: [Specimen], lists_all: Bool) -> Text {
+pub fn describe(survey: Survey, specimens: [Specimen], plan: Plan, lists_all: Bool) -> Text {
   sections: List<Text> = [
-    verdict(survey),
-    drives_section(survey),
+    verdict(survey) + plan_summary(plan),
+    drives_section(survey, plan),
     losses_section(survey, specimens),
     specimens_section(survey, specimens),
     records_section(survey, specimens, lists_all),
     uncounted_section(survey),
+    proposals_section(survey, plan),
+    no_room_section(survey, plan),
   ]
 
   sections.filter(text => not text.is_empty()).join("\n")
@@ -40,15 +44,40 @@ fn verdict(survey: Survey) -> Text {
   text
 }
 
-fn drives_section(survey: Survey) -> Text {
-  var rows: List<List<Text>> = [["folder", "travels in", "records", "only here"]]
+fn plan_summary(plan: Plan) -> Text {
+  var text = ""
+  proposals = plan.ledger.proposals
+  if not proposals.is_empty() {
+    size = size_text(proposals.sum(proposal => proposal.file.contents.size))
+    text.add("Proposed: {proposals.size.with_noun("new copy", "new copies")}, {size} in all.\n")
+  }
+
+  if not plan.no_room.is_empty() {
+    records = "{plan.no_room.size.with_noun("record")}, {total_size(plan.no_room)} in all"
+    text.add("No room: {records}, would still be at risk.\n")
+  }
+
+  text
+}
+
+fn drives_section(survey: Survey, plan: Plan) -> Text {
+  var rows: List<List<Text>> = [["folder", "travels in", "records", "only here", "free"]]
   for at, drive in survey.drives {
     held = survey.records.count(record => record.is_on(at))
     alone = survey.records.count(record => record.is_on(at) and record.copies(survey.drives) == 1)
-    rows.push([drive.folder, drive.place, held.with_commas(), alone.with_commas()])
+    free = room_text(plan.ledger.targets[at].room)
+    rows.push([drive.folder, drive.place, held.with_commas(), alone.with_commas(), free])
   }
 
-  section("Drives", rows, [:left, :left, :right, :right])
+  section("Drives", rows, [:left, :left, :right, :right, :right])
+}
+
+fn room_text(room: Room) -> Text {
+  match room {
+    :free(space) => size_text(space.bytes)
+    :read_only => "read-only"
+    :unknown => "unknown"
+  }
 }
 
 fn losses_section(survey: Survey, specimens: [Specimen]) -> Text {
@@ -105,7 +134,7 @@ fn records_section(survey: Survey, specimens: [Specimen], lists_all: Bool) -> Te
       .filter(entry => lists_all or entry.record.is_at_risk(survey.drives))
       .map(entry => record_row(entry, survey))
 
-    text.add(section(printf.replace_control_chars(title_of(specimen)), rows, [:left, :right]))
+    text.add(section(title_of(specimen), rows, [:left, :right]))
   }
 
   under(if lists_all { "All records" } else { "Records at risk" }, text)
@@ -116,7 +145,7 @@ fn record_row(entry: Entry, survey: Survey) -> List<Text> {
   places = record.places(survey.drives).join(" and ")
   [
     survey.drives[file.drive].path_of(file.path),
-    printf.format_size(record.contents.size, :decimal),
+    size_text(record.contents.size),
     record.copies(survey.drives).with_noun("copy", "copies"),
     if record.is_at_risk(survey.drives) { "only in {places}" } else { "in {places}" },
   ]
@@ -147,19 +176,27 @@ fn explain(reason: Reason) -> Text {
   }
 }
 
-fn total_size(records: [Record]) -> Text {
-  printf.format_size(records.sum(record => record.contents.size), :decimal)
+fn proposals_section(survey: Survey, plan: Plan) -> Text {
+  var text = ""
+  for batch in batches_of(plan.ledger) {
+    (from, to) = (survey.drives[batch.from], survey.drives[batch.to])
+    title = "from {from.folder} ({from.place}) into {to.path_of(batch.folder)} ({to.place})"
+    rows = batch.files.map(file => sized_row(file.path, file.contents.size))
+    text.add(section(title, rows, [:left, :right]))
+  }
+
+  under("Proposed copies", text)
 }
 
-// The table replaces any control characters in its cells.
-fn section(title: Str, rows: [List<Text>], alignments: [unicode.Align]) -> Text {
-  under(title, unicode.format_table(rows, alignments))
+fn no_room_section(survey: Survey, plan: Plan) -> Text {
+  rows = plan.no_room.map(record => {
+    file = record.files[0]
+    sized_row(survey.drives[file.drive].path_of(file.path), file.contents.size)
+  })
+
+  section("No room on any drive in another place", rows.sorted(), [:left, :right])
 }
 
-// Indents the body below the title. With no body, there's no title either.
-fn under(title: Str, body: Str) -> Text {
-  if body.is_empty() { return "" }
-  var text = "{title}\n"
-  for line in body.lines() { text.add("  {line}\n") }
-  text
-}
+fn sized_row(path: Str, size: Size) -> List<Text> { [path, size_text(size)] }
+
+fn total_size(records: [Record]) -> Text { size_text(records.sum(record => record.contents.size)) }

@@ -1,5 +1,6 @@
 // Sorts the records by specimen, going by the folders that their files are in.
 import glob
+import ./batches { is_batch_folder }
 import ./records { File, Record }
 import ./survey { Survey }
 
@@ -12,7 +13,8 @@ pub data Specimen { name: Text?, entries: List<Entry> = [], uncounted: Int = 0 }
 // Returns the first folder on the path whose name matches the pattern.
 fn specimen_of(path: Str, pattern: Str) -> Text? {
   (folders, some(_)) = path.cut_last('/') else return none
-  folders.split('/').first_where(folder => glob.matches_wildcard(pattern, folder))
+  folders.split('/')
+    .first_where(folder => not is_batch_folder(folder) and glob.matches_wildcard(pattern, folder))
 }
 
 // A record that's filed under several specimens is listed under each. They're sorted by name.
@@ -44,5 +46,6 @@ pub fn sort_by_specimen(survey: Survey, pattern: Str) -> List<Specimen> {
 expect specimen_of("rex/day 1/skull.jpg", "*") == "rex"
 expect specimen_of("june/MOR-7/MOR-8/skull.jpg", "MOR-*") == "MOR-7"
 expect specimen_of("june/MOR-7.jpg", "MOR-*") is none
+expect specimen_of("real-copies-2/real-copies-1/rex/skull.jpg", "*") == "rex"
 expect specimen_of("rex/", "*") == "rex"
 expect specimen_of("skull.jpg", "*") is none
