@@ -34,3 +34,7 @@
 - A drive that's read-only, or whose free space is unknown, gets no copies.
 - When not everything fits, the plan favors saving many records over saving large ones. It's the
   best of three greedy tries, so a cleverer packing may exist.
+- The script stops at a drive whose device number has changed since the survey, as it may when the
+  drive is plugged in again. It doesn't measure free space again.
+- A copy that the target's file system refuses, as FAT does one of 4 GiB or with `:` in its name, is
+  still proposed. The script reports it, removes what it wrote and goes on.

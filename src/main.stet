@@ -2,9 +2,11 @@
 import cli
 import io
 import unicode
+import ./batches { batches_of }
 import ./disks
 import ./plan { Plan }
 import ./report
+import ./script { write_script }
 import ./specimens { sort_by_specimen }
 import ./survey { Survey }
 
@@ -14,6 +16,7 @@ data Options {
   drives: List<(cli.File, Text)>,  // a drive's folder, and the truck or tent that it travels in
   specimens: Text = "*",           // what specimens' folders are called, such as 'MOR-*'
   all: Bool,                       // list the safe records too
+  script: Bool,                    // print a shell script that makes the proposed copies
   pretend_separate: Bool,          // treat folders on one disk as separate drives, for a trial
 }
   where not drives.is_empty(), "name each drive, as in --drive /media/red truck",
@@ -50,16 +53,30 @@ fn plan_copies(found: Survey, options: Options) -> Plan {
   plan.propose(found.at_risk(), targets)
 }
 
+data Outcome { output: List<u8>, is_safe: Bool }
+
+fn run(options: Options) -> Outcome {
+  real_paths = options.drives.map(((folder, _)) => io.real_path(folder.path()))
+  found = survey_drives(options)
+  proposed = plan_copies(found, options)
+  text = report.describe(found, sort_by_specimen(found, options.specimens), proposed, options.all)
+  output = if options.script {
+    write_script(text, batches_of(proposed.ledger), found.drives, real_paths)
+  } else {
+    text.into_bytes()
+  }
+
+  Outcome { output, is_safe: found.at_risk().is_empty() and found.unreadable_count() == 0 }
+}
+
 fn main() -> u8 {
   claim never uses files except [files.read]
 
   options = cli.read<Options>("real-copies") catch e { return cli.report(e) }
-  found = survey_drives(options) catch e { return io.report(2, "real-copies: {e}") }
-  proposed = plan_copies(found, options)
-  text = report.describe(found, sort_by_specimen(found, options.specimens), proposed, options.all)
-  io.write_stdout(text) catch e {
+  outcome = run(options) catch e { return io.report(2, "real-copies: {e}") }
+  io.write_stdout(outcome.output) catch e {
     return io.report(3, "real-copies: the output is incomplete: {e}")
   }
 
-  if found.at_risk().is_empty() and found.unreadable_count() == 0 { 0 } else { 1 }
+  if outcome.is_safe { 0 } else { 1 }
 }
