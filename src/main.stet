@@ -66,7 +66,7 @@ fn run(options: Options) -> Outcome {
     text.into_bytes()
   }
 
-  Outcome { output, is_safe: found.at_risk().is_empty() and found.unreadable_count() == 0 }
+  Outcome { output, is_safe: found.is_safe() }
 }
 
 fn main() -> u8 {

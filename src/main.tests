@@ -162,11 +162,19 @@ test "there's no all-clear while something is unreadable" with scenarios {
   with_drives([("red/a", "skull"), ("blue/a", "skull"), ("blue/b", "femur")], () => {
     file_details.chmod("blue/b", 0)
     result = run_command(both)
-    expect result.exit_code == 1
+    expect result.exit_code == 1 and result.stdout.starts_with("At risk: 0 of 1 record ")
     expect has_line(
       result,
       "Incomplete: 1 file or folder couldn't be read, and may hold other records.",
     )
+  })
+}
+
+test "there's no all-clear for drives that hold no records" with scenarios {
+  with_drives([], () => {
+    file_details.make_symlink("gone", "red/skull.jpg")
+    result = run_command(both)
+    expect result.exit_code == 1 and result.stdout.starts_with("No records were found.\n")
   })
 }
 

@@ -73,7 +73,7 @@ pub fn Record.copies(self, drives: [Drive]) -> Int {
   copies
 }
 
-spec fn is_in(file: File, place: Str, drives: [Drive]) -> Bool {
+pub spec fn is_in(file: File, place: Str, drives: [Drive]) -> Bool {
   drives.get(file.drive) is some(drive) and drive.place == place
 }
 

@@ -29,8 +29,8 @@ fn verdict(survey: Survey) -> Text {
   total = survey.records.size.with_noun("record")
   var text = if survey.records.is_empty() {
     "No records were found.\n"
-  } else if at_risk == 0 {
-    "Safe: all of {total} would survive the loss of any one truck or tent.\n"
+  } else if survey.is_safe() {
+    "Safe: {total} found, and none would be lost with any one truck or tent.\n"
   } else {
     "At risk: {at_risk.with_commas()} of {total} could be lost with one truck or tent.\n"
   }

@@ -55,7 +55,24 @@ pub fn Survey.at_risk(self) -> List<Record> {
   @records.filter(record => record.is_at_risk(@drives))
 }
 
-// What couldn't be read may be the only copy of something, so it rules out an all-clear.
+// What couldn't be read may be the only copy of something, so it rules out an all-clear. So does
+// finding nothing, which usually means that the folders are the wrong ones.
+pub fn Survey.is_safe(self) -> Bool {
+  claim if result {
+    every record in @records {
+      every lost in @drives {
+        any file in record.files { not records.is_in(file, lost.place, @drives) }
+      }
+    }
+  }
+
+  claim if result {
+    every each in @uncounted { each.reason is not :unreadable(_) }
+  }
+
+  not @records.is_empty() and @at_risk().is_empty() and @unreadable_count() == 0
+}
+
 pub fn Survey.unreadable_count(self) -> Int {
   @uncounted.count(each => each.reason is :unreadable(_))
 }
