@@ -1,0 +1,30 @@
+#!/bin/sh
+# Surveys a season's worth of files, and one that's over 4 GiB.
+set -eu
+
+# 20,000 records that begin alike, as one camera's photographs do. Half have a backup, and a tenth
+# of the rest have a shortened one.
+mkdir red blue
+for specimen in $(seq 1 200); do mkdir "red/MOR-$specimen" "blue/MOR-$specimen"; done
+awk 'BEGIN {
+  header = sprintf("%600s", "")
+  for (n = 0; n < 20000; n++) {
+    name = "MOR-" (n % 200 + 1) "/" n ".jpg"
+    photo = header n " of the season"
+    printf "%s", photo > ("red/" name)
+    close("red/" name)
+    if (n % 2 == 0) printf "%s", photo > ("blue/" name)
+    if (n % 20 == 1) printf "%s", header n " of" > ("blue/" name)
+    close("blue/" name)
+  }
+}'
+
+truncate -s 4294967300 red/MOR-1/scan.raw
+truncate -s 1000000 blue/MOR-1/scan.raw
+
+code=0
+"$PROGRAM" --pretend-separate -d red truck -d blue tent > report || code=$?
+[ "$code" = 1 ]
+grep -q '^At risk: 10,001 of 20,001 records' report
+grep -q 'shortened: 1,000,000 of the 4,294,967,300 bytes' report
+[ "$(grep -c ' shortened: ' report)" = 1001 ]
