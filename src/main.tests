@@ -109,7 +109,9 @@ test "two folders on one disk aren't two drives" with scenarios {
   with_drives([("red/one/a", "skull"), ("red/two/a", "skull")], () => {
     refused = run_command("-d red/one truck -d red/two tent")
     expect refused.exit_code == 2 and refused.stderr.contains("are on one disk")
-    expect run_command("-d red/one truck -d red/two tent --pretend-separate").exit_code == 0
+    trial = run_command("-d red/one truck -d red/two tent --pretend-separate")
+    expect trial.exit_code == 0
+    expect has_line(trial, "Only a trial: some of these folders are really on one disk.")
   })
 }
 

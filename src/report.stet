@@ -41,6 +41,10 @@ fn verdict(survey: Survey) -> Text {
     text.add("Incomplete: {items} couldn't be read, and may hold other records.\n")
   }
 
+  if Set.of(survey.drives.map(drive => drive.disk)).size < survey.drives.size {
+    text.add("Only a trial: some of these folders are really on one disk.\n")
+  }
+
   text
 }
 
