@@ -5,9 +5,11 @@
   folder below the drive's, or with `--specimens`, the first that matches the pattern.
 - **How is a shortened file known?** There's no list of what the files should be, so a file is
   shortened if it's empty, or is the exact beginning of a longer file on any drive. If no longer
-  one can be read anywhere, it's the best that's left, and is a record of its own.
+  one can be read anywhere, it's the best that's left, and is a record of its own. So an older
+  version of a log that has only grown is listed as shortened.
 - **May two drives' folders be on one disk?** Then they aren't two drives, so the survey refuses
-  them unless the leader says to pretend.
+  them unless the leader says to pretend. It goes by file systems, so it takes the leader's word
+  that two partitions or subvolumes are two drives.
 
 ## Rules that must always hold
 1. Links and duplicates on one drive count as one copy, and a link never passes for a backup.
