@@ -52,6 +52,13 @@ fn without_shared_links(
 }
 
 pub fn Survey.at_risk(self) -> List<Record> {
+  // No record is left off the list unless it would survive every single loss.
+  claim every record in @records {
+    result.has(record) or every lost in @drives {
+      any file in record.files { not records.is_in(file, lost.place, @drives) }
+    }
+  }
+
   @records.filter(record => record.is_at_risk(@drives))
 }
 
