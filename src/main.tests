@@ -1,5 +1,6 @@
 // These tests run the real main on a simulated machine.
 import file_details
+import system
 import server/scenarios { CommandResult, main_host, run_command, start_command }
 
 const both = "-d red truck -d blue tent"
@@ -95,6 +96,50 @@ test "a link to a folder isn't a backup" with scenarios {
     result = run_command(both)
     expect has_line(result, "truck 0 1 5 B 1")
       and has_line(result, "blue/rex only a link to ../red/rex")
+  })
+}
+
+// Runs a scene in which red and blue both hold rex/tooth.jpg, so that only the other files and the
+// links can spoil an all-clear. Each link is given as its path and its target.
+fn with_links(others: [(Str, [u8])], links: [(Str, Str)], scene: fn()) {
+  var files: List<(Str, [u8])> = [("red/rex/tooth.jpg", "tooth"), ("blue/rex/tooth.jpg", "tooth")]
+  files.extend(others)
+  with_drives(files, () => {
+    for (path, target) in links {
+      if path.cut_last('/') is (folder, some(_)) { io.make_folders(system.any_path(folder)) }
+      file_details.make_symlink(system.any_path(target), system.any_path(path))
+    }
+
+    scene()
+  })
+}
+
+test "there's no all-clear when a photograph is left only as a link" with scenarios {
+  with_links([], [("blue/trike/horn.jpg", "../../red/trike/horn.jpg")], () => {
+    result = run_command(both)
+    expect result.exit_code == 1
+    expect result.stdout.starts_with("""
+      At risk: 0 of 1 record could be lost with one truck or tent.
+      Unaccounted for: 1 link leads to nothing that was surveyed.
+
+      """)
+    reason = "only a link to ../../red/trike/horn.jpg, which leads to nothing that was surveyed"
+    expect has_line(result, "blue/trike/horn.jpg {reason}")
+    expect not result.stdout.contains("Proposed")
+    expect run_command("{both} --script").exit_code == 1
+  })
+}
+
+test "there's no all-clear when the drives only link to a folder on the laptop" with scenarios {
+  links: List<(Str, Str)> = [("red/trike", "../laptop/trike"), ("blue/trike", "../laptop/trike")]
+  with_links([("laptop/trike/horn.jpg", "horn")], links, () => {
+    result = run_command(both)
+    expect result.exit_code == 1
+    expect result.stdout.starts_with("""
+      At risk: 0 of 1 record could be lost with one truck or tent.
+      Unaccounted for: 2 links lead to nothing that was surveyed.
+
+      """)
   })
 }
 
