@@ -2,6 +2,7 @@
 import file_details
 import system
 import server/scenarios { CommandResult, main_host, run_command, start_command }
+import ./link_model { Drawn, links_of }
 
 const both = "-d red truck -d blue tent"
 
@@ -140,6 +141,42 @@ test "there's no all-clear when the drives only link to a folder on the laptop" 
       Unaccounted for: 2 links lead to nothing that was surveyed.
 
       """)
+  })
+}
+
+test "there's an all-clear exactly when every link leads to something that was surveyed" (
+  drawn: List<Drawn>,
+) with scenarios {
+  links = links_of(drawn)
+  others: List<(Str, [u8])> = [("blue/empty", ""), ("red-old/tooth.jpg", "tooth")]
+  with_links(others, [], () => {
+    io.make_folders("red/.Trash-1000")
+    io.make_folders("red/stick")
+    main_host().edit_disk(disk => disk.mount("red/stick"))
+    io.save("red/stick/tooth.jpg", "tooth")
+    file_details.make_hard_link("red/rex/tooth.jpg", "red/.Trash-1000/tooth.jpg")
+    file_details.make_pipe("red/pipe", 0o600)
+    for link in links {
+      file_details.make_symlink(system.any_path(link.target), system.any_path(link.path))
+    }
+
+    result = run_command(both)
+    on_drives = links.filter(link => link.folder.is_surveyed)
+    strays = on_drives.count(link => link.is_stray(links))
+    expect result.exit_code == if strays == 0 { 0 } else { 1 }
+    expect result.stdout.starts_with(
+      if strays == 0 {
+        "Safe: 1 record found, and none would be lost with any one truck or tent.\n\n"
+      } else {
+        "At risk: 0 of 1 record could be lost with one truck or tent.\nUnaccounted for: {strays} link"
+      }
+    )
+
+    for link in on_drives {
+      ending = if link.is_stray(links) { ", which leads to nothing that was surveyed" } else { "" }
+      shown = link.path.trim_prefix("/here/")
+      expect has_line(result, "{shown} only a link to {link.target}{ending}")
+    }
   })
 }
 
