@@ -10,6 +10,11 @@
 - **May two drives' folders be on one disk?** Then they aren't two drives, so the survey refuses
   them unless the leader says to pretend. It goes by file systems, so it takes the leader's word
   that two partitions or subvolumes are two drives.
+- **Is a link to something unreadable stray?** The survey didn't go through a file that it couldn't
+  read or a folder that it couldn't list, so it's taken to be. So is a link to a pipe or a device.
+  One to an empty or shortened file isn't, since that was read.
+- **Should an empty file spoil an all-clear, as a stray link does?** It too may be all that's left
+  of a photograph. Today it's only listed.
 
 ## Rules that must always hold
 1. Links and duplicates on one drive count as one copy, and a link never passes for a backup.
@@ -19,7 +24,9 @@
 4. No proposed copy overfills its drive, even when all of them are made.
 5. A proposed copy really protects its record: it goes to another truck or tent, and replaces
    nothing.
-6. The survey changes nothing on my drives.
+6. The survey changes nothing on my drives, and reads and counts no file outside them.
+7. I never get an all-clear while a link leads to nothing that was surveyed.
+8. A link that leads to something surveyed doesn't by itself spoil an all-clear.
 
 ## Other rules
 - Places that differ only in case, or in spaces at their ends, are one place.
@@ -27,6 +34,9 @@
   "(no specimen)" if none of its files is in a specimen's folder.
 - Trash, lost+found and the like at the top of a drive are listed, but not read or counted. So is
   another disk or subvolume that's mounted inside a drive's folder.
+- A link is judged by the real path that it ends at. It may pass through folders and links outside
+  the drives on its way. One that ends outside them is stray even if that's a hard link to a
+  surveyed file, or a second mount of a drive.
 - A file that changes while it's read counts as unreadable.
 - A drive whose own folder can't be listed stops the survey, since it's probably not plugged in.
 - With `--pretend-separate`, a file that's hard-linked between drives belongs to the first named.

@@ -2,5 +2,7 @@ stet 55 sha384:26ddffcae810c9e652173bd82c143449b901fbec22662ef3d37be99e9c436ea6b
 
 // All that this program may access. If its code needs more, stet check says what to add.
 limits src/main.stet
-  may read args
+  // A link may lead from one drive to another, but nothing else can be reached through it.
+  may read args including each $--drive
+  only src/links may use system.any_path
   nobody may use network, programs

@@ -1,6 +1,7 @@
 // These tests run the real main on a simulated machine.
 import file_details
 import system
+import unix { FileControl }
 import server/scenarios { CommandResult, main_host, run_command, start_command }
 import ./link_model { Drawn, links_of }
 
@@ -106,13 +107,16 @@ fn with_links(others: [(Str, [u8])], links: [(Str, Str)], scene: fn()) {
   var files: List<(Str, [u8])> = [("red/rex/tooth.jpg", "tooth"), ("blue/rex/tooth.jpg", "tooth")]
   files.extend(others)
   with_drives(files, () => {
-    for (path, target) in links {
-      if path.cut_last('/') is (folder, some(_)) { io.make_folders(system.any_path(folder)) }
-      file_details.make_symlink(system.any_path(target), system.any_path(path))
-    }
-
+    for (path, target) in links { make_link(path, target) }
     scene()
   })
+}
+
+// Unlike `make_symlink`, this keeps a /./ in the target, and makes the link's folder.
+fn make_link(path: Str, target: Str) {
+  (folder, some(name)) = path.cut_last('/') else panic("a link's path has a folder")
+  opened = io.Folder.open_or_create(system.any_path(folder))
+  expect FileControl.any_link_in(target, opened.handle, name) == :done
 }
 
 test "there's no all-clear when a photograph is left only as a link" with scenarios {
@@ -141,6 +145,77 @@ test "there's no all-clear when the drives only link to a folder on the laptop" 
       Unaccounted for: 2 links lead to nothing that was surveyed.
 
       """)
+
+    // The cure is to give the missing drive.
+    main_host().edit_disk(disk => disk.mount("laptop"))
+    cured = run_command("{both} -d laptop jeep")
+    expect cured.exit_code == 1 and cured.stdout.starts_with("At risk: 1 of 2 records ")
+    expect not cured.stdout.contains("Unaccounted") and not cured.stdout.contains("to nothing")
+    expect has_line(cured, "Proposed: 1 new copy, 4 B in all.")
+    expect has_line(cured, "trike/horn.jpg 4 B")
+  })
+}
+
+test "links to what was surveyed don't spoil an all-clear" with scenarios {
+  links: List<(Str, Str)> = [
+    ("blue/best.jpg", "/here/red/rex/tooth.jpg"),
+    ("blue/again.jpg", "best.jpg"),
+    ("blue/all", "../red"),
+    ("./alias", "red"),
+  ]
+
+  with_links([], links, () => {
+    result = run_command("-d {each("red", "red/", "alias")} truck -d blue tent")
+    expect result.exit_code == 0 and result.stdout.starts_with("Safe: 1 record found")
+    expect result.stdout.ends_with("""
+      Not counted as copies
+        blue/again.jpg  only a link to best.jpg
+        blue/all        only a link to ../red
+        blue/best.jpg   only a link to /here/red/rex/tooth.jpg
+
+      """)
+  })
+}
+
+test "links that loop or end in the trash are stray" with scenarios {
+  links: List<(Str, Str)> = [
+    ("blue/a", "b"),
+    ("blue/b", "a"),
+    ("blue/c", "../red/.Trash-1000/horn.jpg"),
+  ]
+
+  with_links([("red/.Trash-1000/horn.jpg", "horn")], links, () => {
+    result = run_command(both)
+    expect result.exit_code == 1
+    expect has_line(result, "Unaccounted for: 3 links lead to nothing that was surveyed.")
+  })
+}
+
+test "a link is judged by where it ends, and not by how it's spelled" with scenarios {
+  links: List<(Str, Str)> = [
+    ("blue/horn.jpg", "../red-old/horn.jpg"),
+    ("blue/jaw.jpg", "../red/old/horn.jpg"),
+    ("red/old", "../red-old"),
+  ]
+
+  with_links([("red-old/horn.jpg", "horn")], links, () => {
+    result = run_command(both)
+    expect result.exit_code == 1
+    expect has_line(result, "Unaccounted for: 3 links lead to nothing that was surveyed.")
+  })
+}
+
+test "a link to what couldn't be read is stray" with scenarios {
+  (folder, file) = ("red/trike", "red/trike/horn.jpg")
+  (target, locked, mode) = each((file, file, 0), (folder, folder, 0), (file, folder, 0o111))
+  with_links([(file, "horn")], [("blue/link", "../{target}")], () => {
+    file_details.chmod(system.any_path(locked), mode)
+    expect run_command(both).stdout.starts_with("""
+      At risk: 0 of 1 record could be lost with one truck or tent.
+      Incomplete: 1 file or folder couldn't be read, and may hold other records.
+      Unaccounted for: 1 link leads to nothing that was surveyed.
+
+      """)
   })
 }
 
@@ -156,9 +231,7 @@ test "there's an all-clear exactly when every link leads to something that was s
     io.save("red/stick/tooth.jpg", "tooth")
     file_details.make_hard_link("red/rex/tooth.jpg", "red/.Trash-1000/tooth.jpg")
     file_details.make_pipe("red/pipe", 0o600)
-    for link in links {
-      file_details.make_symlink(system.any_path(link.target), system.any_path(link.path))
-    }
+    for link in links { make_link(link.path, link.target) }
 
     result = run_command(both)
     on_drives = links.filter(link => link.folder.is_surveyed)
@@ -259,6 +332,7 @@ test "there's no all-clear for drives that hold no records" with scenarios {
     file_details.make_symlink("gone", "red/skull.jpg")
     result = run_command(both)
     expect result.exit_code == 1 and result.stdout.starts_with("No records were found.\n")
+    expect result.stdout.lines()[1] == "Unaccounted for: 1 link leads to nothing that was surveyed."
   })
 }
 
@@ -374,7 +448,8 @@ test "copies go into folders whose names are free" with scenarios {
 test "a name can't add lines to the report" with scenarios {
   with_drives([], () => {
     file_details.make_symlink("x", "red/a\nSafe")
-    expect has_line(run_command(both), "red/a\u{fffd}Safe only a link to x")
+    line = "red/a\u{fffd}Safe only a link to x, which leads to nothing that was surveyed"
+    expect has_line(run_command(both), line)
   })
 }
 

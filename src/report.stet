@@ -41,6 +41,12 @@ fn verdict(survey: Survey) -> Text {
     text.add("Incomplete: {items} couldn't be read, and may hold other records.\n")
   }
 
+  strays = survey.stray_link_count()
+  if strays > 0 {
+    links_lead = strays.with_noun("link leads", "links lead")
+    text.add("Unaccounted for: {links_lead} to nothing that was surveyed.\n")
+  }
+
   if Set.of(survey.drives.map(drive => drive.disk)).size < survey.drives.size {
     text.add("Only a trial: some of these folders are really on one disk.\n")
   }
@@ -169,6 +175,7 @@ fn uncounted_section(survey: Survey) -> Text {
 fn explain(reason: Reason) -> Text {
   match reason {
     :link(target) => "only a link to {target}"
+    :stray_link(target) => "only a link to {target}, which leads to nothing that was surveyed"
     :hard_link(other_name) => "only a hard link to {other_name}"
     :other_disk => "on another disk that's mounted here"
     :housekeeping => "trash, or a folder of the system's"

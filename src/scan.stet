@@ -1,9 +1,10 @@
-// Walks one drive and reads every file on it. It follows no link, and stays on the drive's disk.
+// Walks one drive and reads every file on it. It reads through no link, and stays on the drive's
+// disk.
 import file_details
 import io
-import system
 import unix { Metadata }
 import ./drives { Drive }
+import ./links { Link }
 import ./reading
 import ./records { Contents, File }
 import ./shortened { Marks }
@@ -18,17 +19,20 @@ pub data Found { file: File, identity: Identity? }
 pub type Scan {
   drive: Size,
   disk: Int,
-  pub readonly found: List<Found> = [],
+  real_top: Text,                        // the real path of the drive's folder
+  pub readonly found: List<Found> = [],  // sorted by path, once the scan is done
+  pub readonly links: List<Link> = [],
   pub readonly uncounted: List<Uncounted> = [],
   pub readonly marks: Marks = Map(),
   folders_to_visit: List<Text> = [],
+  folders_visited: Set<Text> = Set(),
   already_read: Map<Identity, Contents> = Map(),
 }
 
 // Fails only if the drive's own folder can't be listed. Trouble below it is kept in the result.
 pub fn scan_drive(at: Size, drive: Drive, folder: Path) -> Scan {
   top = io.Folder.open_to_read(folder)
-  var scan = Scan { drive: at, disk: drive.disk }
+  var scan = Scan { drive: at, disk: drive.disk, real_top: io.real_path(folder) }
   scan.visit_folder(top, "")
   while scan.folders_to_visit.pop() is some(path) {
     scan.visit_folder(top, path) catch e { scan.leave_out("{path}/", :unreadable(e.reason)) }
@@ -38,12 +42,22 @@ pub fn scan_drive(at: Size, drive: Drive, folder: Path) -> Scan {
   scan
 }
 
+// Whether this is the real path of a folder that was listed, or of a file that was read.
+pub fn Scan.went_through(self, real_path: Str) -> Bool {
+  if real_path == @real_top { return true }
+  path = real_path.strip_prefix("{@real_top.trim_suffix("/")}/") else return false
+  at = @found.partition_point(each => each.file.path < path)
+  @folders_visited.has(path) or (@found.get(at) is some(next) and next.file.path == path)
+}
+
 // Each name is looked up by itself, since `list` drops those that a damaged disk calls missing.
 fn Scan.visit_folder(edit self, top: io.Folder, folder: Str) {
   for name in top.list_names(folder) {
     path = if folder.is_empty() { name } else { "{folder}/{name}" }
     @visit(top, path) catch e { @leave_out(path, :unreadable(e.reason)) }
   }
+
+  @folders_visited.add(folder)
 }
 
 fn Scan.visit(edit self, top: io.Folder, path: Str) {
@@ -54,8 +68,7 @@ fn Scan.visit(edit self, top: io.Folder, path: Str) {
     :folder => @folders_to_visit.push(path)
     :file if metadata.device != @disk => @leave_out(path, :other_disk)
     :file => @visit_file(top, path, metadata)
-    :link =>
-      @leave_out(path, :link(system.decode_file_name(file_details.link_target_in(top, path))))
+    :link => @links.push(links.examine(@drive, top, @real_top, path))
     :pipe | :socket | :char_device | :block_device | :unknown => @leave_out(path, :special)
   }
 }

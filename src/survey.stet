@@ -1,8 +1,9 @@
 // Reads all the drives, and puts together what's on them.
 import cores
 import ./drives { Drive }
+import ./links { Link }
 import ./records { File, Record }
-import ./scan { Found, Identity }
+import ./scan { Found, Identity, Scan }
 import ./shortened { Marks }
 import ./uncounted { Reason, Uncounted }
 
@@ -15,7 +16,8 @@ pub fn take_survey(drives: [Drive], folders: [Path]) -> Survey {
   // Each drive has one reader, since more would only make a spinning disk seek.
   positions = List.filled_by(drives.size, at => at)
   scans = cores.map(positions, at => scan.scan_drive(at, drives[at], folders[at]))
-  var found = List<Found>(), uncounted = List<Uncounted>(), marks: Marks = Map()
+  var uncounted = scans.flat_map(each => each.links.map(link => account_for(link, scans)))
+  var found = List<Found>(), marks: Marks = Map()
   for each in take scans {
     found.extend(each.found)
     uncounted.extend(each.uncounted)
@@ -26,6 +28,14 @@ pub fn take_survey(drives: [Drive], folders: [Path]) -> Survey {
   whole = shortened.keep_whole(files, marks, drives, folders, edit uncounted)
   uncounted.sort_by(each => (each.drive, each.path[..]))
   Survey { drives, records: records.match_by_contents(whole), uncounted }
+}
+
+// A link is never a copy. It's stray unless it ends at something that one of the scans went
+// through.
+fn account_for(link: Link, scans: [Scan]) -> Uncounted {
+  is_surveyed = link.end is some(end) and scans.any(each => each.went_through(end))
+  reason: Reason = if is_surveyed { :link(link.target) } else { :stray_link(link.target) }
+  Uncounted { drive: link.drive, path: link.path, reason }
 }
 
 // Drives that share a disk can have hard links to one file. Only the first of them has a copy.
@@ -62,8 +72,9 @@ pub fn Survey.at_risk(self) -> List<Record> {
   @records.filter(record => record.is_at_risk(@drives))
 }
 
-// What couldn't be read may be the only copy of something, so it rules out an all-clear. So does
-// finding nothing, which usually means that the folders are the wrong ones.
+// What couldn't be read may be the only copy of something, and a stray link may stand for something
+// that has none, so each rules out an all-clear. So does finding nothing, which usually means that
+// the folders are the wrong ones.
 pub fn Survey.is_safe(self) -> Bool {
   claim if result {
     every record in @records {
@@ -74,12 +85,26 @@ pub fn Survey.is_safe(self) -> Bool {
   }
 
   claim if result {
-    every each in @uncounted { each.reason is not :unreadable(_) }
+    every each in @uncounted { each.reason is not :unreadable(_) | :stray_link(_) }
   }
 
-  not @records.is_empty() and @at_risk().is_empty() and @unreadable_count() == 0
+  // Nothing else spoils it, such as a link to something that was surveyed.
+  claim if not result {
+    @records.is_empty()
+      or (any record in @records { record.is_at_risk(@drives) })
+      or any each in @uncounted { each.reason is :unreadable(_) | :stray_link(_) }
+  }
+
+  not @records.is_empty()
+    and @at_risk().is_empty()
+    and @unreadable_count() == 0
+    and @stray_link_count() == 0
 }
 
 pub fn Survey.unreadable_count(self) -> Int {
   @uncounted.count(each => each.reason is :unreadable(_))
+}
+
+pub fn Survey.stray_link_count(self) -> Int {
+  @uncounted.count(each => each.reason is :stray_link(_))
 }

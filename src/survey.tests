@@ -1,3 +1,4 @@
+import file_details
 import io
 import system { FakeDisk }
 import ./samples { drives_in }
@@ -44,4 +45,20 @@ test "a read that fails or ends early doesn't make a copy"
   found = take_survey(drives, ["drive-0", "drive-1"])
   expect found.uncounted[0] is Uncounted { drive: 0, path: "rex/a", reason: :unreadable(_) }
   expect found.records.size == 1 and found.at_risk().size == 1
+}
+
+test "whichever call of the disk fails, a stray link rules out an all-clear"
+    with Fs, Disk, FileInfo, FileControl = two_drives() {
+  disk = (io.stat("drive-0") else panic("it was made")).device
+  drives = drives_in(["truck", "tent"]).map(drive => Drive { ..drive, disk })
+  file_details.make_symlink("gone", "drive-1/rex/link")
+  failing = each(0..100)
+  Fs.failing_calls = [failing]
+  found = take_survey(drives, ["drive-0", "drive-1"]) catch _ { return }
+  expect not found.is_safe()
+
+  // The last run gets through with no failure, so every call has been tried.
+  if failing == 99 {
+    expect Fs.failing_calls.size == 1 and found.stray_link_count() == 1
+  }
 }

@@ -2,7 +2,8 @@
 import system
 
 pub type Reason =
-  | link(target: Text)
+  | link(target: Text)           // to a file or folder that was surveyed
+  | stray_link(target: Text)     // to anything else, or to nothing
   | hard_link(other_name: Text)  // to a file that's counted on an earlier drive
   | unreadable(system.FsError)
   | shortened(size: Size, whole_size: Size, whole_name: Text)

@@ -22,9 +22,19 @@ awk 'BEGIN {
 truncate -s 4294967300 red/MOR-1/scan.raw
 truncate -s 1000000 blue/MOR-1/scan.raw
 
+# A link to each of ten specimens' photographs, and to each one's backup. Four have none.
+mkdir blue/best red/backups
+for specimen in $(seq 1 10); do
+  (cd blue/best && ln -s ../../red/MOR-"$specimen"/*.jpg .)
+  for photo in red/MOR-"$specimen"/*.jpg; do echo "../../blue/${photo#red/}"; done |
+    xargs ln -s -t red/backups
+done
+
 code=0
 "$PROGRAM" --pretend-separate -d red truck -d blue tent > report || code=$?
 [ "$code" = 1 ]
 grep -q '^At risk: 10,001 of 20,001 records' report
+grep -q '^Unaccounted for: 400 links lead' report
+[ "$(grep -c ' only a link to ' report)" = 2000 ]
 grep -q 'shortened: 1,000,000 of the 4,294,967,300 bytes' report
 [ "$(grep -c ' shortened: ' report)" = 1001 ]

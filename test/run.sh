@@ -36,6 +36,40 @@ expect_text out 'not a regular file'
 cp red/rex/skull.jpg blue/rex/IMG_1.jpg
 expect_exit 0 survey
 
+# The limits in package.stet let a link cross to another drive, even by way of a folder outside.
+mkdir laptop
+ln -s red alias
+ln -s ../alias/rex laptop/rex
+odd_name=$(printf 'bad\377\\..')
+cp red/rex/skull.jpg "red/$odd_name"
+ln -s "../red/$odd_name" "blue/$odd_name"
+ln -s "$PWD/red/rex/skull.jpg" blue/best.jpg
+ln -s best.jpg blue/again.jpg
+ln -s ../red blue/all
+ln -s ../laptop/rex/skull.jpg blue/round.jpg
+expect_exit 0 survey
+[ ! -s err ]
+expect_exit 0 "$PROGRAM" --pretend-separate -d alias truck -d blue/ tent
+
+# These are stray, though two end at other names for the file that was surveyed.
+mkdir red/.Trash-1000
+ln red/rex/skull.jpg red/.Trash-1000/skull.jpg
+ln red/rex/skull.jpg laptop/skull.jpg
+ln -s ../red/.Trash-1000/skull.jpg blue/trash.jpg
+ln -s ../laptop/skull.jpg blue/laptop.jpg
+ln -s ../red/gone/../rex/skull.jpg blue/gone.jpg
+ln -s ../red/rex/skull.jpg/ blue/slash.jpg
+ln -s self blue/self
+ln -s rex/pipe blue/pipe
+expect_exit 1 survey
+expect_text out 'At risk: 0 of 1 record'
+expect_text out 'Unaccounted for: 6 links lead to nothing that was surveyed.'
+expect_text out 'only a link to ../laptop/skull.jpg, which leads to nothing that was surveyed'
+expect_exit 1 survey --script
+expect_text out '# Unaccounted for: 6 links'
+expect_exit 1 survey --drive laptop jeep
+expect_text out 'Unaccounted for: 5 links'
+
 expect_exit 2 "$PROGRAM" --drive red truck --drive blue tent
 expect_text err 'are on one disk'
 
