@@ -56,6 +56,15 @@ fn plan_copies(found: Survey, options: Options) -> Plan {
 data Outcome { output: List<u8>, is_safe: Bool }
 
 fn run(options: Options) -> Outcome {
+  // The verdict and the report's first line come from the same survey.
+  claim survey_drives.calls.size <= 1
+  claim if succeeds {
+    any survey_drives(_) returned found {
+      result.is_safe == found.is_safe()
+        and (options.script or report.opens_with_verdict(result.output, found))
+    }
+  }
+
   real_paths = options.drives.map(((folder, _)) => io.real_path(folder.path()))
   found = survey_drives(options)
   proposed = plan_copies(found, options)
@@ -71,6 +80,22 @@ fn run(options: Options) -> Outcome {
 
 fn main() -> u8 {
   claim never uses files except [files.read]
+  claim never uses Stdout except [io.write_stdout, cli.read, cli.report]
+
+  // The outcome of one run is what's printed, and what decides the exit code.
+  claim run.calls.size <= 1 and io.write_stdout.calls.size <= 1
+  claim before io.write_stdout(output) {
+    any run(_) returned outcome { output == outcome.output }
+  }
+
+  claim every run(_) returned outcome {
+    result == if io.write_stdout failed _ { 3 } else if outcome.is_safe { 0 } else { 1 }
+  }
+
+  claim not run returned _ or io.write_stdout called
+
+  // With no outcome it's 2, unless the command line was refused or asked for help.
+  claim run returned _ or result == 2 or cli.read failed _
 
   options = cli.read<Options>("real-copies") catch e { return cli.report(e) }
   outcome = run(options) catch e { return io.report(2, "real-copies: {e}") }

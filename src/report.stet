@@ -9,7 +9,18 @@ import ./survey { Survey }
 import ./uncounted { Reason }
 import ./wording { section, size_text, under }
 
+// The first line says "Safe" exactly when the survey is, and otherwise counts the records at risk.
+pub spec fn opens_with_verdict(report: [u8], survey: Survey) -> Bool {
+  report.starts_with("Safe: ") == survey.is_safe()
+    and report.starts_with("No records were found.\n") == survey.records.is_empty()
+    and (survey.is_safe()
+      or survey.records.is_empty()
+      or report.starts_with("At risk: " + decimal_with_commas(survey.at_risk().size) + " of "))
+}
+
 pub fn describe(survey: Survey, specimens: [Specimen], plan: Plan, lists_all: Bool) -> Text {
+  claim opens_with_verdict(result, survey)
+
   sections: List<Text> = [
     verdict(survey) + plan_summary(plan),
     drives_section(survey, plan),
@@ -25,6 +36,8 @@ pub fn describe(survey: Survey, specimens: [Specimen], plan: Plan, lists_all: Bo
 }
 
 fn verdict(survey: Survey) -> Text {
+  claim opens_with_verdict(result, survey)
+
   at_risk = survey.at_risk().size
   total = survey.records.size.with_noun("record")
   var text = if survey.records.is_empty() {

@@ -69,6 +69,16 @@ pub fn Survey.at_risk(self) -> List<Record> {
     }
   }
 
+  // There are no false alarms: each is one of the records, and some single loss would take it.
+  claim every record in result {
+    @records.has(record) and any lost in @drives {
+      every file in record.files { records.is_in(file, lost.place, @drives) }
+    }
+  }
+
+  // None is listed an extra time.
+  claim every record in result { result.count_of(record) == @records.count_of(record) }
+
   @records.filter(record => record.is_at_risk(@drives))
 }
 
