@@ -1,5 +1,7 @@
 // Keeps account of the proposed copies, and accepts one only if it fits. Whatever chooses them
 // can't overfill a drive, since it has to come through here.
+part proofs/ledger
+
 import ./drives { Drive }
 import ./records { File }
 
@@ -161,6 +163,17 @@ pub fn Ledger.accept(edit self, proposal: Proposal) -> Bool {
   claim result == ((old self).room_after(proposal) is not none)
   claim @proposals == if result { old @proposals + [proposal] } else { old @proposals }
   claim @targets == old @targets
+
+  // What didn't fit before still doesn't.
+  claim every other: Proposal {
+    if can_take(@proposals, @targets, other) { can_take(old @proposals, @targets, other) }
+  }
+
+  prove every other: Proposal {
+    if can_take(@proposals + [proposal], @targets, other) { can_take(@proposals, @targets, other) }
+  } by {
+    room_only_shrinks(@proposals, @targets, proposal, other)
+  }
 
   usage = @usage_after(proposal) else return false
   folders = @missing_folders(proposal)
