@@ -1,6 +1,6 @@
 // Says where the proposed copies go. Those from one drive to another keep their paths, below a new
 // folder, so they can't replace a file, or pass through a link to some other drive.
-import ./ledger { Ledger }
+import ./ledger { Ledger, Proposal }
 import ./records { File }
 
 const folder_prefix = "real-copies-"
@@ -8,24 +8,94 @@ const folder_prefix = "real-copies-"
 // `folder` is to be made at the top of the drive `to`.
 pub data Batch { from: Size, to: Size, folder: Text, files: List<File> }
 
+// How many times the batches copy this file from its own drive to the proposal's.
+pub spec fn times_sent(batches: [Batch], proposal: Proposal) -> Int {
+  batches.sum(batch => {
+    if batch.to == proposal.to { batch.files.count_of(proposal.file) } else { 0 }
+  })
+}
+
+// Each proposal is sent once, to the drive that was charged for it, and nothing else is.
+pub spec fn carry_out(batches: [Batch], ledger: Ledger) -> Bool {
+  (every proposal: Proposal {
+    times_sent(batches, proposal) == ledger.proposals.count_of(proposal)
+  })
+    and every batch in batches {
+      not batch.files.is_empty() and every file in batch.files { file.drive == batch.from }
+    }
+}
+
+// The ledger charged for one new folder for each pair of drives. No two have the same name on one
+// drive, and none has a name that was there already, in capitals or not.
+pub spec fn have_new_folders(batches: [Batch], ledger: Ledger) -> Bool {
+  every i, batch in batches {
+    ledger.targets.get(batch.to) is some(target)
+      and (every name in target.names { name.lower_ascii() != batch.folder })
+      and every other in batches[..i] {
+        other.to != batch.to or (other.from != batch.from and other.folder != batch.folder)
+      }
+  }
+}
+
 pub fn batches_of(ledger: Ledger) -> List<Batch> {
+  claim carry_out(result, ledger)
+  claim have_new_folders(result, ledger)
+
   var batches = List<Batch>()
   for to, target in ledger.targets {
+    invariant every batch in batches { batch.to < to }
+    invariant have_new_folders(batches, ledger)
+    invariant every batch in batches {
+      not batch.files.is_empty() and every file in batch.files { file.drive == batch.from }
+    }
+
+    invariant every proposal: Proposal {
+      times_sent(batches, proposal)
+        == if proposal.to < to { ledger.proposals.count_of(proposal) } else { 0 }
+    }
+
     // Many portable drives ignore case.
     var taken = Set.of(target.names.map(name => name.lower_ascii()))
     for from in 0..ledger.targets.size {
-      files = ledger.proposals
-        .filter(proposal => proposal.to == to and proposal.file.drive == from)
-        .map(proposal => proposal.file)
+      invariant every batch in batches {
+        batch.to < to or (batch.to == to and batch.from < from and taken.has(batch.folder))
+      }
 
+      invariant every name in target.names { taken.has(name.lower_ascii()) }
+      invariant have_new_folders(batches, ledger)
+      invariant every batch in batches {
+        not batch.files.is_empty() and every file in batch.files { file.drive == batch.from }
+      }
+
+      invariant every proposal: Proposal {
+        is_done = proposal.to < to or (proposal.to == to and proposal.file.drive < from)
+        times_sent(batches, proposal)
+          == if is_done { ledger.proposals.count_of(proposal) } else { 0 }
+      }
+
+      files = files_sent(ledger.proposals, from, to)
       if files.is_empty() { continue }
       folder = unused_folder(taken)
       taken.add(folder)
-      batches.push(Batch { from, to, folder, files: files.sorted_by(file => file.path[..]) })
+      batches.push(Batch { from, to, folder, files })
     }
   }
 
   batches
+}
+
+fn files_sent(proposals: [Proposal], from: Size, to: Size) -> List<File> {
+  claim every file in result { file.drive == from }
+  claim every proposal: Proposal {
+    if proposal.to == to and proposal.file.drive == from {
+      result.count_of(proposal.file) == proposals.count_of(proposal)
+    }
+  }
+
+  proposals
+    .filter(proposal => proposal.to == to and proposal.file.drive == from)
+    .map(proposal => proposal.file)
+    .sorted_by(file => file.path[..])
 }
 
 fn unused_folder(taken: Set<Text>) -> Text {
