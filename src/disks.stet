@@ -14,6 +14,8 @@ pub fn examine(folder: Path, name: Str, place: Str) -> Drive {
 
 // A drive that can't be measured gets no copies, but doesn't spoil the survey of what's on it.
 pub fn measure(drive: Drive, folder: Path) -> Target {
+  claim result.drive == drive
+
   {
     Target { drive, room: room_in(drive, folder), names: io.list_names(folder) }
   } catch _ {

@@ -2,9 +2,10 @@
 import cli
 import io
 import unicode
-import ./batches { batches_of }
+import ./batches { batches_of, carry_out, have_new_folders }
 import ./disks
 import ./plan { Plan }
+import ./records
 import ./report
 import ./script { write_script }
 import ./specimens { sort_by_specimen }
@@ -46,11 +47,55 @@ fn survey_drives(options: Options) -> Survey {
 
 // Free space is measured after the survey, which may have taken hours.
 fn plan_copies(found: Survey, options: Options) -> Plan {
+  claim plan.is_plan_for(result, found.at_risk(), result.ledger.targets)
+  claim plan.is_only_for(result, found.at_risk())
+  claim every record in result.no_room { plan.has_no_room(record, result.ledger) }
+
+  // The ledger numbers the drives as the survey does, and each was measured at its own folder.
+  claim result.ledger.targets.map(target => target.drive) == found.drives
+  claim every at, target in result.ledger.targets {
+    any disks.measure(_, folder) returned measured {
+      measured == target and folder == options.drives[at].0.path()
+    }
+  }
+
+  // A copy goes to a place that has no file of its record.
+  claim every proposal in result.ledger.proposals {
+    any record in found.records {
+      record.files.has(proposal.file) and every file in record.files {
+        not records.is_in(file, found.drives[proposal.to].place, found.drives)
+      }
+    }
+  }
+
   targets = List.filled_by(found.drives.size, at => {
     disks.measure(found.drives[at], options.drives[at].0.path())
   })
 
   plan.propose(found.at_risk(), targets)
+}
+
+fn real_paths_of(options: Options) -> List<Text> {
+  claim if succeeds {
+    result.size == options.drives.size and every at, real_path in result {
+      any io.real_path(path) returned real {
+        path == options.drives[at].0.path() and real == real_path
+      }
+    }
+  }
+
+  var paths = List<Text>()
+  for done, (folder, _) in options.drives {
+    invariant paths.size == done and every at, real_path in paths {
+      any io.real_path(path) returned real {
+        path == options.drives[at].0.path() and real == real_path
+      }
+    }
+
+    paths.push(io.real_path(folder.path()))
+  }
+
+  paths
 }
 
 data Outcome { output: List<u8>, is_safe: Bool }
@@ -61,11 +106,39 @@ fn run(options: Options) -> Outcome {
   claim if succeeds {
     any survey_drives(_) returned found {
       result.is_safe == found.is_safe()
-        and (options.script or report.opens_with_verdict(result.output, found))
+        and if options.script {
+          result.output.starts_with("#!/bin/sh\n# Safe: ") == found.is_safe()
+        } else {
+          report.opens_with_verdict(result.output, found)
+        }
     }
   }
 
-  real_paths = options.drives.map(((folder, _)) => io.real_path(folder.path()))
+  // One plan is made for that survey, and it's the one in the report and in the script.
+  claim plan_copies.calls.size <= 1 and report.describe.calls.size <= 1
+  claim before report.describe(described, _, proposed, _) {
+    survey_drives returned described and plan_copies(described, options) returned proposed
+  }
+
+  claim before write_script(text, batches, drives, real_paths) {
+    report.describe returned text
+      and (any plan_copies(found, _) returned proposed {
+        carry_out(batches, proposed.ledger)
+          and have_new_folders(batches, proposed.ledger)
+          and drives == found.drives
+      })
+      and real_paths_of(options) returned real_paths
+  }
+
+  claim if succeeds {
+    if options.script {
+      any write_script(_, _, _, _) returned script { result.output == script }
+    } else {
+      any report.describe(_, _, _, _) returned text { result.output == text.bytes }
+    }
+  }
+
+  real_paths = real_paths_of(options)
   found = survey_drives(options)
   proposed = plan_copies(found, options)
   text = report.describe(found, sort_by_specimen(found, options.specimens), proposed, options.all)

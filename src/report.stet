@@ -1,6 +1,6 @@
 // Words the survey for the expedition's leader.
-import ./batches { batches_of }
-import ./drives { places_of }
+import ./batches { Batch, batches_of }
+import ./drives { Drive, places_of }
 import ./ledger { Room }
 import ./plan { Plan }
 import ./records { Record }
@@ -20,6 +20,9 @@ pub spec fn opens_with_verdict(report: [u8], survey: Survey) -> Bool {
 
 pub fn describe(survey: Survey, specimens: [Specimen], plan: Plan, lists_all: Bool) -> Text {
   claim opens_with_verdict(result, survey)
+  claim result.contains(
+    under("Proposed copies", batch_tables(batches_of(plan.ledger), survey.drives))
+  )
 
   sections: List<Text> = [
     verdict(survey) + plan_summary(plan),
@@ -28,7 +31,7 @@ pub fn describe(survey: Survey, specimens: [Specimen], plan: Plan, lists_all: Bo
     specimens_section(survey, specimens),
     records_section(survey, specimens, lists_all),
     uncounted_section(survey),
-    proposals_section(survey, plan),
+    under("Proposed copies", batch_tables(batches_of(plan.ledger), survey.drives)),
     no_room_section(survey, plan),
   ]
 
@@ -200,16 +203,31 @@ fn explain(reason: Reason) -> Text {
   }
 }
 
-fn proposals_section(survey: Survey, plan: Plan) -> Text {
+// A batch's table names its two drives and its folder, and has one row for each of its files.
+spec fn batch_table(batch: Batch, drives: [Drive]) -> [u8] {
+  from = drives.get(batch.from) else return []
+  to = drives.get(batch.to) else return []
+  section(
+    "from {from.folder} ({from.place}) into {to.path_of(batch.folder)} ({to.place})",
+    batch.files.map(file => sized_row(file.path, file.contents.size)),
+    [:left, :right],
+  )
+}
+
+fn batch_tables(batches: [Batch], drives: [Drive]) -> Text {
+  claim result.bytes == batches.flat_map(batch => batch_table(batch, drives))
+
   var text = ""
-  for batch in batches_of(plan.ledger) {
-    (from, to) = (survey.drives[batch.from], survey.drives[batch.to])
+  for done, batch in batches {
+    invariant text.bytes == batches[..done].flat_map(each => batch_table(each, drives))
+
+    (from, to) = (drives[batch.from], drives[batch.to])
     title = "from {from.folder} ({from.place}) into {to.path_of(batch.folder)} ({to.place})"
     rows = batch.files.map(file => sized_row(file.path, file.contents.size))
     text.add(section(title, rows, [:left, :right]))
   }
 
-  under("Proposed copies", text)
+  text
 }
 
 fn no_room_section(survey: Survey, plan: Plan) -> Text {

@@ -14,17 +14,94 @@ pub fn write_script(
   drives: [Drive],
   real_paths: [Text],
 ) -> List<u8> {
-  var comments = "#!/bin/sh\n", commands = ""
-  for line in report.lines() {
+  claim result == script_of(comments_for(report), commands_for(batches, drives, real_paths))
+
+  claim agrees_on_safety(result, report)
+
+  commands = system.raw_name_bytes(commands_for(batches, drives, real_paths))
+  concat([comments_for(report), "\n", helpers, commands, "\nexit \"$status\"\n"])
+}
+
+// The script says "Safe" at its top exactly when the report does. `lines` would drop a byte order
+// mark, which no report has.
+spec fn agrees_on_safety(script: [u8], report: [u8]) -> Bool {
+  report.size == 0
+    or report[0] >= 128
+    or script.starts_with("#!/bin/sh\n# Safe: ") == report.starts_with("Safe: ")
+}
+
+spec fn script_of(comments: Str, commands: Str) -> [u8] {
+  comments.bytes + "\n" + helpers + system.raw_name_bytes(commands) + "\nexit \"$status\"\n"
+}
+
+spec fn commented(line: [u8]) -> [u8] {
+  if line.size == 0 { "#\n" } else { "# " + line + "\n" }
+}
+
+fn comments_for(report: Str) -> Text {
+  claim result.bytes == "#!/bin/sh\n" + report.lines().flat_map(line => commented(line))
+  claim agrees_on_safety(result, report), result.ends_with("\n")
+
+  // No line of the report can be run, whatever the names in it are.
+  claim every at in 1..result.size { result[at - 1] != '\n' or result[at] == '#' }
+
+  var comments = "#!/bin/sh\n"
+  lines = report.lines()
+  prove if report.size > 0 and report[0] < 128 {
+    lines.size > 0 and lines[0].bytes == report.bytes.line_list()[0]
+  }
+
+  prove if report.size > 0 and report[0] < 128 {
+    lines[0].starts_with("Safe: ") == report.starts_with("Safe: ")
+  }
+
+  for done, line in lines {
+    invariant comments.bytes == "#!/bin/sh\n" + lines[..done].flat_map(each => commented(each))
+    invariant comments.ends_with("\n")
+    invariant if done == 0 {
+      comments == "#!/bin/sh\n"
+    } else {
+      comments.starts_with("#!/bin/sh\n# Safe: ") == lines[0].starts_with("Safe: ")
+    }
+
+    invariant every at in 1..comments.size { comments[at - 1] != '\n' or comments[at] == '#' }
+
     comments.add(if line.is_empty() { "#\n" } else { "# {line}\n" })
   }
 
-  for batch in batches {
+  comments
+}
+
+// A batch begins on its own drive's disk, and has one `copy` for each of its files.
+spec fn batch_commands(batch: Batch, drives: [Drive], real_paths: [Text]) -> [u8] {
+  from = real_paths.get(batch.from) else return []
+  to = real_paths.get(batch.to) else return []
+  drive = drives.get(batch.to) else return []
+  "\nbegin {quote(from)} {quote(to)} {drive.disk} {batch.folder}\n".bytes
+    + batch.files.flat_map(file => "copy {quote(file.path)}\n".bytes)
+    + "finish\n"
+}
+
+fn commands_for(batches: [Batch], drives: [Drive], real_paths: [Text]) -> Text {
+  claim result.bytes == batches.flat_map(batch => batch_commands(batch, drives, real_paths))
+
+  var commands = ""
+  for done, batch in batches {
+    invariant commands.bytes
+      == batches[..done].flat_map(each => batch_commands(each, drives, real_paths))
+
     (from, to) = (quote(real_paths[batch.from]), quote(real_paths[batch.to]))
     commands.add("\nbegin {from} {to} {drives[batch.to].disk} {batch.folder}\n")
-    for file in batch.files { commands.add("copy {quote(file.path)}\n") }
+    spec begun = commands.bytes
+    for at, file in batch.files {
+      invariant commands.bytes
+        == begun + batch.files[..at].flat_map(each => "copy {quote(each.path)}\n".bytes)
+
+      commands.add("copy {quote(file.path)}\n")
+    }
+
     commands.add("finish\n")
   }
 
-  concat([comments, "\n", helpers, system.raw_name_bytes(commands), "\nexit \"$status\"\n"])
+  commands
 }
