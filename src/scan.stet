@@ -16,14 +16,28 @@ pub type Identity = (Int, Int)
 // `identity` is none if the file has only one name.
 pub data Found { file: File, identity: Identity? }
 
+// What a finished walk found.
 pub type Scan {
+  pub readonly real_top: Text,      // the real path of the drive's folder
+  pub readonly folders: Set<Text>,  // those that were listed
+  pub readonly found: List<Found>,
+  pub readonly links: List<Link>,
+  pub readonly uncounted: List<Uncounted>,
+  pub readonly marks: Marks,
+}
+  // `went_through` searches by halves.
+  claim every later in 0..@found.size {
+    every earlier in 0..later { @found[earlier].file.path <= @found[later].file.path }
+  }
+
+type Walk {
   drive: Size,
   disk: Int,
-  real_top: Text,                        // the real path of the drive's folder
-  pub readonly found: List<Found> = [],  // sorted by path, once the scan is done
-  pub readonly links: List<Link> = [],
-  pub readonly uncounted: List<Uncounted> = [],
-  pub readonly marks: Marks = Map(),
+  real_top: Text,
+  found: List<Found> = [],
+  links: List<Link> = [],
+  uncounted: List<Uncounted> = [],
+  marks: Marks = Map(),
   folders_to_visit: List<Text> = [],
   folders_visited: Set<Text> = Set(),
   already_read: Map<Identity, Contents> = Map(),
@@ -32,26 +46,37 @@ pub type Scan {
 // Fails only if the drive's own folder can't be listed. Trouble below it is kept in the result.
 pub fn scan_drive(at: Size, drive: Drive, folder: Path) -> Scan {
   top = io.Folder.open_to_read(folder)
-  var scan = Scan { drive: at, disk: drive.disk, real_top: io.real_path(folder) }
-  scan.visit_folder(top, "")
-  while scan.folders_to_visit.pop() is some(path) {
-    scan.visit_folder(top, path) catch e { scan.leave_out("{path}/", :unreadable(e.reason)) }
+  var walk = Walk { drive: at, disk: drive.disk, real_top: io.real_path(folder) }
+  walk.visit_folder(top, "")
+  while walk.folders_to_visit.pop() is some(path) {
+    walk.visit_folder(top, path) catch e { walk.leave_out("{path}/", :unreadable(e.reason)) }
   }
 
-  scan.found.sort_by(each => each.file.path[..])
-  scan
+  walk.found.sort_by(each => each.file.path[..])
+  Walk { real_top, folders_visited, found, links, uncounted, marks, .. } = take walk
+  Scan { real_top, folders: folders_visited, found, links, uncounted, marks }
 }
 
 // Whether this is the real path of a folder that was listed, or of a file that was read.
+pub spec fn Scan.has_surveyed(self, real_path: [u8]) -> Bool {
+  top = @real_top.bytes
+  prefix = if top.ends_with("/") { top } else { top + "/" }
+  real_path == top
+    or (any folder in @folders { real_path == prefix + folder.bytes })
+    or any each in @found { real_path == prefix + each.file.path.bytes }
+}
+
 pub fn Scan.went_through(self, real_path: Str) -> Bool {
+  claim result == @has_surveyed(real_path)
+
   if real_path == @real_top { return true }
   path = real_path.strip_prefix("{@real_top.trim_suffix("/")}/") else return false
   at = @found.partition_point(each => each.file.path < path)
-  @folders_visited.has(path) or (@found.get(at) is some(next) and next.file.path == path)
+  @folders.has(path) or (@found.get(at) is some(next) and next.file.path == path)
 }
 
 // Each name is looked up by itself, since `list` drops those that a damaged disk calls missing.
-fn Scan.visit_folder(edit self, top: io.Folder, folder: Str) {
+fn Walk.visit_folder(edit self, top: io.Folder, folder: Str) {
   for name in top.list_names(folder) {
     path = if folder.is_empty() { name } else { "{folder}/{name}" }
     @visit(top, path) catch e { @leave_out(path, :unreadable(e.reason)) }
@@ -60,7 +85,7 @@ fn Scan.visit_folder(edit self, top: io.Folder, folder: Str) {
   @folders_visited.add(folder)
 }
 
-fn Scan.visit(edit self, top: io.Folder, path: Str) {
+fn Walk.visit(edit self, top: io.Folder, path: Str) {
   metadata = file_details.metadata_in(top, path) else fail top.error(path, :missing)
   match metadata.kind {
     :folder if metadata.device != @disk => @leave_out("{path}/", :other_disk)
@@ -74,7 +99,7 @@ fn Scan.visit(edit self, top: io.Folder, path: Str) {
 }
 
 // A file with several names is read once.
-fn Scan.visit_file(edit self, top: io.Folder, path: Str, metadata: Metadata) {
+fn Walk.visit_file(edit self, top: io.Folder, path: Str, metadata: Metadata) {
   identity: Identity? = if metadata.links > 1 { (metadata.device, metadata.inode) } else { none }
   contents = if identity is some(key) and @already_read.get(key) is some(known) {
     known
@@ -96,6 +121,6 @@ fn is_housekeeping(path: Str) -> Bool {
     or path is ".Spotlight-V100" | ".fseventsd" | "System Volume Information"
 }
 
-fn Scan.leave_out(edit self, path: Str, reason: Reason) {
+fn Walk.leave_out(edit self, path: Str, reason: Reason) {
   @uncounted.push(Uncounted { drive: @drive, path, reason })
 }

@@ -30,9 +30,18 @@ pub fn take_survey(drives: [Drive], folders: [Path]) -> Survey {
   Survey { drives, records: records.match_by_contents(whole), uncounted }
 }
 
+spec fn stands_for(listed: Uncounted, link: Link, scans: [Scan]) -> Bool {
+  is_surveyed = link.end is some(end) and any each in scans { each.has_surveyed(end) }
+  listed.drive == link.drive
+    and listed.path == link.path
+    and listed.reason == if is_surveyed { :link(link.target) } else { :stray_link(link.target) }
+}
+
 // A link is never a copy. It's stray unless it ends at something that one of the scans went
 // through.
 fn account_for(link: Link, scans: [Scan]) -> Uncounted {
+  claim stands_for(result, link, scans)
+
   is_surveyed = link.end is some(end) and scans.any(each => each.went_through(end))
   reason: Reason = if is_surveyed { :link(link.target) } else { :stray_link(link.target) }
   Uncounted { drive: link.drive, path: link.path, reason }
