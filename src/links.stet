@@ -9,6 +9,8 @@ pub data Link { drive: Size, path: Text, target: Text, end: Text? }
 
 // `real_top` is the real path of the folder `top`.
 pub fn examine(drive: Size, top: io.Folder, real_top: Str, path: Str) -> Link {
+  claim if succeeds { result.drive == drive and result.path == path }
+
   target = system.decode_file_name(file_details.link_target_in(top, path))
   Link { drive, path, target, end: follow("{real_top}/{path}") }
 }

@@ -43,12 +43,28 @@ type Walk {
   already_read: Map<Identity, Contents> = Map(),
 }
 
+// Each link that the system has shown is kept, or else is listed as unreadable.
+spec fn keeps_links(links: [Link], uncounted: [Uncounted]) -> Bool {
+  every file_details.metadata_in(_, path) returned answer {
+    if answer is some(metadata) and metadata.kind == :link {
+      (any link in links { link.path == path })
+        or any each in uncounted { each.path == path and each.reason is :unreadable(_) }
+    }
+  }
+}
+
 // Fails only if the drive's own folder can't be listed. Trouble below it is kept in the result.
 pub fn scan_drive(at: Size, drive: Drive, folder: Path) -> Scan {
+  claim if succeeds { result.folders.has("") }
+  claim if succeeds { keeps_links(result.links, result.uncounted) }
+
   top = io.Folder.open_to_read(folder)
   var walk = Walk { drive: at, disk: drive.disk, real_top: io.real_path(folder) }
   walk.visit_folder(top, "")
   while walk.folders_to_visit.pop() is some(path) {
+    invariant walk.folders_visited.has("")
+    invariant keeps_links(walk.links, walk.uncounted)
+
     walk.visit_folder(top, path) catch e { walk.leave_out("{path}/", :unreadable(e.reason)) }
   }
 
@@ -75,9 +91,24 @@ pub fn Scan.went_through(self, real_path: Str) -> Bool {
   @folders.has(path) or (@found.get(at) is some(next) and next.file.path == path)
 }
 
+spec fn Walk.extends(self, earlier: Walk) -> Bool {
+  earlier.links.is_prefix_of(@links)
+    and earlier.found.is_prefix_of(@found)
+    and earlier.uncounted.is_prefix_of(@uncounted)
+    and earlier.folders_to_visit.is_prefix_of(@folders_to_visit)
+    and every folder in earlier.folders_visited { @folders_visited.has(folder) }
+}
+
 // Each name is looked up by itself, since `list` drops those that a damaged disk calls missing.
 fn Walk.visit_folder(edit self, top: io.Folder, folder: Str) {
+  claim keeps_links(@links, @uncounted)
+  claim @extends(old self)
+  claim if succeeds { @folders_visited.has(folder) }
+
   for name in top.list_names(folder) {
+    invariant keeps_links(@links, @uncounted)
+    invariant @extends(old self)
+
     path = if folder.is_empty() { name } else { "{folder}/{name}" }
     @visit(top, path) catch e { @leave_out(path, :unreadable(e.reason)) }
   }

@@ -18,6 +18,8 @@ pub fn keep_whole(
   folders: [Path],
   edit uncounted: List<Uncounted>,
 ) -> List<File> {
+  claim (old uncounted).is_prefix_of(uncounted)
+
   sizes = sizes_by_last_mark(marks)
   var whole = List<File>(), shortened = Map<Contents, Reason>()
 

@@ -12,13 +12,57 @@ pub data Survey { drives: List<Drive>, records: List<Record>, uncounted: List<Un
 // `folders` has the folder of each of `drives`.
 pub fn take_survey(drives: [Drive], folders: [Path]) -> Survey {
   require folders.size == drives.size
+  claim if succeeds { result.drives == drives }
+  claim if succeeds {
+    any put_together(_, _, _) returned survey { survey == result }
+  }
+
+  // It's made from a scan of each drive.
+  claim before put_together(scans, of_drives, in_folders) {
+    of_drives == drives
+      and in_folders == folders
+      and scans.size == drives.size
+      and every at, each in scans {
+        any scan.scan_drive(number, drive, folder) returned scanned {
+          number == at
+            and drive == drives[at]
+            and folder == folders[at]
+            and identical(scanned, each)
+        }
+      }
+  }
 
   // Each drive has one reader, since more would only make a spinning disk seek.
   positions = List.filled_by(drives.size, at => at)
   scans = cores.map(positions, at => scan.scan_drive(at, drives[at], folders[at]))
+  put_together(scans, drives, folders)
+}
+
+fn put_together(take scans: List<Scan>, drives: [Drive], folders: [Path]) -> Survey {
+  claim result.drives == drives
+
+  // Every link that a scan met is listed, and so is all that it left out.
+  claim lists_links(result.uncounted, old scans)
+
+  claim every each in old scans {
+    every listed in each.uncounted { result.uncounted.has(listed) }
+  }
+
   var uncounted = scans.flat_map(each => each.links.map(link => account_for(link, scans)))
+  prove every each in scans {
+    every link in each.links { uncounted.has(account_for(link, scans)) }
+  }
+
+  prove lists_links(uncounted, scans)
+  spec all_scans = scans
+  spec links = uncounted
   var found = List<Found>(), marks: Marks = Map()
-  for each in take scans {
+  for done, each in take scans {
+    invariant links.is_prefix_of(uncounted)
+    invariant every scanned in all_scans[..done] {
+      every listed in scanned.uncounted { uncounted.has(listed) }
+    }
+
     found.extend(each.found)
     uncounted.extend(each.uncounted)
     for contents, own in each.marks { marks[contents] = own }
@@ -27,7 +71,16 @@ pub fn take_survey(drives: [Drive], folders: [Path]) -> Survey {
   files = without_shared_links(found, drives, edit uncounted)
   whole = shortened.keep_whole(files, marks, drives, folders, edit uncounted)
   uncounted.sort_by(each => (each.drive, each.path[..]))
+  prove every listed in links { uncounted.has(listed) }
   Survey { drives, records: records.match_by_contents(whole), uncounted }
+}
+
+spec fn lists_links(uncounted: [Uncounted], scans: [Scan]) -> Bool {
+  every each in scans {
+    every link in each.links {
+      any listed in uncounted { stands_for(listed, link, scans) }
+    }
+  }
 }
 
 spec fn stands_for(listed: Uncounted, link: Link, scans: [Scan]) -> Bool {
@@ -53,6 +106,8 @@ fn without_shared_links(
   drives: [Drive],
   edit uncounted: List<Uncounted>,
 ) -> List<File> {
+  claim (old uncounted).is_prefix_of(uncounted)
+
   var files = List<File>(), first_names = Map<Identity, File>()
   for Found { file, identity } in found {
     if identity is some(key) {
