@@ -1,11 +1,13 @@
 // Walks one drive and reads every file on it. It reads through no link, and stays on the drive's
 // disk.
+part proofs/scan
+
 import file_details
 import io
 import unix { Metadata }
 import ./drives { Drive }
 import ./links { Link }
-import ./reading
+import ./reading { Reading }
 import ./records { Contents, File }
 import ./shortened { Marks }
 import ./uncounted { Reason, Uncounted }
@@ -43,6 +45,48 @@ type Walk {
   already_read: Map<Identity, Contents> = Map(),
 }
 
+spec fn path_in(folder: [u8], name: [u8]) -> [u8] {
+  if folder.size == 0 { name } else { folder + "/" + name }
+}
+
+spec fn were_listed(folders: Set<Text>) -> Bool {
+  every folder in folders { io.Folder.list_names(path: folder) returned _ }
+}
+
+spec fn is_kept(path: [u8], found: [Found], links: [Link], uncounted: [Uncounted]) -> Bool {
+  (any each in found { each.file.path.bytes == path })
+    or (any link in links { link.path.bytes == path })
+    or any each in uncounted { each.path.bytes == path or each.path.bytes == path + "/" }
+}
+
+// The system's answer is about the name itself, so a link isn't a regular file.
+spec fn is_regular(found: Found, drive: Int, disk: Int) -> Bool {
+  found.file.drive == drive and any file_details.metadata_in(_, path) returned answer {
+    path == found.file.path
+      and answer is some(metadata)
+      and metadata.kind == :file
+      and metadata.device == disk
+      and if metadata.links > 1 {
+        found.identity == (disk, metadata.inode)
+      } else {
+        found.identity is none
+      }
+  }
+}
+
+spec fn was_read(found: Found) -> Bool {
+  any read_file(_, path) returned whole {
+    path == found.file.path and whole.contents == found.file.contents
+  }
+}
+
+// A hard link has the contents that were read by another of its names.
+spec fn is_name_for(found: Found, other: Found) -> Bool {
+  found.identity is not none
+    and found.identity == other.identity
+    and found.file.contents == other.file.contents
+}
+
 // Each link that the system has shown is kept, or else is listed as unreadable.
 spec fn keeps_links(links: [Link], uncounted: [Uncounted]) -> Bool {
   every file_details.metadata_in(_, path) returned answer {
@@ -55,14 +99,38 @@ spec fn keeps_links(links: [Link], uncounted: [Uncounted]) -> Bool {
 
 // Fails only if the drive's own folder can't be listed. Trouble below it is kept in the result.
 pub fn scan_drive(at: Size, drive: Drive, folder: Path) -> Scan {
-  claim if succeeds { result.folders.has("") }
+  // It misses nothing. It starts at the top, and deals with each name in each folder that it lists.
+  claim if succeeds { result.folders.has("") and were_listed(result.folders) }
+  claim if succeeds {
+    every io.Folder.list_names(_, listed) returned names {
+      every name in names {
+        is_kept(path_in(listed, name), result.found, result.links, result.uncounted)
+          or any other in result.folders { other.bytes == path_in(listed, name) }
+      }
+    }
+  }
+
+  // Only regular files on the drive's own disk are found, and only those that were read.
+  claim if succeeds {
+    every each in result.found {
+      is_regular(each, at, drive.disk)
+        and (was_read(each)
+          or any other in result.found { is_name_for(each, other) and was_read(other) })
+    }
+  }
+
   claim if succeeds { keeps_links(result.links, result.uncounted) }
 
   top = io.Folder.open_to_read(folder)
   var walk = Walk { drive: at, disk: drive.disk, real_top: io.real_path(folder) }
   walk.visit_folder(top, "")
   while walk.folders_to_visit.pop() is some(path) {
-    invariant walk.folders_visited.has("")
+    invariant walk.folders_visited.has("") and were_listed(walk.folders_visited)
+    invariant walk.has_every_name()
+    invariant every each in walk.found { is_regular(each, at, drive.disk) }
+    invariant walk.drive == at and walk.disk == drive.disk
+    invariant every each in walk.found { was_read(each) or walk.is_known(each) }
+    invariant every key, contents in walk.already_read { has_read(walk.found, key, contents) }
     invariant keeps_links(walk.links, walk.uncounted)
 
     walk.visit_folder(top, path) catch e { walk.leave_out("{path}/", :unreadable(e.reason)) }
@@ -91,21 +159,21 @@ pub fn Scan.went_through(self, real_path: Str) -> Bool {
   @folders.has(path) or (@found.get(at) is some(next) and next.file.path == path)
 }
 
-spec fn Walk.extends(self, earlier: Walk) -> Bool {
-  earlier.links.is_prefix_of(@links)
-    and earlier.found.is_prefix_of(@found)
-    and earlier.uncounted.is_prefix_of(@uncounted)
-    and earlier.folders_to_visit.is_prefix_of(@folders_to_visit)
-    and every folder in earlier.folders_visited { @folders_visited.has(folder) }
-}
-
 // Each name is looked up by itself, since `list` drops those that a damaged disk calls missing.
 fn Walk.visit_folder(edit self, top: io.Folder, folder: Str) {
   claim keeps_links(@links, @uncounted)
   claim @extends(old self)
+  claim @adds_only_real_files(old self)
+  claim @has_every_name()
   claim if succeeds { @folders_visited.has(folder) }
+  claim every other in @folders_visited {
+    (old @folders_visited).has(other) or io.Folder.list_names(path: other) returned _
+  }
 
-  for name in top.list_names(folder) {
+  names = top.list_names(folder)
+  for done, name in names {
+    invariant @adds_only_real_files(old self)
+    invariant every met in names[..done] { @has_met(path_in(folder, met)) }
     invariant keeps_links(@links, @uncounted)
     invariant @extends(old self)
 
@@ -117,6 +185,10 @@ fn Walk.visit_folder(edit self, top: io.Folder, folder: Str) {
 }
 
 fn Walk.visit(edit self, top: io.Folder, path: Str) {
+  claim @extends(old self)
+  claim @adds_only_real_files(old self)
+  claim if succeeds { @has_met(path) }
+
   metadata = file_details.metadata_in(top, path) else fail top.error(path, :missing)
   match metadata.kind {
     :folder if metadata.device != @disk => @leave_out("{path}/", :other_disk)
@@ -135,7 +207,7 @@ fn Walk.visit_file(edit self, top: io.Folder, path: Str, metadata: Metadata) {
   contents = if identity is some(key) and @already_read.get(key) is some(known) {
     known
   } else {
-    whole = reading.read_whole(top.open(path))
+    whole = read_file(top, path)
     @marks[whole.contents] = whole.marks
     whole.contents
   }
@@ -143,6 +215,8 @@ fn Walk.visit_file(edit self, top: io.Folder, path: Str, metadata: Metadata) {
   if identity is some(key) { @already_read[key] = contents }
   @found.push(Found { file: File { drive: @drive, path, contents }, identity })
 }
+
+fn read_file(top: io.Folder, path: Str) -> Reading { reading.read_whole(top.open(path)) }
 
 // Systems make these at the top of a drive. What's in the trash may be emptied at any time, and
 // only root can read lost+found.
