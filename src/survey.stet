@@ -5,7 +5,7 @@ import ./links { Link }
 import ./records { File, Record }
 import ./scan { Found, Identity, Scan }
 import ./shortened { Marks }
-import ./uncounted { Reason, Uncounted }
+import ./uncounted { Reason, Uncounted, lists_file }
 
 pub data Survey { drives: List<Drive>, records: List<Record>, uncounted: List<Uncounted> }
 
@@ -100,6 +100,17 @@ fn account_for(link: Link, scans: [Scan]) -> Uncounted {
   Uncounted { drive: link.drive, path: link.path, reason }
 }
 
+spec fn first_name(found: [Found], key: Identity) -> File? {
+  at = found.find_where(each => each.identity == key) else return none
+  found[at].file
+}
+
+spec fn is_first(found: [Found], at: Int) -> Bool {
+  each = found.get(at) else return false
+  key = each.identity else return true
+  first_name(found, key) is some(first) and first.drive == each.file.drive
+}
+
 // Drives that share a disk can have hard links to one file. Only the first of them has a copy.
 fn without_shared_links(
   found: [Found],
@@ -107,9 +118,26 @@ fn without_shared_links(
   edit uncounted: List<Uncounted>,
 ) -> List<File> {
   claim (old uncounted).is_prefix_of(uncounted)
+  claim every file in result {
+    any at, each in found { each.file == file and is_first(found, at) }
+  }
+
+  claim every at, each in found {
+    if is_first(found, at) { result.has(each.file) } else { lists_file(uncounted, each.file) }
+  }
 
   var files = List<File>(), first_names = Map<Identity, File>()
-  for Found { file, identity } in found {
+  for done, Found { file, identity } in found {
+    invariant (old uncounted).is_prefix_of(uncounted)
+    invariant every key: Identity { first_names.get(key) == first_name(found[..done], key) }
+    invariant every kept in files {
+      any at, each in found { each.file == kept and is_first(found, at) }
+    }
+
+    invariant every at, each in found[..done] {
+      if is_first(found, at) { files.has(each.file) } else { lists_file(uncounted, each.file) }
+    }
+
     if identity is some(key) {
       first = first_names.get_or_insert(key, file)
       if first.drive != file.drive {

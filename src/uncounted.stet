@@ -1,5 +1,6 @@
 // What's on a drive, and may look like a backup, but isn't counted as one.
 import system
+import ./records { File }
 
 pub type Reason =
   | link(target: Text)           // to a file or folder that was surveyed
@@ -14,3 +15,7 @@ pub type Reason =
 
 // `path` starts below the drive's folder, and ends with a slash if it's known to be a folder.
 pub data Uncounted { drive: Size, path: Text, reason: Reason }
+
+pub spec fn lists_file(uncounted: [Uncounted], file: File) -> Bool {
+  any each in uncounted { each.drive == file.drive and each.path == file.path }
+}
