@@ -37,7 +37,8 @@
 - A link is judged by the real path that it ends at. It may pass through folders and links outside
   the drives on its way. One that ends outside them is stray even if that's a hard link to a
   surveyed file, or a second mount of a drive.
-- A file that changes while it's read counts as unreadable.
+- A file that changes while it's read counts as unreadable. So does one whose beginning has changed
+  by the time that it's read again, to look for shortened copies of it.
 - A drive whose own folder can't be listed stops the survey, since it's probably not plugged in.
 - With `--pretend-separate`, a file that's hard-linked between drives belongs to the first named.
 - A copy is charged for whole blocks, under 1% more for their index, a block for its name, two for

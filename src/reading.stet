@@ -19,13 +19,35 @@ pub fn read_whole(file: io.File) -> Reading {
 
     var beginnings = read_beginnings(file, lengths + [size])
     contents = beginnings.pop() else panic("there's a result for each length")
-    marks = beginnings.map(each => each.digest.le64(0) else panic("a digest has 32 bytes"))
-    Reading { contents, marks }
+    Reading { contents, marks: beginnings.map(mark_of) }
   })
 }
 
+fn mark_of(contents: Contents) -> u64 {
+  contents.digest.le64(0) else panic("a digest has 32 bytes")
+}
+
+// Like `read_beginnings`, for a file that gave `first` when it was read whole. It fails if that
+// much of the file has changed since, which it tells by reading on to the next mark, or to the end.
+pub fn read_beginnings_again(file: io.File, first: Reading, lengths: [Size]) -> List<Contents> {
+  require lengths.is_sorted(), lengths.all(length => length <= first.contents.size)
+
+  var end = 1, mark = 0
+  while end < (lengths.last() else 0) { (end, mark) = (end * 2, mark + 1) }
+  var beginnings = read_beginnings(file, lengths + [min(end, first.contents.size)])
+  last = beginnings.pop() else panic("there's a result for each length")
+  is_same = if end < first.contents.size {
+    mark_of(last) == first.marks[mark]
+  } else {
+    last == first.contents
+  }
+
+  if not is_same { fail file.error(:changed) }
+  beginnings
+}
+
 // Returns what the file's contents would be if it were cut at each of `lengths`, in one pass.
-pub fn read_beginnings(file: io.File, lengths: [Size]) -> List<Contents> {
+fn read_beginnings(file: io.File, lengths: [Size]) -> List<Contents> {
   require lengths.is_sorted()
   claim if succeeds { result.map(each => each.size) == lengths }
 

@@ -2,7 +2,7 @@
 // never match the whole file, but two of them would otherwise pass for a record with a backup.
 import io
 import ./drives { Drive }
-import ./reading
+import ./reading { Reading }
 import ./records { Contents, File, match_by_contents }
 import ./uncounted { Reason, Uncounted }
 
@@ -34,7 +34,7 @@ pub fn keep_whole(
 
     var cuts = possible_cuts(marks[record.contents], size, sizes)
     for file in record.files {
-      beginnings = read_again(file, cuts, folders) catch e {
+      beginnings = read_again(file, cuts, marks, folders) catch e {
         uncounted.push(leave_out(file, :unreadable(e.reason)))
         continue
       }
@@ -73,9 +73,11 @@ fn possible_cuts(own: [u64], size: Size, sizes: Map<u64, Set<Size>>) -> List<Siz
   cuts.sorted()
 }
 
-fn read_again(file: File, cuts: [Size], folders: [Path]) -> List<Contents> {
+fn read_again(file: File, cuts: [Size], marks: Marks, folders: [Path]) -> List<Contents> {
   if cuts.is_empty() { return [] }
-  reading.read_beginnings(io.Folder.open_to_read(folders[file.drive]).open(file.path), cuts)
+  opened = io.Folder.open_to_read(folders[file.drive]).open(file.path)
+  first = Reading { contents: file.contents, marks: marks[file.contents] }
+  reading.read_beginnings_again(opened, first, cuts)
 }
 
 fn leave_out(file: File, reason: Reason) -> Uncounted {
