@@ -8,11 +8,35 @@ import ./records { Contents }
 // of another shares all its marks with it.
 pub data Reading { contents: Contents, marks: List<u64> }
 
+pub spec fn is_contents_of(contents: Contents, bytes: [u8]) -> Bool {
+  contents.size == bytes.size and contents.digest == sha256.sha256_of(bytes)
+}
+
+pub spec fn is_beginning_of(contents: Contents, bytes: [u8]) -> Bool {
+  contents.size <= bytes.size and is_contents_of(contents, bytes[..contents.size])
+}
+
+pub spec fn are_marks_of(marks: [u64], bytes: [u8]) -> Bool {
+  bytes.size < 1 << marks.size and every at, mark in marks {
+    1 << at <= bytes.size and mark == little_endian(sha256.sha256_of(bytes[..1 << at])[..8])
+  }
+}
+
 pub fn read_whole(file: io.File) -> Reading {
+  claim never uses files except [files.read]
+  claim every bytes: List<u8> {
+    if succeeds and io.holds(file.name, bytes) {
+      is_contents_of(result.contents, bytes) and are_marks_of(result.marks, bytes)
+    }
+  }
+
   file.fail_if_changed(() => {
     size = file.size()
     var lengths = List<Size>(), length = 1
     while length <= size {
+      invariant length == 1 << lengths.size
+      invariant every at, each in lengths { each == 1 << at and each <= size }
+
       lengths.push(length)
       length *= 2
     }
@@ -31,6 +55,12 @@ fn mark_of(contents: Contents) -> u64 {
 // much of the file has changed since, which it tells by reading on to the next mark, or to the end.
 pub fn read_beginnings_again(file: io.File, first: Reading, lengths: [Size]) -> List<Contents> {
   require lengths.is_sorted(), lengths.all(length => length <= first.contents.size)
+  claim if succeeds { result.map(each => each.size) == lengths }
+  claim every bytes: List<u8> {
+    if succeeds and io.holds(file.name, bytes) {
+      every beginning in result { is_beginning_of(beginning, bytes) }
+    }
+  }
 
   var end = 1, mark = 0
   while end < (lengths.last() else 0) { (end, mark) = (end * 2, mark + 1) }
@@ -50,24 +80,66 @@ pub fn read_beginnings_again(file: io.File, first: Reading, lengths: [Size]) -> 
 fn read_beginnings(file: io.File, lengths: [Size]) -> List<Contents> {
   require lengths.is_sorted()
   claim if succeeds { result.map(each => each.size) == lengths }
+  claim every bytes: List<u8> {
+    if succeeds and io.holds(file.name, bytes) {
+      every beginning in result { is_beginning_of(beginning, bytes) }
+    }
+  }
 
   var reader = file.reader(max_bytes: lengths.last() else 0)
   var hash = Sha256(), beginnings = List<Contents>()
+  spec var seen: List<u8> = []
   for at, length in lengths {
     invariant hash.size() == if at == 0 { 0 } else { lengths[at - 1] }
     invariant beginnings.map(each => each.size) == lengths[..at]
+    invariant reader.name == file.name
+      and reader.position() == hash.size()
+      and reader.end == (lengths.last() else 0)
+    invariant hash.has_input(seen) and seen.size == hash.size()
+    invariant every bytes: List<u8> {
+      if io.holds(file.name, bytes) {
+        seen.is_prefix_of(bytes)
+          and every beginning in beginnings { is_beginning_of(beginning, bytes) }
+      }
+    }
 
     while hash.size() < length {
       invariant hash.size() <= length
+      invariant reader.name == file.name
+        and reader.position() == hash.size()
+        and reader.end == (lengths.last() else 0)
+      invariant hash.has_input(seen) and seen.size == hash.size()
+      invariant every bytes: List<u8> {
+        if io.holds(file.name, bytes) {
+          seen.is_prefix_of(bytes)
+            and every beginning in beginnings { is_beginning_of(beginning, bytes) }
+        }
+      }
 
       if reader.fill(1) == 0 { fail file.error(:changed) }
       count = min(reader.buffered().size, length - hash.size())
+      spec earlier = hash
       hash.add(reader.buffered()[..count])
+      proof hash.add_appends_input(earlier, seen, reader.buffered()[..count])
+      spec seen += reader.buffered()[..count]
       reader.skip(count)
     }
 
+    proof hash.digest_matches_spec(seen)
     beginnings.push(Contents { size: hash.size(), digest: hash.digest() })
   }
 
   beginnings
+}
+
+// So a shortened file is always among those that its whole file's marks point to.
+pub proof fn beginning_shares_marks(whole: [u8], marks: [u64], cut: Size, cut_marks: [u64]) {
+  require 0 < cut <= whole.size, are_marks_of(marks, whole), are_marks_of(cut_marks, whole[..cut])
+  claim cut_marks.last() is some(mark) and marks.has(mark)
+
+  last = cut_marks.size - 1
+  prove last >= 0 and 1 << last <= cut
+  prove last < marks.size
+  prove whole[..cut][..1 << last] == whole[..1 << last]
+  prove marks[last] == cut_marks[last]
 }
