@@ -4,10 +4,35 @@ import io
 import ./drives { Drive }
 import ./reading { Reading }
 import ./records { Contents, File, match_by_contents }
-import ./uncounted { Reason, Uncounted }
+import ./uncounted { Reason, Uncounted, lists_file }
 
 // The marks of each file's contents, as in a `reading.Reading`.
 pub type Marks = Map<Contents, List<u64>>
+
+// Whether the marks leave it open that `short` is the beginning of `long`.
+pub spec fn may_begin(short: Contents, long: Contents, marks: Marks) -> Bool {
+  short.size < long.size
+    and marks.get(short) is some(own)
+    and own.last() is some(mark)
+    and marks.get(long) is some(others)
+    and others.has(mark)
+}
+
+// Whether a file with the contents `long` was read again at the size of `short`, and differed.
+spec fn was_told_apart(short: Contents, long: Contents) -> Bool {
+  any read_again(file, _, _, _) returned beginnings {
+    file.contents == long
+      and beginnings.any(each => each.size == short.size)
+      and not beginnings.has(short)
+  }
+}
+
+// Whether a longer file was read again, and began with these contents.
+spec fn was_a_beginning(short: Contents) -> Bool {
+  any read_again(file, _, _, _) returned beginnings {
+    short.size < file.contents.size and beginnings.has(short)
+  }
+}
 
 // Returns the files that are whole, and adds the rest to `uncounted`. A file is read a second time
 // only if the marks say that another may be its beginning.
@@ -19,42 +44,143 @@ pub fn keep_whole(
   edit uncounted: List<Uncounted>,
 ) -> List<File> {
   claim (old uncounted).is_prefix_of(uncounted)
+  claim every file in result { files.has(file) and file.contents.size > 0 }
+
+  // No file that's kept is the beginning of another.
+  claim every short in result {
+    every long in result {
+      if may_begin(short.contents, long.contents, marks) {
+        was_told_apart(short.contents, long.contents)
+      }
+    }
+  }
+
+  // The rest are listed, and none is left out without cause.
+  claim every file in files {
+    result.has(file) or (lists_file(uncounted, file) and has_fault(file))
+  }
 
   sizes = sizes_by_last_mark(marks)
   var whole = List<File>(), shortened = Map<Contents, Reason>()
 
   // The longest come first, so a file's beginnings are known by the time that they come up.
-  for record in match_by_contents(files).sorted_by(each => -each.contents.size) {
+  records = match_by_contents(files).sorted_by(each => -each.contents.size)
+  for done, record in records {
+    invariant (old uncounted).is_prefix_of(uncounted)
+    invariant every file in whole { files.has(file) and file.contents.size > 0 }
+    invariant every file in whole {
+      done == records.size or file.contents.size >= records[done].contents.size
+    }
+
+    invariant every file in whole { not shortened.has(file.contents) }
+    invariant every contents, _ in shortened { was_a_beginning(contents) }
+    invariant every long in whole { has_been_compared(long.contents, marks, shortened) }
+    invariant every earlier in records[..done] {
+      every file in earlier.files {
+        whole.has(file) or (lists_file(uncounted, file) and has_fault(file))
+      }
+    }
+
     size = record.contents.size
     reason: Reason? = if size == 0 { :empty } else { shortened.get(record.contents) }
     if reason is some(known) {
-      for file in record.files { uncounted.push(leave_out(file, known)) }
+      leave_all_out(record.files, known, edit uncounted)
       continue
     }
 
-    var cuts = possible_cuts(marks[record.contents], size, sizes)
-    for file in record.files {
-      beginnings = read_again(file, cuts, marks, folders) catch e {
-        uncounted.push(leave_out(file, :unreadable(e.reason)))
-        continue
-      }
-
-      for beginning in beginnings {
-        if marks.has(beginning) and not shortened.has(beginning) {
-          name = drives[file.drive].path_of(file.path)
-          shortened[beginning] = :shortened(beginning.size, size, name)
-        }
-      }
-
-      cuts.clear()  // The record's other files begin in the same way.
-      whole.push(file)
-    }
+    // One file is enough, since the record's others begin in the same way.
+    cuts = possible_cuts(marks[record.contents], size, sizes)
+    (first, beginnings) =
+      read_one_again(record.files, cuts, marks, folders, edit uncounted) else continue
+    note_beginnings(beginnings, record.files[first], marks, drives, edit shortened)
+    whole.extend(record.files[first..])
   }
 
   whole.sorted_by(file => (file.drive, file.path[..]))
 }
 
+spec fn has_fault(file: File) -> Bool {
+  file.contents.size == 0 or was_a_beginning(file.contents) or read_again(file) failed _
+}
+
+spec fn has_been_compared(long: Contents, marks: Marks, shortened: Map<Contents, Reason>) -> Bool {
+  every short, _ in marks {
+    if may_begin(short, long, marks) { shortened.has(short) or was_told_apart(short, long) }
+  }
+}
+
+// Returns the position and the beginnings of the first of the files that can still be read.
+fn read_one_again(
+  files: [File],
+  cuts: [Size],
+  marks: Marks,
+  folders: [Path],
+  edit uncounted: List<Uncounted>,
+) -> (Size, List<Contents>)? {
+  claim (old uncounted).is_prefix_of(uncounted)
+  claim if result is some((first, beginnings)) {
+    first < files.size
+      and beginnings.map(each => each.size) == cuts
+      and any read_again(file, _, _, _) returned read {
+        file == files[first] and read == beginnings
+      }
+  }
+
+  claim every at, file in files {
+    (result is some((first, _)) and at >= first)
+      or (lists_file(uncounted, file) and read_again(file) failed _)
+  }
+
+  for at, file in files {
+    invariant (old uncounted).is_prefix_of(uncounted)
+    invariant every tried in files[..at] {
+      lists_file(uncounted, tried) and read_again(tried) failed _
+    }
+
+    beginnings = read_again(file, cuts, marks, folders) catch e {
+      uncounted.push(leave_out(file, :unreadable(e.reason)))
+      continue
+    }
+
+    return (at, beginnings)
+  }
+
+  none
+}
+
+// Only the beginnings that some file really has are noted.
+fn note_beginnings(
+  beginnings: [Contents],
+  file: File,
+  marks: Marks,
+  drives: [Drive],
+  edit shortened: Map<Contents, Reason>,
+) {
+  claim every contents: Contents {
+    shortened.has(contents)
+      == ((old shortened).has(contents) or (beginnings.has(contents) and marks.has(contents)))
+  }
+
+  for beginning in beginnings {
+    if marks.has(beginning) and not shortened.has(beginning) {
+      name = drives[file.drive].path_of(file.path)
+      shortened[beginning] = :shortened(beginning.size, file.contents.size, name)
+    }
+  }
+}
+
+fn leave_all_out(files: [File], reason: Reason, edit uncounted: List<Uncounted>) {
+  claim (old uncounted).is_prefix_of(uncounted)
+  claim every file in files { lists_file(uncounted, file) }
+
+  for file in files { uncounted.push(leave_out(file, reason)) }
+}
+
 fn sizes_by_last_mark(marks: Marks) -> Map<u64, Set<Size>> {
+  claim every contents, own in marks {
+    if own.last() is some(mark) { result.get(mark) is some(sizes) and sizes.has(contents.size) }
+  }
+
   var sizes = Map<u64, Set<Size>>()
   for contents, own in marks {
     if own.last() is some(mark) { sizes.get_or_insert(mark, Set()).add(contents.size) }
@@ -65,6 +191,13 @@ fn sizes_by_last_mark(marks: Marks) -> Map<u64, Set<Size>> {
 
 // Returns the sizes of the shorter files that may be the beginning of one with these marks.
 fn possible_cuts(own: [u64], size: Size, sizes: Map<u64, Set<Size>>) -> List<Size> {
+  claim every cut in result { cut < size }
+  claim every mark in own {
+    if sizes.get(mark) is some(others) {
+      every other in others { other >= size or result.has(other) }
+    }
+  }
+
   var cuts = List<Size>()
   for mark in own {
     if sizes.get(mark) is some(others) { cuts.append(others.keys().filter(other => other < size)) }
@@ -74,6 +207,8 @@ fn possible_cuts(own: [u64], size: Size, sizes: Map<u64, Set<Size>>) -> List<Siz
 }
 
 fn read_again(file: File, cuts: [Size], marks: Marks, folders: [Path]) -> List<Contents> {
+  claim if succeeds { result.map(each => each.size) == cuts }
+
   if cuts.is_empty() { return [] }
   opened = io.Folder.open_to_read(folders[file.drive]).open(file.path)
   first = Reading { contents: file.contents, marks: marks[file.contents] }
