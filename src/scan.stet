@@ -80,6 +80,10 @@ spec fn was_read(found: Found) -> Bool {
   }
 }
 
+spec fn were_marked(contents: Contents, marks: [u64]) -> Bool {
+  any read_file(_, _) returned whole { whole.contents == contents and whole.marks == marks }
+}
+
 // A hard link has the contents that were read by another of its names.
 spec fn is_name_for(found: Found, other: Found) -> Bool {
   found.identity is not none
@@ -119,6 +123,10 @@ pub fn scan_drive(at: Size, drive: Drive, folder: Path) -> Scan {
     }
   }
 
+  claim if succeeds {
+    every contents, own in result.marks { were_marked(contents, own) }
+  }
+
   claim if succeeds { keeps_links(result.links, result.uncounted) }
 
   top = io.Folder.open_to_read(folder)
@@ -131,6 +139,7 @@ pub fn scan_drive(at: Size, drive: Drive, folder: Path) -> Scan {
     invariant walk.drive == at and walk.disk == drive.disk
     invariant every each in walk.found { was_read(each) or walk.is_known(each) }
     invariant every key, contents in walk.already_read { has_read(walk.found, key, contents) }
+    invariant every contents, own in walk.marks { were_marked(contents, own) }
     invariant keeps_links(walk.links, walk.uncounted)
 
     walk.visit_folder(top, path) catch e { walk.leave_out("{path}/", :unreadable(e.reason)) }

@@ -48,6 +48,33 @@ fn put_together(take scans: List<Scan>, drives: [Drive], folders: [Path]) -> Sur
     every listed in each.uncounted { result.uncounted.has(listed) }
   }
 
+  // What's counted is just what `keep_whole` keeps, going by the marks that the scans took.
+  claim any shortened.keep_whole(_, _, _, _, _) returned whole {
+    every file: File { is_counted(file, result.records) == whole.has(file) }
+  }
+
+  claim before shortened.keep_whole(_, marks, _, _, _) {
+    (every contents, own in marks {
+      any each in old scans { each.marks.get(contents) == own }
+    })
+      and every each in old scans {
+        every contents, _ in each.marks { marks.has(contents) }
+      }
+  }
+
+  // It was found by a scan, and isn't empty, or a hard link to a file on an earlier drive.
+  spec all_found = (old scans).flat_map(each => each.found)
+  claim every record in result.records {
+    record.contents.size > 0 and every file in record.files {
+      any at, each in all_found { each.file == file and is_first(all_found, at) }
+    }
+  }
+
+  // Whatever was found is counted or listed.
+  claim every each in all_found {
+    is_counted(each.file, result.records) or lists_file(result.uncounted, each.file)
+  }
+
   var uncounted = scans.flat_map(each => each.links.map(link => account_for(link, scans)))
   prove every each in scans {
     every link in each.links { uncounted.has(account_for(link, scans)) }
@@ -59,6 +86,15 @@ fn put_together(take scans: List<Scan>, drives: [Drive], folders: [Path]) -> Sur
   var found = List<Found>(), marks: Marks = Map()
   for done, each in take scans {
     invariant links.is_prefix_of(uncounted)
+    invariant found == all_scans[..done].flat_map(scanned => scanned.found)
+    invariant every contents, own in marks {
+      any scanned in all_scans { scanned.marks.get(contents) == own }
+    }
+
+    invariant every scanned in all_scans[..done] {
+      every contents, _ in scanned.marks { marks.has(contents) }
+    }
+
     invariant every scanned in all_scans[..done] {
       every listed in scanned.uncounted { uncounted.has(listed) }
     }
@@ -73,6 +109,10 @@ fn put_together(take scans: List<Scan>, drives: [Drive], folders: [Path]) -> Sur
   uncounted.sort_by(each => (each.drive, each.path[..]))
   prove every listed in links { uncounted.has(listed) }
   Survey { drives, records: records.match_by_contents(whole), uncounted }
+}
+
+spec fn is_counted(file: File, counted: [Record]) -> Bool {
+  any record in counted { record.files.has(file) }
 }
 
 spec fn lists_links(uncounted: [Uncounted], scans: [Scan]) -> Bool {

@@ -29,6 +29,9 @@ spec fn Walk.adds_only_real_files(self, earlier: Walk) -> Bool {
     at < earlier.found.size
       or (is_regular(each, @drive, @disk) and (was_read(each) or @is_known(each)))
   })
+    and (every contents, own in @marks {
+      earlier.marks.get(contents) == own or were_marked(contents, own)
+    })
     and every key, contents in @already_read {
       earlier.already_read.has(key) or has_read(@found, key, contents)
     }
