@@ -8,6 +8,12 @@ import ./ledger { BlockSize, Room, Space, Target }
 pub type NotSeparate = overlapping(Text, Text) | same_disk(Text, Text)
 
 pub fn examine(folder: Path, name: Str, place: Str) -> Drive {
+  claim if succeeds {
+    result.folder == name
+      and result.place == place
+      and any file_details.metadata_of(_) returned metadata { result.disk == metadata.device }
+  }
+
   metadata = file_details.metadata_of(io.Folder.open_to_read(folder))
   Drive { folder: name, place, disk: metadata.device }
 }
@@ -15,6 +21,17 @@ pub fn examine(folder: Path, name: Str, place: Str) -> Drive {
 // A drive that can't be measured gets no copies, but doesn't spoil the survey of what's on it.
 pub fn measure(drive: Drive, folder: Path) -> Target {
   claim result.drive == drive
+
+  // The room is what the system said was available at this folder, once it was found writable.
+  claim if result.room is :free(space) {
+    FileInfo.check_access(folder, :write) returned :done
+      and any FileInfo.disk_space(path) returned answer {
+        path == folder
+          and answer is :ok(measured)
+          and space.bytes == measured.available
+          and (measured.files == 0 or space.files == measured.files_free)
+      }
+  }
 
   {
     Target { drive, room: room_in(drive, folder), names: io.list_names(folder) }
@@ -43,9 +60,18 @@ fn room_in(drive: Drive, folder: Path) -> Room {
   :free(Space { bytes, files, block_size })
 }
 
+pub spec fn are_on_separate_disks(drives: [Drive]) -> Bool {
+  every at, drive in drives {
+    every other in drives[..at] { other.disk != drive.disk }
+  }
+}
+
 // Two folders on one disk would pass for two copies. The usual cause is a drive that isn't plugged
 // in, whose mount point is then just a folder on the laptop.
 pub fn check_separate(drives: [Drive], folders: [Path], may_share_a_disk: Bool) {
+  claim if succeeds and not may_share_a_disk { are_on_separate_disks(drives) }
+  claim if are_on_separate_disks(drives) { succeeds }
+
   for at, drive in drives {
     for earlier, other in drives[..at] {
       if drive.disk != other.disk { continue }

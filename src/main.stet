@@ -35,7 +35,28 @@ fn first_spelling(place: Str, options: Options) -> Text {
   unicode.trim(first.1)
 }
 
+pub proof fn one_spelling_for_each_place(a: Str, b: Str, options: Options) {
+  claim if first_spelling(a, options) returns first and first_spelling(b, options) returns second {
+    unicode.name_key(a) != unicode.name_key(b) or first == second
+  }
+}
+
 fn survey_drives(options: Options) -> Survey {
+  claim if succeeds {
+    any survey.take_survey(_, _) returned found { found == result }
+  }
+
+  claim if succeeds {
+    options.pretend_separate or disks.are_on_separate_disks(result.drives)
+  }
+
+  // Each drive is read at the folder that the leader gave, and is in the place that went with it.
+  claim before survey.take_survey(drives, folders) {
+    drives.size == options.drives.size and every at, (folder, place) in options.drives {
+      folders.get(at) == folder.path() and drives[at].place == first_spelling(place, options)
+    }
+  }
+
   folders = options.drives.map(((folder, _)) => folder.path())
   drives = options.drives.map(((folder, place)) => {
     disks.examine(folder.path(), folder.text(), first_spelling(place, options))

@@ -10,6 +10,22 @@ pub data Entry { record: Record, file: File }
 // The one with no name has the records that aren't in any specimen's folder.
 pub data Specimen { name: Text?, entries: List<Entry> = [], uncounted: Int = 0 }
 
+spec fn Specimen.holds(self, record: Record) -> Bool {
+  any entry in @entries { entry.record == record }
+}
+
+spec fn Specimen.has_only(self, records: [Record]) -> Bool {
+  every entry in @entries {
+    records.has(entry.record) and entry.record.files.has(entry.file)
+  }
+}
+
+spec fn are_filed(records: [Record], specimens: Map<Text?, Specimen>) -> Bool {
+  every record in records {
+    any _, specimen in specimens { specimen.holds(record) }
+  }
+}
+
 // Returns the first folder on the path whose name matches the pattern.
 fn specimen_of(path: Str, pattern: Str) -> Text? {
   (folders, some(_)) = path.cut_last('/') else return none
@@ -19,28 +35,57 @@ fn specimen_of(path: Str, pattern: Str) -> Text? {
 
 // A record that's filed under several specimens is listed under each. They're sorted by name.
 pub fn sort_by_specimen(survey: Survey, pattern: Str) -> List<Specimen> {
+  claim every record in survey.records {
+    any specimen in result { specimen.holds(record) }
+  }
+
+  claim every specimen in result { specimen.has_only(survey.records) }
+
   var specimens = Map<Text?, Specimen>()
-  for record in survey.records {
+  for done, record in survey.records {
+    invariant are_filed(survey.records[..done], specimens)
+    invariant every _, specimen in specimens { specimen.has_only(survey.records) }
+
     var filed = Map<Text?, File>()
     for file in record.files {
+      invariant every _, first in filed { record.files.has(first) }
+
       if specimen_of(file.path, pattern) is some(name) { _ = filed.get_or_insert(name, file) }
     }
 
     if filed.is_empty() { filed[none] = record.files[0] }
     for name, file in filed {
+      invariant are_filed(survey.records[..done], specimens)
+      invariant every _, specimen in specimens { specimen.has_only(survey.records) }
+      invariant every key, _ in filed {
+        _rest.has(key) or (specimens.get(key) is some(specimen) and specimen.holds(record))
+      }
+
       specimens.get_or_insert(name, Specimen { name }).entries.push(Entry { record, file })
     }
   }
 
   // This gives a row even to a specimen that has no real copy of anything.
   for each in survey.uncounted {
+    invariant are_filed(survey.records, specimens)
+    invariant every _, specimen in specimens { specimen.has_only(survey.records) }
+
     if each.reason is :other_disk | :housekeeping { continue }
     name = specimen_of(each.path, pattern)
     specimens.get_or_insert(name, Specimen { name }).uncounted += 1
   }
 
-  for _, edit specimen in specimens { specimen.entries.sort_by(entry => entry.file.path[..]) }
-  specimens.values().sorted_by(specimen => (specimen.name is none, specimen.name else ""))
+  var sorted = specimens.values()
+  spec unsorted = sorted
+  for done, edit specimen in sorted {
+    invariant sorted.size == unsorted.size and sorted[done..] == unsorted[done..]
+    invariant every at in 0..done { is_permutation(sorted[at].entries, unsorted[at].entries) }
+
+    specimen.entries.sort_by(entry => entry.file.path[..])
+  }
+
+  sorted.sort_by(specimen => (specimen.name is none, specimen.name else ""))
+  sorted
 }
 
 expect specimen_of("rex/day 1/skull.jpg", "*") == "rex"
