@@ -4,6 +4,7 @@ import system
 import unix { FileControl }
 import server/scenarios { CommandResult, main_host, run_command, start_command }
 import ./link_model { Drawn, links_of }
+import ./report_model { Camp, Color, Place, copies_in, rows_under }
 
 const both = "-d red truck -d blue tent"
 
@@ -419,6 +420,78 @@ test "only what fits is proposed, and the rest is listed" with scenarios {
         red/rex/big  90.0 kB
 
       """)
+  })
+}
+
+// Runs a scene on a camp's drives, and gives it the options that name them.
+fn with_camp(camp: Camp, scene: fn(Str)) {
+  paths = List.filled_by(camp.files.size, at => camp.path(at))
+  texts = camp.files.map(file => file.photo.text())
+  files: List<(Str, [u8])> = List.filled_by(paths.size, at => (paths[at][..], texts[at].bytes))
+  options = Color.all.map(color => "-d {color} {camp.places[Int(color)]}").join(" ")
+  with_drives(files, () => scene(options))
+}
+
+test "the report says what each loss would take, and lists those records by specimen" (camp: Camp)
+    with scenarios {
+  with_camp(camp, options => {
+    result = run_command(options)
+    (at_risk, total) = (camp.at_risk().size, camp.photos().size)
+    is_safe = at_risk == 0 and total > 0
+    expect result.exit_code == if is_safe { 0 } else { 1 }
+    expect result.stdout.starts_with("Safe: {total} record") == is_safe
+    expect result.stdout.starts_with("At risk: {at_risk} of {total} record") == (at_risk > 0)
+    for place in camp.places { expect has_line(result, camp.loss_row(place)) }
+
+    listed = rows_under("Records at risk", result.stdout)
+      .map(((specimen, path)) => (specimen, "{camp.photo_at(path)}"))
+    expect listed.sorted() == camp.at_risk_by_specimen().sorted()
+  })
+}
+
+test "the script makes the report's copies, and then only what had no room is at risk" (
+  camp: Camp,
+  free_blocks: u8,
+) with scenarios {
+  with_camp(camp, options => {
+    free_bytes = Int(free_blocks) % 32 * 4096
+    main_host().edit_disk(disk => { disk.free_bytes = free_bytes })
+    report = run_command(options).stdout
+    script = run_command("{options} --script").stdout
+    expect script.starts_with("#!/bin/sh\n# {report.lines()[0]}\n")
+
+    copies = copies_in(script)
+    expect rows_under("Proposed copies", report) == copies.map(each => {
+      (from, to) = (camp.places[Int(each.from)], camp.places[Int(each.to)])
+      ("from {each.from} ({from}) into {each.to}/{each.folder} ({to})", each.path)
+    })
+
+    copied = copies.map(each => camp.photo_at("{each.from}/{each.path}"))
+    left = rows_under("No room on any drive in another place", report)
+      .map(((_, path)) => camp.photo_at(path))
+    expect (copied + left).map(photo => photo.name).sorted()
+      == camp.at_risk().map(photo => photo.name).sorted()
+
+    // What each drive really gains, in blocks of a file or a folder, fits.
+    main_host().edit_disk(disk => { disk.free_bytes = 1_000_000_000 })
+    for each in copies {
+      expect each.disk == "{(io.stat("./{each.to}") else panic("it's a drive")).device}"
+      target = "{each.to}/{each.folder}/{each.path}"
+      io.make_folders(system.any_path(target.cut_last('/').0))
+      io.save_new(system.any_path(target), io.read(system.any_path("{each.from}/{each.path}")))
+    }
+
+    for color in Color.all {
+      gained =
+        io.walk("./{color}", _ => true).filter(entry => entry.name.starts_with("real-copies-"))
+      expect gained.sum(entry => max(entry.stat.size, 1).round_up(4096)) <= free_bytes
+    }
+
+    after = run_command(options)
+    still_at_risk =
+      rows_under("Records at risk", after.stdout).map(((_, path)) => camp.photo_at(path))
+    expect Set.of(still_at_risk) == Set.of(left)
+    expect (after.exit_code == 0) == (left.is_empty() and not camp.files.is_empty())
   })
 }
 
