@@ -33,6 +33,13 @@ pub fn measure(drive: Drive, folder: Path) -> Target {
       }
   }
 
+  claim if result.room is :free(space) {
+    io.list_names(folder) returned result.names
+      and any file_details.metadata_of(_) returned metadata {
+        metadata.device == drive.disk and metadata.block_size == space.block_size
+      }
+  }
+
   {
     Target { drive, room: room_in(drive, folder), names: io.list_names(folder) }
   } catch _ {

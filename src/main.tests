@@ -306,6 +306,23 @@ test "a copy in the trash isn't a backup" with scenarios {
   })
 }
 
+test "nor is one in a folder of the system's, but only at the top of a drive" with scenarios {
+  name = each(
+    ".Trash",
+    ".Trashes",
+    "$RECYCLE.BIN",
+    "lost+found",
+    ".Spotlight-V100",
+    ".fseventsd",
+    "System Volume Information",
+  )
+  with_drives([("red/rex/{name}/a", "skull"), ("blue/{name}/a", "skull")], () => {
+    result = run_command(both)
+    expect has_line(result, "truck 0 1 5 B 1")
+    expect has_line(result, "blue/{name}/ trash, or a folder of the system's")
+  })
+}
+
 test "an unreadable file or folder isn't a backup" with scenarios {
   with_drives([("red/rex/a", "skull"), ("blue/rex/a", "skull")], () => {
     shown = each("blue/rex/a", "blue/rex/")
@@ -397,6 +414,15 @@ test "a pattern finds specimens at any depth, and a record is under each of its 
       """)
     expect has_line(result, "MOR-2 2 1 0 1 0")
   })
+}
+
+test "a record in four places is among those in three or more" with scenarios {
+  with_drives(
+    [("red/rex/a", "skull"), ("green/a", "skull"), ("blue/a", "skull"), ("pink/a", "skull")],
+    () => {
+      expect has_line(run_command("{both} -d green jeep -d pink mule"), "rex 1 0 0 1 0")
+    },
+  )
 }
 
 test "a specimen that has only links is shown with no records" with scenarios {
@@ -523,6 +549,15 @@ test "a name can't add lines to the report" with scenarios {
     file_details.make_symlink("x", "red/a\nSafe")
     line = "red/a\u{fffd}Safe only a link to x, which leads to nothing that was surveyed"
     expect has_line(run_command(both), line)
+  })
+}
+
+test "nor can the name of a specimen or a place" with scenarios {
+  with_drives([("red/a\nSafe/b", "skull")], () => {
+    result = run_command("-d red 'c\nSafe' -d blue tent")
+    expect has_line(result, "a\u{fffd}Safe")
+    expect has_line(result, "from red (c\u{fffd}Safe) into blue/real-copies-1 (tent)")
+    expect not result.stdout.lines().any(line => line.trim().starts_with("Safe"))
   })
 }
 
