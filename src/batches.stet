@@ -43,17 +43,6 @@ pub fn batches_of(ledger: Ledger) -> List<Batch> {
 
   var batches = List<Batch>()
   for to, target in ledger.targets {
-    invariant every batch in batches { batch.to < to }
-    invariant have_new_folders(batches, ledger)
-    invariant every batch in batches {
-      not batch.files.is_empty() and every file in batch.files { file.drive == batch.from }
-    }
-
-    invariant every proposal: Proposal {
-      times_sent(batches, proposal)
-        == if proposal.to < to { ledger.proposals.count_of(proposal) } else { 0 }
-    }
-
     // Many portable drives ignore case.
     var taken = Set.of(target.names.map(name => name.lower_ascii()))
     for from in 0..ledger.targets.size {

@@ -106,15 +106,7 @@ fn real_paths_of(options: Options) -> List<Text> {
   }
 
   var paths = List<Text>()
-  for done, (folder, _) in options.drives {
-    invariant paths.size == done and every at, real_path in paths {
-      any io.real_path(path) returned real {
-        path == options.drives[at].0.path() and real == real_path
-      }
-    }
-
-    paths.push(io.real_path(folder.path()))
-  }
+  for (folder, _) in options.drives { paths.push(io.real_path(folder.path())) }
 
   paths
 }

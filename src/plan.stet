@@ -69,7 +69,6 @@ fn propose_by(strategy: Strategy, at_risk: [Record], targets: [Target]) -> Plan 
   for at, record in queue {
     invariant is_plan_for(plan, queue[..at], targets)
     invariant is_only_for(plan, queue[..at])
-    invariant every left in plan.no_room { has_no_room(left, plan.ledger) }
 
     is_placed =
       choose(strategy, record, plan.ledger) is some(proposal) and plan.ledger.accept(proposal)

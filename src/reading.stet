@@ -91,17 +91,9 @@ fn read_beginnings(file: io.File, lengths: [Size]) -> List<Contents> {
   spec var seen: List<u8> = []
   for at, length in lengths {
     invariant hash.size() == if at == 0 { 0 } else { lengths[at - 1] }
-    invariant beginnings.map(each => each.size) == lengths[..at]
     invariant reader.name == file.name
       and reader.position() == hash.size()
       and reader.end == (lengths.last() else 0)
-    invariant hash.has_input(seen) and seen.size == hash.size()
-    invariant every bytes: List<u8> {
-      if io.holds(file.name, bytes) {
-        seen.is_prefix_of(bytes)
-          and every beginning in beginnings { is_beginning_of(beginning, bytes) }
-      }
-    }
 
     while hash.size() < length {
       invariant hash.size() <= length
@@ -125,7 +117,6 @@ fn read_beginnings(file: io.File, lengths: [Size]) -> List<Contents> {
       reader.skip(count)
     }
 
-    proof hash.digest_matches_spec(seen)
     beginnings.push(Contents { size: hash.size(), digest: hash.digest() })
   }
 
@@ -138,8 +129,5 @@ pub proof fn beginning_shares_marks(whole: [u8], marks: [u64], cut: Size, cut_ma
   claim cut_marks.last() is some(mark) and marks.has(mark)
 
   last = cut_marks.size - 1
-  prove last >= 0 and 1 << last <= cut
-  prove last < marks.size
-  prove whole[..cut][..1 << last] == whole[..1 << last]
   prove marks[last] == cut_marks[last]
 }

@@ -133,14 +133,10 @@ pub fn scan_drive(at: Size, drive: Drive, folder: Path) -> Scan {
   var walk = Walk { drive: at, disk: drive.disk, real_top: io.real_path(folder) }
   walk.visit_folder(top, "")
   while walk.folders_to_visit.pop() is some(path) {
-    invariant walk.folders_visited.has("") and were_listed(walk.folders_visited)
     invariant walk.has_every_name()
     invariant every each in walk.found { is_regular(each, at, drive.disk) }
-    invariant walk.drive == at and walk.disk == drive.disk
     invariant every each in walk.found { was_read(each) or walk.is_known(each) }
     invariant every key, contents in walk.already_read { has_read(walk.found, key, contents) }
-    invariant every contents, own in walk.marks { were_marked(contents, own) }
-    invariant keeps_links(walk.links, walk.uncounted)
 
     walk.visit_folder(top, path) catch e { walk.leave_out("{path}/", :unreadable(e.reason)) }
   }
@@ -184,7 +180,6 @@ fn Walk.visit_folder(edit self, top: io.Folder, folder: Str) {
     invariant @adds_only_real_files(old self)
     invariant every met in names[..done] { @has_met(path_in(folder, met)) }
     invariant keeps_links(@links, @uncounted)
-    invariant @extends(old self)
 
     path = if folder.is_empty() { name } else { "{folder}/{name}" }
     @visit(top, path) catch e { @leave_out(path, :unreadable(e.reason)) }

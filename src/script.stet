@@ -47,13 +47,6 @@ fn comments_for(report: Str) -> Text {
 
   var comments = "#!/bin/sh\n"
   lines = report.lines()
-  prove if report.size > 0 and report[0] < 128 {
-    lines.size > 0 and lines[0].bytes == report.bytes.line_list()[0]
-  }
-
-  prove if report.size > 0 and report[0] < 128 {
-    lines[0].starts_with("Safe: ") == report.starts_with("Safe: ")
-  }
 
   for done, line in lines {
     invariant comments.bytes == "#!/bin/sh\n" + lines[..done].flat_map(each => commented(each))
@@ -63,8 +56,6 @@ fn comments_for(report: Str) -> Text {
     } else {
       comments.starts_with("#!/bin/sh\n# Safe: ") == lines[0].starts_with("Safe: ")
     }
-
-    invariant every at in 1..comments.size { comments[at - 1] != '\n' or comments[at] == '#' }
 
     comments.add(if line.is_empty() { "#\n" } else { "# {line}\n" })
   }

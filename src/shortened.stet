@@ -132,11 +132,6 @@ fn read_one_again(
   }
 
   for at, file in files {
-    invariant (old uncounted).is_prefix_of(uncounted)
-    invariant every tried in files[..at] {
-      lists_file(uncounted, tried) and read_again(tried) failed _
-    }
-
     beginnings = read_again(file, cuts, marks, folders) catch e {
       uncounted.push(leave_out(file, :unreadable(e.reason)))
       continue

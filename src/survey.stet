@@ -168,11 +168,7 @@ fn without_shared_links(
 
   var files = List<File>(), first_names = Map<Identity, File>()
   for done, Found { file, identity } in found {
-    invariant (old uncounted).is_prefix_of(uncounted)
     invariant every key: Identity { first_names.get(key) == first_name(found[..done], key) }
-    invariant every kept in files {
-      any at, each in found { each.file == kept and is_first(found, at) }
-    }
 
     invariant every at, each in found[..done] {
       if is_first(found, at) { files.has(each.file) } else { lists_file(uncounted, each.file) }

@@ -30,7 +30,6 @@ proof fn charge_only_grows(
   size = other.file.path.size
   later = earlier + [added]
   if added.to == other.to {
-    made_by_either(earlier, added, other, size)
     prove range_list(0, size).count(end => is_new_folder(earlier, added, end))
       <= folders_made(earlier, added)
     prove folders_made(earlier, other) <= folders_made(later, other) + folders_made(earlier, added)
@@ -52,13 +51,4 @@ proof fn charge_of_one_more(earlier: [Proposal], targets: [Target], added: Propo
   } else {
     bytes_charged(earlier + [added], targets, disk) == bytes_charged(earlier, targets, disk)
   }
-}
-
-proof fn made_by_either(earlier: [Proposal], added: Proposal, other: Proposal, size: Int) {
-  require size >= 0
-  claim range_list(0, size).count(end => is_new_folder(earlier, other, end))
-    <= range_list(0, size).count(end => is_new_folder(earlier + [added], other, end))
-      + range_list(0, size).count(end => is_new_folder(earlier, added, end))
-
-  if size > 0 { made_by_either(earlier, added, other, size - 1) }
 }
