@@ -74,26 +74,67 @@ begins "Limits: denied a read" and says where it ends. That's the program being 
 and the report is still complete.
 
 ## What's proved
-- Of the files that are counted, those with the same size and SHA-256 digest form one record, and
-  none is dropped.
+The proofs are about runs that don't crash, and take the system's answers as true.
+
+**Which files count**
+- A scan starts at the top of its drive, and misses no name in a folder that it lists. Each is
+  counted, listed under "Not counted as copies", or is a folder that's gone through in its turn.
+- A file only counts if the system called it a regular file on that drive's disk, it isn't empty,
+  and it was read without a failure, by that name or a hard link. So no symbolic link counts. Hard
+  links to one file count on one drive only.
+- The size and SHA-256 digest of an opened file are those of all its bytes, if it doesn't change
+  meanwhile. Opening the right file, and noticing that it changed, are only tested.
+- No counted file is the beginning of another. That's proved in three parts: a file's beginning
+  always shares a short hash with it; wherever two counted files do, the longer was read again at
+  the shorter one's size, and differed; and that second read gives the digest of those bytes.
+- A file that was read is only left out if it's empty, the beginning of a longer one, a hard link to
+  one on an earlier drive, or unreadable the second time.
+- Every link that a scan meets is listed, as a link or as unreadable. It's stray exactly when its
+  end isn't a file that was read or a folder that was listed. Finding its end is only tested.
+
+**What's at risk**
+- Of the files that are counted, those with the same size and digest form one record, and none is
+  dropped. Each record is filed under a specimen, or under none. Choosing which is only tested.
 - A drive counts as one copy however many times it holds a record, and a place as one independent
-  copy however many of its drives do.
+  copy however many of its drives do. Without `--pretend-separate`, no two drives have one device
+  number.
 - A record is at risk exactly when all its counted files are in one place. The survey is only safe
   if no record is at risk and nothing is listed as unreadable or as a stray link. If it found any
   records, nothing else keeps it from being safe.
-- The proposed copies, all together and in whole blocks, fit the free space that was measured on
-  each disk. Each goes to a drive that was found writable, in another place than its source.
-- Each record at risk gets a proposed copy, or is listed as having no room.
+- The report begins with "Safe" exactly when the survey is safe, and so do the script's comments.
+  Otherwise the report's first line gives the number at risk, or says that there are no records.
+- After a survey, the exit code is 0 if it's safe and 1 if it isn't, or 3 if the output was lost.
+
+**The proposed copies**
+- All together they fit the bytes and the inodes that the system said were available on each disk,
+  counting whole blocks, their index, the names and the new folders as NOTES.md gives them.
+- Each goes to a drive that was found writable, in a place that has no counted file of its record.
+- Each record at risk gets one proposed copy, or is listed as having no room, and nothing else does.
+  It only goes without if no drive elsewhere could take its first file beside the other copies.
+- Each proposal is in just one batch, which goes to the drive that was charged for it. A batch's
+  folder has a name that wasn't at the top of that drive, in ASCII capitals or not, and that no
+  other batch has there.
+- The report has a table for each batch, made from one row for each file. The script has one `begin`
+  for each, with its drive's real path and disk, and one `copy` for each file. No line of the report
+  can run as a command. Laying out the tables and quoting the names are only tested.
 - The program writes no file.
 
 ## What's only tested
-- Which files are counted: links, duplicates, and unreadable, shortened and empty files. That's
-  compared with a slow model on generated drives, and tried with each call of the disk failing.
-- Which links are stray. That's compared with a slow model on generated links, and tried on a real
-  file system.
-- Telling disks apart, measuring free space, and the allowance for folders, names and inodes.
-- That a record goes without a copy only when no drive elsewhere has room left for it.
-- Sorting by specimen, the report's wording and totals, the exit codes, and the new folders' names.
-- The script, which is run on a real file system.
+- That the parts above add up, that whatever can be read is, that the trash and other disks are
+  skipped, and the reason that's given for each name. The survey is compared with a slow model on
+  generated drives, with subfolders and files of up to 70 kB, and tried with each call of the disk
+  failing. The built program is run on 20,000 records and a file of over 4 GiB.
+- Where links end. That's compared with a slow model on generated links, and tried on a real file
+  system.
+- Refusing a folder that's inside another drive's, and which spellings are one place.
+- The rest of the report. The losses, the records at risk by specimen and those with no room are
+  compared with a slow model, and the other totals and lists have examples.
+- What the script's `begin` and `copy` do, on a real file system. On generated drives, its copies
+  are carried out, and a second survey has to find at risk only what had no room.
+
+## What's neither
+- The allowance for a file's index, its name and its folders is an estimate. It hasn't been tried on
+  a real disk that's nearly full, or on FAT or exFAT.
+- A drive may fill up, or a file change, after it was last measured or read.
 
 NOTES.md has the choices that the spec left open.
