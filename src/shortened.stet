@@ -56,9 +56,8 @@ pub fn keep_whole(
   }
 
   // The rest are listed, and none is left out without cause.
-  claim every file in files {
-    result.has(file) or (lists_file(uncounted, file) and has_fault(file))
-  }
+  claim every file in files { result.has(file) or lists_file(uncounted, file) }
+  claim every file in files { result.has(file) or has_fault(file) }
 
   sizes = sizes_by_last_mark(marks)
   var whole = List<File>(), shortened = Map<Contents, Reason>()
@@ -76,9 +75,11 @@ pub fn keep_whole(
     invariant every contents, _ in shortened { was_a_beginning(contents) }
     invariant every long in whole { has_been_compared(long.contents, marks, shortened) }
     invariant every earlier in records[..done] {
-      every file in earlier.files {
-        whole.has(file) or (lists_file(uncounted, file) and has_fault(file))
-      }
+      every file in earlier.files { whole.has(file) or lists_file(uncounted, file) }
+    }
+
+    invariant every earlier in records[..done] {
+      every file in earlier.files { whole.has(file) or has_fault(file) }
     }
 
     size = record.contents.size
