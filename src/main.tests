@@ -571,6 +571,14 @@ test "mistakes in the command line" with scenarios {
   })
 }
 
+test "an option isn't taken for a place that was left out" with scenarios {
+  with_drives([("red/rex/a", "skull"), ("blue/rex/a", "skull")], () => {
+    refused = run_command("-d red truck -d blue --all")
+    expect refused.exit_code == 2 and refused.stdout == ""
+    expect refused.stderr.contains("each drive needs a place")
+  })
+}
+
 test "lost output is reported" with scenarios {
   with_drives([], () => {
     process = start_command(both)
