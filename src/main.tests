@@ -579,6 +579,25 @@ test "an option isn't taken for a place that was left out" with scenarios {
   })
 }
 
+// An empty shell variable drops a word in the same way.
+test "with any one word left out, drives that travel together get no all-clear" with scenarios {
+  with_drives([("red/rex/a", "skull"), ("blue/rex/a", "skull")], () => {
+    // The options come from the help, so that a new one is tried too.
+    options = run_command("--help").stdout
+      .split_in(ascii_set(" ,[]\n"))
+      .filter(word => { word.starts_with("-") })
+
+    expect options.has("--script")
+    for option in options + ["--", "--specimens=rex"] {
+      words = "-d red truck {option} -d blue truck {option}".words().list()
+      for left_out in 0..words.size {
+        result = run_command((words[..left_out] + words[left_out + 1..]).join(" "))
+        expect not result.stdout.contains("Safe: ")
+      }
+    }
+  })
+}
+
 test "lost output is reported" with scenarios {
   with_drives([], () => {
     process = start_command(both)
