@@ -29,7 +29,8 @@
 8. A link that leads to something surveyed doesn't by itself spoil an all-clear.
 
 ## Other rules
-- Places that differ only in case, or in spaces at their ends, are one place.
+- Places that differ only in case, or in spaces at their ends, are one place. A place can't begin
+  with a dash, since that's an option after a place that was forgotten.
 - A record that's filed under several specimens is listed under each. It's only under
   "(no specimen)" if none of its files is in a specimen's folder.
 - Trash, lost+found and the like at the top of a drive are listed, but not read or counted. So is

@@ -21,7 +21,10 @@ data Options {
   pretend_separate: Bool,          // treat folders on one disk as separate drives, for a trial
 }
   where not drives.is_empty(), "name each drive, as in --drive /media/red truck",
-    drives.all(((_, place)) => not unicode.trim(place).is_empty()), "a place can't be blank"
+    drives.all(((_, place)) => not unicode.trim(place).is_empty()), "a place can't be blank",
+    // If a place is forgotten, cli takes the next option for it.
+    drives.all(((_, place)) => not place.starts_with("-")),
+    "each drive needs a place after its folder, and a place can't begin with a dash"
 
 Options is cli.Cli {
   drives as "-d --drive FOLDER PLACE", specimens as "--specimens PATTERN"
