@@ -1,6 +1,7 @@
 import file_details
 import io
 import system { FakeDisk }
+import ./disks
 import ./samples { drives_in }
 
 fn two_drives() -> FakeDisk {
@@ -61,4 +62,16 @@ test "whichever call of the disk fails, a stray link rules out an all-clear"
   if failing == 99 {
     expect Fs.failing_calls.size == 1 and found.stray_link_count() == 1
   }
+}
+
+// With more drives than cores, a drive may wait hours for its turn.
+test "a drive that's unplugged before its turn isn't taken for an empty one"
+    with Fs, Disk, FileInfo, FileControl = two_drives() {
+  io.make_folders("drive-2")
+  folders: List<Path> = ["drive-0", "drive-1", "drive-2"]
+  drives = folders.map(folder => disks.examine(folder, "{folder}", "{folder}"))
+
+  // Its mount point is left, as an empty folder on another disk.
+  Fs.mount("drive-2")
+  expect take_survey(drives, folders) fails io.Error { path: "drive-2", reason: :changed, .. }
 }
