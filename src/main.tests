@@ -1,5 +1,6 @@
 // These tests run the real main on a simulated machine.
 import file_details
+import sim
 import system
 import unix { FileControl }
 import server/scenarios { CommandResult, main_host, run_command, start_command }
@@ -295,6 +296,33 @@ test "a disk that's mounted inside a drive isn't part of it" with scenarios {
     result = run_command("-d red truck -d red/stick tent")
     expect has_line(result, "red truck 0 0 1.0 GB") and has_line(result, "tent 0 1 5 B 0")
     expect has_line(result, "red/stick/ on another disk that's mounted here")
+  })
+}
+
+// One drive is the laptop's own disk, so a drive that's gone from the start is refused.
+test "whenever a drive is unplugged, there's no all-clear for what only it holds" with scenarios {
+  files: List<(Str, [u8])> = [("red/a", "skull"), ("laptop/a", "skull"), ("media/pink/b", "femur")]
+  with_drives(files, () => {
+    main_host().edit_disk(disk => disk.mount("media/pink"))
+    operation = each(1..=120)
+    (result, unplugged) = sim.pause_at_file_operation(
+      operation,
+      1m,
+      () => run_command("-d red truck -d laptop tent -d media/pink jeep"),
+      _ => {
+        io.rename("media", "elsewhere")
+        io.make_folders("media/pink")
+      },
+    )
+
+    if result.exit_code == 2 {
+      expect result.stdout == "" and result.stderr.contains("media/pink")
+    } else {
+      expect result.exit_code == 1 and result.stdout.starts_with("At risk: 1 of 2 records ")
+    }
+
+    // The last run ends first, so every moment has been tried.
+    if operation == 120 { expect unplugged is none and result.exit_code == 1 }
   })
 }
 

@@ -114,6 +114,13 @@ pub fn scan_drive(at: Size, drive: Drive, folder: Path) -> Scan {
     }
   }
 
+  // What it lists is the drive, and not whatever has taken its place.
+  claim before io.Folder.list_names(listed, _) {
+    any file_details.metadata_of<io.Folder>(opened) returned metadata {
+      identical(opened, listed) and metadata.device == drive.disk
+    }
+  }
+
   // Only regular files on the drive's own disk are found, and only those that were read.
   claim if succeeds {
     every each in result.found {
