@@ -40,7 +40,8 @@
   surveyed file, or a second mount of a drive.
 - A file that changes while it's read counts as unreadable. So does one whose beginning has changed
   by the time that it's read again, to look for shortened copies of it.
-- A drive whose own folder can't be listed stops the survey, since it's probably not plugged in.
+- A drive whose own folder can't be listed stops the survey, since it's probably not plugged in. So
+  does one whose folder is on another disk by the time that its turn comes to be read.
 - With `--pretend-separate`, a file that's hard-linked between drives belongs to the first named.
 - A copy is charged for whole blocks, under 1% more for their index, a block for its name, two for
   each new folder, and its inodes. Space that's kept for root isn't used. Drives that share a disk

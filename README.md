@@ -77,8 +77,9 @@ and the report is still complete.
 The proofs are about runs that don't crash, and take the system's answers as true.
 
 **Which files count**
-- A scan starts at the top of its drive, and misses no name in a folder that it lists. Each is
-  counted, listed under "Not counted as copies", or is a folder that's gone through in its turn.
+- A scan starts at the top of its drive, which is still on the disk that it was on at the start.
+  It misses no name in a folder that it lists. Each is counted, listed under "Not counted as
+  copies", or is a folder that's gone through in its turn.
 - A file only counts if the system called it a regular file on that drive's disk, it isn't empty,
   and it was read without a failure, by that name or a hard link. So no symbolic link counts. Hard
   links to one file count on one drive only.

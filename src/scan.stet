@@ -18,6 +18,14 @@ pub type Identity = (Int, Int)
 // `identity` is none if the file has only one name.
 pub data Found { file: File, identity: Identity? }
 
+pub data Unplugged { folder: Text }
+
+pub Unplugged is Shown {
+  fn text(self) -> LogLine {
+    "{@folder} is no longer on the disk that it was on. Has the drive been unplugged?"
+  }
+}
+
 // What a finished walk found.
 pub type Scan {
   pub readonly real_top: Text,      // the real path of the drive's folder
@@ -101,7 +109,8 @@ spec fn keeps_links(links: [Link], uncounted: [Uncounted]) -> Bool {
   }
 }
 
-// Fails only if the drive's own folder can't be listed. Trouble below it is kept in the result.
+// Fails only if the drive's own folder can't be listed, or is no longer on its disk. Trouble below
+// it is kept in the result.
 pub fn scan_drive(at: Size, drive: Drive, folder: Path) -> Scan {
   // It misses nothing. It starts at the top, and deals with each name in each folder that it lists.
   claim if succeeds { result.folders.has("") and were_listed(result.folders) }
@@ -136,7 +145,10 @@ pub fn scan_drive(at: Size, drive: Drive, folder: Path) -> Scan {
 
   claim if succeeds { keeps_links(result.links, result.uncounted) }
 
+  // It may have been unplugged while it waited for its turn, leaving an empty mount point.
   top = io.Folder.open_to_read(folder)
+  if file_details.metadata_of(top).device != drive.disk { fail Unplugged { folder: drive.folder } }
+
   var walk = Walk { drive: at, disk: drive.disk, real_top: io.real_path(folder) }
   walk.visit_folder(top, "")
   while walk.folders_to_visit.pop() is some(path) {

@@ -17,7 +17,7 @@ test "whichever call of the disk fails, the file that it was for is listed and n
   drives = drives_in(["truck", "tent"]).map(drive => Drive { ..drive, disk })
   failing = each(0..100)
   Fs.failing_calls = [failing]
-  found = take_survey(drives, ["drive-0", "drive-1"]) catch e {
+  found = take_survey(drives, ["drive-0", "drive-1"]) catch io.Error(e) {
     expect e.path is "drive-0" | "drive-1"
     return
   }
@@ -73,5 +73,5 @@ test "a drive that's unplugged before its turn isn't taken for an empty one"
 
   // Its mount point is left, as an empty folder on another disk.
   Fs.mount("drive-2")
-  expect take_survey(drives, folders) fails io.Error { path: "drive-2", reason: :changed, .. }
+  expect take_survey(drives, folders) fails scan.Unplugged { folder: "drive-2" }
 }
