@@ -334,6 +334,12 @@ test "a copy in the trash isn't a backup" with scenarios {
   })
 }
 
+test "nor is one in the recycle bin of a Windows laptop's own disk" with scenarios {
+  with_drives([("red/rex/a", "skull"), ("blue/$Recycle.Bin/S-1-5-21/$R1.jpg", "skull")], () => {
+    expect has_line(run_command(both), "truck 0 1 5 B 1")
+  })
+}
+
 test "nor is one in a folder of the system's, but only at the top of a drive" with scenarios {
   name = each(
     ".Trash",
