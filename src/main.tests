@@ -357,6 +357,36 @@ test "nor is one in a folder of the system's, but only at the top of a drive" wi
   })
 }
 
+// These are found on disks that ignore case. lost+found isn't, so Lost+Found is the leader's own.
+test "a folder of the system's is known in any mix of capitals" (capitals: [Bool; 25])
+    with scenarios {
+  names: List<Text> = [
+    ".Trash",
+    ".Trash-1000",
+    ".Trashes",
+    "$RECYCLE.BIN",
+    ".Spotlight-V100",
+    ".fseventsd",
+    "System Volume Information",
+  ]
+
+  paths = names.map(name => {
+    letters = List.filled_by(name.size, at => {
+      if capitals[at] { name[at..at + 1].upper_ascii() } else { name[at..at + 1].lower_ascii() }
+    })
+
+    "blue/{letters.join("")}/a"
+  })
+
+  var files: List<(Str, [u8])> = [("red/Lost+Found/a", "skull")]
+  for path in paths { files.push((path, "skull")) }
+  with_drives(files, () => {
+    result = run_command(both)
+    expect has_line(result, "truck 0 1 5 B 1")
+    expect result.stdout.count("trash, or a folder of the system's") == names.size
+  })
+}
+
 test "an unreadable file or folder isn't a backup" with scenarios {
   with_drives([("red/rex/a", "skull"), ("blue/rex/a", "skull")], () => {
     shown = each("blue/rex/a", "blue/rex/")
