@@ -242,11 +242,13 @@ fn Walk.visit_file(edit self, top: io.Folder, path: Str, metadata: Metadata) {
 fn read_file(top: io.Folder, path: Str) -> Reading { reading.read_whole(top.open(path)) }
 
 // Systems make these at the top of a drive. What's in the trash may be emptied at any time, and
-// only root can read lost+found.
+// only root can read lost+found. The others are found on disks that ignore case.
 fn is_housekeeping(path: Str) -> Bool {
-  path.starts_with(".Trash-")
-    or path is ".Trash" | ".Trashes" | "$RECYCLE.BIN" | "lost+found"
-    or path is ".Spotlight-V100" | ".fseventsd" | "System Volume Information"
+  name = path.lower_ascii()
+  path == "lost+found"
+    or name.starts_with(".trash-")
+    or name is ".trash" | ".trashes" | "$recycle.bin"
+    or name is ".spotlight-v100" | ".fseventsd" | "system volume information"
 }
 
 fn Walk.leave_out(edit self, path: Str, reason: Reason) {
