@@ -15,3 +15,17 @@ test "a file that's in every specimen's folder doesn't take room for each pair o
   specimens = sort_by_specimen(survey_of(files), "*")
   expect specimens.size == 200 and files_held(specimens) <= 800
 }
+
+type Photo = skull | tooth | scale_bar
+
+test "however records are shared, what's held grows only with the files and the drives" (
+  drawn: List<(Bool, u8, Photo)>,
+) {
+  files = List.filled_by(drawn.size, at => {
+    (is_in_tent, specimen, photo) = drawn[at]
+    file_on(if is_in_tent { 1 } else { 0 }, "MOR-{specimen}/{at}", photo.name)
+  })
+
+  survey = survey_of(files)
+  expect files_held(sort_by_specimen(survey, "*")) <= files.size * survey.drives.size
+}
