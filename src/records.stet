@@ -61,6 +61,27 @@ pub fn Record.is_on(self, drive: Int) -> Bool {
   @files.any(file => file.drive == drive)
 }
 
+// Whether it has only the other's files, and is on all the same drives.
+pub spec fn Record.stands_for(self, other: Record) -> Bool {
+  @contents == other.contents
+    and (every file in @files { other.files.has(file) })
+    and every file in other.files {
+      any kept in @files { kept.drive == file.drive }
+    }
+}
+
+// Keeps one file on each drive, so it has the same copies and places.
+pub fn Record.without_duplicates(self) -> Record {
+  claim result.stands_for(self)
+
+  var brief = Record(@files[0])
+  for file in @files {
+    if not brief.is_on(file.drive) { brief.add(file) }
+  }
+
+  brief
+}
+
 // Returns the number of drives that hold the record, however many times each does.
 pub fn Record.copies(self, drives: [Drive]) -> Int {
   claim result == range_list(0, drives.size).count(drive => @is_on(drive))

@@ -4,19 +4,22 @@ import ./batches { is_batch_folder }
 import ./records { File, Record }
 import ./survey { Survey }
 
-// A record, and the first of its files that's in the specimen's folders.
+// A record, and the first of its files that's in the specimen's folders. The record has no
+// duplicates here, since one that's in every specimen's folder would repeat them all for each.
 pub data Entry { record: Record, file: File }
 
 // The one with no name has the records that aren't in any specimen's folder.
 pub data Specimen { name: Text?, entries: List<Entry> = [], uncounted: Int = 0 }
 
 spec fn Specimen.holds(self, record: Record) -> Bool {
-  any entry in @entries { entry.record == record }
+  any entry in @entries { entry.record.stands_for(record) }
 }
 
 spec fn Specimen.has_only(self, records: [Record]) -> Bool {
   every entry in @entries {
-    records.has(entry.record) and entry.record.files.has(entry.file)
+    any record in records {
+      entry.record.stands_for(record) and record.files.has(entry.file)
+    }
   }
 }
 
@@ -54,6 +57,7 @@ pub fn sort_by_specimen(survey: Survey, pattern: Str) -> List<Specimen> {
     }
 
     if filed.is_empty() { filed[none] = record.files[0] }
+    brief = record.without_duplicates()
     for name, file in filed {
       invariant are_filed(survey.records[..done], specimens)
       invariant every _, specimen in specimens { specimen.has_only(survey.records) }
@@ -61,7 +65,7 @@ pub fn sort_by_specimen(survey: Survey, pattern: Str) -> List<Specimen> {
         _rest.has(key) or (specimens.get(key) is some(specimen) and specimen.holds(record))
       }
 
-      specimens.get_or_insert(name, Specimen { name }).entries.push(Entry { record, file })
+      specimens.get_or_insert(name, Specimen { name }).entries.push(Entry { record: brief, file })
     }
   }
 
