@@ -56,3 +56,41 @@ test "copies that stopped at a bad sector aren't a record with a backup" {
     Uncounted { drive: 2, path: "0", reason },
   ]
 }
+
+// These are around the powers of two, where files are marked, and the photograph's end.
+table Offset | size: Size {
+  first      | 1
+  third      | 3
+  in_block   | 4095
+  block      | 4096
+  buffer     | 65_536
+  past_it    | 65_537
+  between    | 81_920
+  last_mark  | 131_072
+  last       | 199_999
+  end        | 200_000
+}
+
+test "a file counts exactly when it doesn't begin what can be read of a longer one" {
+  (bad, cut) = (each(Offset.all), each(Offset.all))
+
+  // Beside the cut are files that only nearly begin the photograph, and that it doesn't begin.
+  var others: List<List<u8>> = [photo[..cut.size]]
+  for offset in Offset.all {
+    var bytes = copy photo[..offset.size]
+    bytes[min(cut.size, offset.size) - 1] ^= 1
+    others.push(bytes)
+  }
+
+  found = survey_with_bad_sector(bad.size, others)
+  for at, bytes in others {
+    is_shortened = (bytes.size < photo.size and photo[..bad.size].starts_with(bytes))
+      or others.any(other => bytes.size < other.size and other.starts_with(bytes))
+    counted = found.records.sum(record => record.files.count(file => file.path == "{at}"))
+    listed = found.uncounted.filter(each => each.path == "{at}")
+    expect (counted, listed.size) == if is_shortened { (0, 2) } else { (2, 0) }
+    expect listed.all(each => each.reason is :shortened(size, _, _) and size == bytes.size)
+  }
+
+  expect found.unreadable_count() == if bad == :end { 0 } else { 1 }
+}

@@ -38,6 +38,24 @@ test "whichever call of the disk fails, the file that it was for is listed and n
   if failing == 99 { expect Fs.failing_calls.size == 1 }
 }
 
+test "whichever call fails for the only whole file, its beginning doesn't take its place"
+    with Fs, Disk, FileInfo, FileControl = two_drives() {
+  io.remove("drive-1/rex/a")
+  disk = (io.stat("drive-0") else panic("it was made")).device
+  drives = drives_in(["truck", "tent"]).map(drive => Drive { ..drive, disk })
+  failing = each(0..100)
+  Fs.failing_calls = [failing]
+  found = take_survey(drives, ["drive-0", "drive-1"]) catch io.Error(_) { return }
+
+  // If its folder couldn't be listed, nothing is known of it.
+  if not found.uncounted.any(each => each.drive == 0 and each.path is "rex" | "rex/") {
+    expect found.records.all(record => record.contents.size == 15)
+  }
+
+  // The last run gets through with no failure, so every call has been tried.
+  if failing == 99 { expect Fs.failing_calls.size == 1 }
+}
+
 test "a read that fails or ends early doesn't make a copy"
     with Fs, Disk, FileInfo, FileControl = two_drives() {
   disk = (io.stat("drive-0") else panic("it was made")).device
