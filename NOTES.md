@@ -4,9 +4,12 @@
 - **Which specimen does a file belong to?** The spec doesn't say. It's taken to be the file's first
   folder below the drive's, or with `--specimens`, the first that matches the pattern.
 - **How is a shortened file known?** There's no list of what the files should be, so a file is
-  shortened if it's empty, or is the exact beginning of a longer file on any drive. If no longer
-  one can be read anywhere, it's the best that's left, and is a record of its own. So an older
-  version of a log that has only grown is listed as shortened.
+  shortened if it's empty, or is the exact beginning of a longer file on any drive, even one that
+  can only be read that far. So an older version of a log that has only grown is listed as
+  shortened. If the longer one is gone or can't be read that far, the short one is a record of its
+  own, and can be "Safe". The alternative is to look inside the formats, as for a JPEG's last marker.
+- **Should the stump of an unreadable file be copied?** It may be the best that's left, but it isn't
+  a record, so no copy is proposed while the unreadable file is there.
 - **May two drives' folders be on one disk?** Then they aren't two drives, so the survey refuses
   them unless the leader says to pretend. It goes by file systems, so it takes the leader's word
   that two partitions or subvolumes are two drives.
@@ -40,6 +43,8 @@
   surveyed file, or a second mount of a drive.
 - A file that changes while it's read counts as unreadable. So does one whose beginning has changed
   by the time that it's read again, to look for shortened copies of it.
+- An unreadable file is opened again, and read as far as its damage once or twice, to look for
+  copies that stopped there. It stays unreadable even if that goes well.
 - A drive whose own folder can't be listed stops the survey, since it's probably not plugged in. So
   does one whose folder is on another disk by the time that its turn comes to be read.
 - With `--pretend-separate`, a file that's hard-linked between drives belongs to the first named.

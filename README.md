@@ -88,8 +88,10 @@ The proofs are about runs that don't crash, and take the system's answers as tru
 - No counted file is the beginning of another. That's proved in three parts: a file's beginning
   always shares a short hash with it; wherever two counted files do, the longer was read again at
   the shorter one's size, and differed; and that second read gives the digest of those bytes.
-- A file that was read is only left out if it's empty, the beginning of a longer one, a hard link to
-  one on an earlier drive, or unreadable the second time.
+- Whatever a scan couldn't read is tried again, and no counted file is a beginning that it then
+  gave. That it's read at every size that matters, as far as its damage allows, is only tested.
+- A file that was read is only left out if it's empty, the beginning of another that was read again,
+  a hard link to one on an earlier drive, or unreadable the second time.
 - Every link that a scan meets is listed, as a link or as unreadable. It's stray exactly when its
   end isn't a file that was read or a folder that was listed. Finding its end is only tested.
 
@@ -123,8 +125,9 @@ The proofs are about runs that don't crash, and take the system's answers as tru
 ## What's only tested
 - That the parts above add up, that whatever can be read is, that the trash and other disks are
   skipped, and the reason that's given for each name. The survey is compared with a slow model on
-  generated drives, with subfolders and files of up to 70 kB, and tried with each call of the disk
-  failing. The built program is run on 20,000 records and a file of over 4 GiB.
+  generated drives, with subfolders and files of up to 70 kB, and tried with bad sectors, with each
+  call of the disk failing, and with a drive unplugged before each call. The built program is run on
+  20,000 records, a file of over 4 GiB, and 5,000 specimens that share a file.
 - Where links end. That's compared with a slow model on generated links, and tried on a real file
   system.
 - Refusing a folder that's inside another drive's, and which spellings are one place.

@@ -1,5 +1,5 @@
 // Reads a file's bytes. A file that can't be read in full, or that changes meanwhile, gives no
-// result at all.
+// Reading at all.
 import io
 import sha256 { Sha256 }
 import ./records { Contents }
@@ -32,19 +32,26 @@ pub fn read_whole(file: io.File) -> Reading {
 
   file.fail_if_changed(() => {
     size = file.size()
-    var lengths = List<Size>(), length = 1
-    while length <= size {
-      invariant length == 1 << lengths.size
-      invariant every at, each in lengths { each == 1 << at and each <= size }
-
-      lengths.push(length)
-      length *= 2
-    }
-
-    var beginnings = read_beginnings(file, lengths + [size])
+    var beginnings = read_beginnings(file, marked_lengths(size) + [size])
     contents = beginnings.pop() else panic("there's a result for each length")
     Reading { contents, marks: beginnings.map(mark_of) }
   })
+}
+
+fn marked_lengths(size: Size) -> List<Size> {
+  claim size < 1 << result.size
+  claim every at, each in result { each == 1 << at and each <= size }
+
+  var lengths = List<Size>(), length = 1
+  while length <= size {
+    invariant length == 1 << lengths.size
+    invariant every at, each in lengths { each == 1 << at and each <= size }
+
+    lengths.push(length)
+    length *= 2
+  }
+
+  lengths
 }
 
 fn mark_of(contents: Contents) -> u64 {
@@ -86,8 +93,40 @@ fn read_beginnings(file: io.File, lengths: [Size]) -> List<Contents> {
     }
   }
 
-  var reader = file.reader(max_bytes: lengths.last() else 0)
-  var hash = Sha256(), beginnings = List<Contents>()
+  var beginnings = List<Contents>()
+  add_beginnings(file, lengths, edit beginnings)
+  beginnings
+}
+
+// Like `read_beginnings`, for a damaged file. It returns those that come before the damage.
+pub fn readable_beginnings(file: io.File, lengths: [Size]) -> List<Contents> {
+  require lengths.is_sorted()
+  claim every bytes: List<u8> {
+    if io.holds(file.name, bytes) {
+      every beginning in result { is_beginning_of(beginning, bytes) }
+    }
+  }
+
+  var beginnings = List<Contents>()
+  add_beginnings(file, lengths, edit beginnings) catch _ {}
+  beginnings
+}
+
+pub fn readable_marks(file: io.File, size: Size) -> List<u64> {
+  readable_beginnings(file, marked_lengths(size)).map(mark_of)
+}
+
+// If it fails, `beginnings` has those that it got to.
+fn add_beginnings(file: io.File, lengths: [Size], edit beginnings: List<Contents>) {
+  require lengths.is_sorted(), beginnings.is_empty()
+  claim if succeeds { beginnings.map(each => each.size) == lengths }
+  claim every bytes: List<u8> {
+    if io.holds(file.name, bytes) {
+      every beginning in beginnings { is_beginning_of(beginning, bytes) }
+    }
+  }
+
+  var reader = file.reader(max_bytes: lengths.last() else 0), hash = Sha256()
   spec var seen: List<u8> = []
   for at, length in lengths {
     invariant hash.size() == if at == 0 { 0 } else { lengths[at - 1] }
@@ -119,8 +158,6 @@ fn read_beginnings(file: io.File, lengths: [Size]) -> List<Contents> {
 
     beginnings.push(Contents { size: hash.size(), digest: hash.digest() })
   }
-
-  beginnings
 }
 
 // So a shortened file is always among those that its whole file's marks point to.

@@ -93,7 +93,8 @@ pub fn keep_whole(
     cuts = possible_cuts(marks[record.contents], size, sizes)
     (first, beginnings) =
       read_one_again(record.files, cuts, marks, folders, edit uncounted) else continue
-    note_beginnings(beginnings, record.files[first], marks, drives, edit shortened)
+    name = drives[record.files[first].drive].path_of(record.files[first].path)
+    note_beginnings(beginnings, size, name, marks, edit shortened)
     whole.extend(record.files[first..])
   }
 
@@ -144,12 +145,87 @@ fn read_one_again(
   none
 }
 
+// A file with a bad sector is unreadable, and each copy of it stops there. Returns the files that
+// aren't such stumps, and adds the rest to `uncounted`.
+pub fn without_stumps(
+  files: [File],
+  marks: Marks,
+  drives: [Drive],
+  folders: [Path],
+  edit uncounted: List<Uncounted>,
+) -> List<File> {
+  claim (old uncounted).is_prefix_of(uncounted)
+  claim every file in result { files.has(file) }
+
+  // Everything unreadable is tried again, and no file is kept that it was seen to begin with.
+  claim every each in old uncounted {
+    if each.reason is :unreadable(_) { read_damaged(each) called }
+  }
+
+  claim every read_damaged(_, _, _) returned damaged {
+    every file in result {
+      not (marks.has(file.contents) and damaged.beginnings.has(file.contents))
+    }
+  }
+
+  // The rest are listed, and none is left out without cause.
+  claim every file in files {
+    result.has(file) or (lists_file(uncounted, file) and was_a_stump(file.contents))
+  }
+
+  sizes = sizes_by_last_mark(marks)
+  var stumps = Map<Contents, Reason>()
+  for each in uncounted {
+    invariant every contents, _ in stumps { was_a_stump(contents) }
+    invariant every read_damaged(_, _, _) returned earlier {
+      every beginning in earlier.beginnings { stumps.has(beginning) or not marks.has(beginning) }
+    }
+
+    if each.reason is not :unreadable(_) { continue }
+
+    // Nothing is known of a folder, or of a file that can't be opened.
+    damaged = read_damaged(each, sizes, folders) catch _ { continue }
+    name = drives[each.drive].path_of(each.path)
+    note_beginnings(damaged.beginnings, damaged.size, name, marks, edit stumps)
+  }
+
+  var kept = List<File>()
+  for done, file in files {
+    invariant every earlier in kept { not stumps.has(earlier.contents) }
+    invariant every earlier in files[..done] {
+      kept.has(earlier) or (lists_file(uncounted, earlier) and stumps.has(earlier.contents))
+    }
+
+    if stumps.get(file.contents) is some(reason) {
+      uncounted.push(leave_out(file, reason))
+    } else {
+      kept.push(file)
+    }
+  }
+
+  kept
+}
+
+spec fn was_a_stump(contents: Contents) -> Bool {
+  any read_damaged(_, _, _) returned damaged { damaged.beginnings.has(contents) }
+}
+
+// `beginnings` are at the sizes of the shorter files that may begin it, as far as it can be read.
+data Damaged { size: Size, beginnings: List<Contents> }
+
+fn read_damaged(unreadable: Uncounted, sizes: Map<u64, Set<Size>>, folders: [Path]) -> Damaged {
+  opened = io.Folder.open_to_read(folders[unreadable.drive]).open(unreadable.path)
+  size = opened.size()
+  cuts = possible_cuts(reading.readable_marks(opened, size), size, sizes)
+  Damaged { size, beginnings: reading.readable_beginnings(opened, cuts) }
+}
+
 // Only the beginnings that some file really has are noted.
 fn note_beginnings(
   beginnings: [Contents],
-  file: File,
+  whole_size: Size,
+  whole_name: Str,
   marks: Marks,
-  drives: [Drive],
   edit shortened: Map<Contents, Reason>,
 ) {
   claim every contents: Contents {
@@ -159,8 +235,7 @@ fn note_beginnings(
 
   for beginning in beginnings {
     if marks.has(beginning) and not shortened.has(beginning) {
-      name = drives[file.drive].path_of(file.path)
-      shortened[beginning] = :shortened(beginning.size, file.contents.size, name)
+      shortened[beginning] = :shortened(beginning.size, whole_size, whole_name)
     }
   }
 }

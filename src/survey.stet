@@ -48,9 +48,16 @@ fn put_together(take scans: List<Scan>, drives: [Drive], folders: [Path]) -> Sur
     every listed in each.uncounted { result.uncounted.has(listed) }
   }
 
-  // What's counted is just what `keep_whole` keeps, going by the marks that the scans took.
-  claim any shortened.keep_whole(_, _, _, _, _) returned whole {
-    every file: File { is_counted(file, result.records) == whole.has(file) }
+  // What's counted is just what `keep_whole` keeps, going by the marks that the scans took, less
+  // the stumps of what's unreadable.
+  claim any shortened.without_stumps(_, _, _, _, _) returned kept {
+    every file: File { is_counted(file, result.records) == kept.has(file) }
+  }
+
+  claim before shortened.without_stumps(whole, marks, _, _, listed) {
+    shortened.keep_whole(marks: marks) returned whole and every each in old scans {
+      every left_out in each.uncounted { listed.has(left_out) }
+    }
   }
 
   claim before shortened.keep_whole(_, marks, _, _, _) {
@@ -106,9 +113,12 @@ fn put_together(take scans: List<Scan>, drives: [Drive], folders: [Path]) -> Sur
 
   files = without_shared_links(found, drives, edit uncounted)
   whole = shortened.keep_whole(files, marks, drives, folders, edit uncounted)
+  prove every each in found { whole.has(each.file) or lists_file(uncounted, each.file) }
+  kept = shortened.without_stumps(whole, marks, drives, folders, edit uncounted)
+  prove every each in found { kept.has(each.file) or lists_file(uncounted, each.file) }
   uncounted.sort_by(each => (each.drive, each.path[..]))
   prove every listed in links { uncounted.has(listed) }
-  Survey { drives, records: records.match_by_contents(whole), uncounted }
+  Survey { drives, records: records.match_by_contents(kept), uncounted }
 }
 
 spec fn is_counted(file: File, counted: [Record]) -> Bool {
