@@ -136,6 +136,10 @@ fn run(options: Options) -> Outcome {
     survey_drives returned described and plan_copies(described, options) returned proposed
   }
 
+  claim before report.describe(described, specimens, _, _) {
+    sort_by_specimen(described, options.specimens) returned specimens
+  }
+
   claim before write_script(text, batches, drives, real_paths) {
     report.describe returned text
       and (any plan_copies(found, _) returned proposed {
