@@ -1,23 +1,37 @@
 # Notes
 
 ## Open questions about the spec
+- **Must a drive's folder be on a disk other than the laptop's?** Today it needn't, so one drive
+  that isn't plugged in, and has left an empty mount point, passes for an empty drive. The survey
+  can then say "Safe" without its records, or propose copies that would land on the laptop. Two such
+  drives are refused. The alternative is to refuse an empty folder on the laptop's disk.
+- **Should an empty file, or a disk mounted inside a drive, spoil an all-clear, as a stray link
+  does?** The first may be all that's left of a photograph, and the second may hold the only copy.
+  Today they're only listed, under "Safe".
+- **May the drives be used during a survey, or before its script is run?** It's assumed not. A file
+  that's moved from one drive to another between their reads counts on both. The script copies a
+  file as it is by then, even if it has grown past the room or been cut short. The alternatives are
+  to look at every file again at the end, and to have the script check sizes and free space.
+- **Should some room be left spare on each drive?** None is. A block is taken to be the size that
+  the system prefers to write, as Stet doesn't give the size that it allocates. Where that's larger,
+  as it may be for exFAT through FUSE, many small copies would need more room than they're charged.
 - **Which specimen does a file belong to?** The spec doesn't say. It's taken to be the file's first
   folder below the drive's, or with `--specimens`, the first that matches the pattern.
 - **How is a shortened file known?** There's no list of what the files should be, so a file is
   shortened if it's empty, or is the exact beginning of a longer file on any drive, even one that
   can only be read that far. So an older version of a log that has only grown is listed as
   shortened. If the longer one is gone or can't be read that far, the short one is a record of its
-  own, and can be "Safe". The alternative is to look inside the formats, as for a JPEG's last marker.
+  own, and can be "Safe". The alternative is to look inside the formats, as for a JPEG's end.
 - **Should the stump of an unreadable file be copied?** It may be the best that's left, but it isn't
   a record, so no copy is proposed while the unreadable file is there.
 - **May two drives' folders be on one disk?** Then they aren't two drives, so the survey refuses
   them unless the leader says to pretend. It goes by file systems, so it takes the leader's word
-  that two partitions or subvolumes are two drives.
+  that two partitions or subvolumes are two drives, each with free space of its own.
 - **Is a link to something unreadable stray?** The survey didn't go through a file that it couldn't
   read or a folder that it couldn't list, so it's taken to be. So is a link to a pipe or a device.
   One to an empty or shortened file isn't, since that was read.
-- **Should an empty file spoil an all-clear, as a stray link does?** It too may be all that's left
-  of a photograph. Today it's only listed.
+- **Is a trash folder below a drive's top still trash?** Today it isn't, so a photograph in a home
+  folder's .local/share/Trash counts as a backup.
 
 ## Rules that must always hold
 1. Links and duplicates on one drive count as one copy, and a link never passes for a backup.
@@ -36,15 +50,16 @@
   with a dash, since that's an option after a place that was forgotten.
 - A record that's filed under several specimens is listed under each. It's only under
   "(no specimen)" if none of its files is in a specimen's folder.
-- Trash, lost+found and the like at the top of a drive are listed, but not read or counted. So is
-  another disk or subvolume that's mounted inside a drive's folder.
+- Trash, lost+found and the like at the top of a drive are listed, but not read or counted. All but
+  lost+found are known in capitals or not. Another disk or subvolume that's mounted inside a drive's
+  folder is skipped in the same way.
 - A link is judged by the real path that it ends at. It may pass through folders and links outside
   the drives on its way. One that ends outside them is stray even if that's a hard link to a
   surveyed file, or a second mount of a drive.
 - A file that changes while it's read counts as unreadable. So does one whose beginning has changed
   by the time that it's read again, to look for shortened copies of it.
-- An unreadable file is opened again, and read as far as its damage once or twice, to look for
-  copies that stopped there. It stays unreadable even if that goes well.
+- An unreadable file is read again, at most twice and only as far as its damage, to look for copies
+  that stopped there. It stays unreadable even if that goes well.
 - A drive whose own folder can't be listed stops the survey, since it's probably not plugged in. So
   does one whose folder is on another disk by the time that its turn comes to be read.
 - With `--pretend-separate`, a file that's hard-linked between drives belongs to the first named.

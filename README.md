@@ -47,14 +47,18 @@ make the proposed copies, each in a new folder named real-copies-N:
 | `--specimens 'MOR-*'` | A file's specimen is the first folder on its path that matches, with `*` and `?` as wildcards. By default it's the first folder. |
 | `--all` | Lists the safe records too. |
 | `--script` | Prints a shell script that makes and checks the copies, with the report as its comments. |
-| `--pretend-separate` | Allows folders on one disk. They're otherwise refused, since that's how an unplugged drive looks. |
+| `--pretend-separate` | Allows folders on one disk. They're otherwise refused, since that's how two unplugged drives look. |
+
+Check that each drive is plugged in. One that isn't may leave an empty folder on the laptop, which
+passes for a drive with no records. Don't move or change files while a survey runs.
 
 It exits with 0 if every record is safe, with 1 if any is at risk, something was unreadable, a link
 is stray or no record was found, with 2 if the drives can't be surveyed as given, and with 3 if
 output was lost.
 
 Every byte is read, on several drives at once. On a fast disk that's about 1 GB a second for each
-drive, and 370,000 small files took 5 s and 250 MB.
+drive, and 370,000 small files took 5 s and 250 MB. Files of thousands of different sizes that all
+begin with the same long header are slower: 16,000 with one of 8 kB took 12 s.
 
 ## Stray links
 A symbolic link is *stray* unless, followed to its end, it reaches a file or folder that the survey
@@ -113,7 +117,8 @@ The proofs are about runs that don't crash, and take the system's answers as tru
   counting whole blocks, their index, the names and the new folders as NOTES.md gives them.
 - Each goes to a drive that was found writable, in a place that has no counted file of its record.
 - Each record at risk gets one proposed copy, or is listed as having no room, and nothing else does.
-  It only goes without if no drive elsewhere could take its first file beside the other copies.
+  It only goes without if no drive elsewhere, as it was measured, could take its first file beside
+  the other copies. That a drive is measured whenever it can be is only tested.
 - Each proposal is in just one batch, which goes to the drive that was charged for it. A batch's
   folder has a name that wasn't at the top of that drive, in ASCII capitals or not, and that no
   other batch has there.
@@ -137,8 +142,9 @@ The proofs are about runs that don't crash, and take the system's answers as tru
   are carried out, and a second survey has to find at risk only what had no room.
 
 ## What's neither
-- The allowance for a file's index, its name and its folders is an estimate. It hasn't been tried on
-  a real disk that's nearly full, or on FAT or exFAT.
+- The allowance for a file's index, its name and its folders is an estimate, and so is the size of
+  a block. It was enough for 6,000 files with long names on ext4. It hasn't been tried on a disk
+  that's nearly full, or on FAT or exFAT.
 - A drive may fill up, or a file change, after it was last measured or read.
 
 NOTES.md has the choices that the spec left open.
