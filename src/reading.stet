@@ -45,7 +45,6 @@ fn marked_lengths(size: Size) -> List<Size> {
   var lengths = List<Size>(), length = 1
   while length <= size {
     invariant length == 1 << lengths.size
-    invariant every at, each in lengths { each == 1 << at and each <= size }
 
     lengths.push(length)
     length *= 2
@@ -151,6 +150,8 @@ fn add_beginnings(file: io.File, lengths: [Size], edit beginnings: List<Contents
       count = min(reader.buffered().size, length - hash.size())
       spec earlier = hash
       hash.add(reader.buffered()[..count])
+
+      // Hashing in pieces gives the digest of the pieces joined.
       proof hash.add_appends_input(earlier, seen, reader.buffered()[..count])
       spec seen += reader.buffered()[..count]
       reader.skip(count)

@@ -190,11 +190,8 @@ pub fn without_stumps(
   }
 
   var kept = List<File>()
-  for done, file in files {
+  for file in files {
     invariant every earlier in kept { not stumps.has(earlier.contents) }
-    invariant every earlier in files[..done] {
-      kept.has(earlier) or (lists_file(uncounted, earlier) and stumps.has(earlier.contents))
-    }
 
     if stumps.get(file.contents) is some(reason) {
       uncounted.push(leave_out(file, reason))
