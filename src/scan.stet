@@ -199,6 +199,9 @@ fn Walk.visit_folder(edit self, top: io.Folder, folder: Str) {
     invariant @adds_only_real_files(old self)
     invariant every met in names[..done] { @has_met(path_in(folder, met)) }
 
+    // The prover can find this by itself, but slowly.
+    invariant keeps_links(@links, @uncounted)
+
     path = if folder.is_empty() { name } else { "{folder}/{name}" }
     @visit(top, path) catch e { @leave_out(path, :unreadable(e.reason)) }
   }
