@@ -10,6 +10,7 @@ import ./report_model { Camp, Color, Place, copies_in, rows_under }
 const both = "-d red truck -d blue tent"
 
 // Runs a scene on a machine that has these files, and a disk for each of red, green and blue.
+// Each has an empty folder, to show that it's plugged in.
 fn with_drives(files: [(Str, [u8])], scene: fn()) {
   scenarios.run(main, autostart: false, files: files, () => {
     main_host().edit_disk(
@@ -19,6 +20,7 @@ fn with_drives(files: [(Str, [u8])], scene: fn()) {
       }
     )
 
+    for name in ["red", "green", "blue"] { io.make_folders("./{name}/photos") }
     scene()
   })
 }
@@ -296,6 +298,36 @@ test "a disk that's mounted inside a drive isn't part of it" with scenarios {
     result = run_command("-d red truck -d red/stick tent")
     expect has_line(result, "red truck 0 0 1.0 GB") and has_line(result, "tent 0 1 5 B 0")
     expect has_line(result, "red/stick/ on another disk that's mounted here")
+  })
+}
+
+const is_empty_message =
+  "is empty. Is the drive plugged in? If it's a new drive, make a folder on it first."
+
+// Runs a scene in which red and blue both hold rex/skull.jpg, beside the other files.
+fn with_safe_skull(others: [(Str, [u8])], scene: fn()) {
+  var files: List<(Str, [u8])> = [
+    ("red/rex/skull.jpg", "skull\n"),
+    ("blue/rex/skull.jpg", "skull\n"),
+  ]
+  files.extend(others)
+  with_drives(files, scene)
+}
+
+fn is_all_clear(result: CommandResult, records: Str) -> Bool {
+  result.exit_code == 0 and result.stdout.starts_with("Safe: {records} found")
+}
+
+test "a drive whose folder is empty is refused, until it has a folder" with scenarios {
+  with_safe_skull([], () => {
+    io.remove_tree("green/photos")
+    all = "{both} -d green jeep"
+    expect run_command(each(all, "{all} --script"))
+      == CommandResult { exit_code: 2, stderr: "real-copies: green {is_empty_message}\n" }
+
+    expect is_all_clear(run_command("{all} --pretend-separate"), "1 record")
+    io.make_folders("green/photos")
+    expect is_all_clear(run_command(all), "1 record")
   })
 }
 
