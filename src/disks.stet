@@ -92,6 +92,14 @@ pub fn check_separate(drives: [Drive], folders: [Path], may_share_a_disk: Bool) 
   }
 }
 
+pub spec fn has_shown_a_name(folder: Path) -> Bool {
+  any io.Folder.open_to_read(path) returned opened {
+    path == folder and any io.Folder.list_names(listed, _) returned names {
+      identical(listed, opened) and names.size > 0
+    }
+  }
+}
+
 pub NotSeparate is Shown {
   fn text(self) -> LogLine {
     match self {

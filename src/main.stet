@@ -53,6 +53,11 @@ fn survey_drives(options: Options) -> Survey {
     options.pretend_separate or disks.are_on_separate_disks(result.drives)
   }
 
+  // No drive is read until something has been seen on each, so none is a bare mount point.
+  claim before survey.take_survey(_, folders) {
+    options.pretend_separate or every folder in folders { disks.has_shown_a_name(folder) }
+  }
+
   // Each drive is read at the folder that the leader gave, and is in the place that went with it.
   claim before survey.take_survey(drives, folders) {
     drives.size == options.drives.size and every at, (folder, place) in options.drives {

@@ -331,16 +331,17 @@ test "a drive whose folder is empty is refused, until it has a folder" with scen
   })
 }
 
-// One drive is the laptop's own disk, so a drive that's gone from the start is refused.
+// The laptop's own disk may be one of the drives, or not.
 test "whenever a drive is unplugged, there's no all-clear for what only it holds" with scenarios {
-  files: List<(Str, [u8])> = [("red/a", "skull"), ("laptop/a", "skull"), ("media/pink/b", "femur")]
+  other = each("laptop", "blue")
+  files: List<(Str, [u8])> = [("red/a", "skull"), ("{other}/a", "skull"), ("media/pink/b", "femur")]
   with_drives(files, () => {
     main_host().edit_disk(disk => disk.mount("media/pink"))
     operation = each(1..=120)
     (result, unplugged) = sim.pause_at_file_operation(
       operation,
       1m,
-      () => run_command("-d red truck -d laptop tent -d media/pink jeep"),
+      () => run_command("-d red truck -d {other} tent -d media/pink jeep"),
       _ => {
         io.rename("media", "elsewhere")
         io.make_folders("media/pink")
