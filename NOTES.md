@@ -1,10 +1,6 @@
 # Notes
 
 ## Open questions about the spec
-- **Must a drive's folder be on a disk other than the laptop's?** Today it needn't, so one drive
-  that isn't plugged in, and has left an empty mount point, passes for an empty drive. The survey
-  can then say "Safe" without its records, or propose copies that would land on the laptop. Two such
-  drives are refused. The alternative is to refuse an empty folder on the laptop's disk.
 - **Should an empty file, or a disk mounted inside a drive, spoil an all-clear, as a stray link
   does?** The first may be all that's left of a photograph, and the second may hold the only copy.
   Today they're only listed, under "Safe".
@@ -62,6 +58,8 @@
   that stopped there. It stays unreadable even if that goes well.
 - A drive whose own folder can't be listed stops the survey, since it's probably not plugged in. So
   does one whose folder is on another disk by the time that its turn comes to be read.
+- A drive's folder may be on the laptop's own disk. One with nothing in it, not even a hidden name,
+  is refused before any drive is read, but after the other refusals. Only the first is named.
 - With `--pretend-separate`, a file that's hard-linked between drives belongs to the first named.
 - A copy is charged for whole blocks, under 1% more for their index, a block for its name, two for
   each new folder, and its inodes. Space that's kept for root isn't used. Drives that share a disk

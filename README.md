@@ -47,10 +47,13 @@ make the proposed copies, each in a new folder named real-copies-N:
 | `--specimens 'MOR-*'` | A file's specimen is the first folder on its path that matches, with `*` and `?` as wildcards. By default it's the first folder. |
 | `--all` | Lists the safe records too. |
 | `--script` | Prints a shell script that makes and checks the copies, with the report as its comments. |
-| `--pretend-separate` | Allows folders on one disk. They're otherwise refused, since that's how two unplugged drives look. |
+| `--pretend-separate` | Allows empty folders, and folders on one disk. They're otherwise refused, since that's how unplugged drives look. |
 
-Check that each drive is plugged in. One that isn't may leave an empty folder on the laptop, which
-passes for a drive with no records. Don't move or change files while a survey runs.
+A drive whose folder has nothing in it is refused, so make a folder on a new drive first. Still check
+that each drive is plugged in, since a mount point with something left in it isn't noticed.
+
+Don't move or change files while a survey runs. One that's moved from one drive to another between
+their reads counts on both.
 
 It exits with 0 if every record is safe, with 1 if any is at risk, something was unreadable, a link
 is stray or no record was found, with 2 if the drives can't be surveyed as given, and with 3 if
@@ -81,6 +84,7 @@ and the report is still complete.
 The proofs are about runs that don't crash, and take the system's answers as true.
 
 **Which files count**
+- Without `--pretend-separate`, no drive is read until a name has been seen in each one's folder.
 - A scan starts at the top of its drive, which is still on the disk that it was on at the start.
   It misses no name in a folder that it lists. Each is counted, listed under "Not counted as
   copies", or is a folder that's gone through in its turn.

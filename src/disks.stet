@@ -1,11 +1,13 @@
 // Asks the system about the disks that the drives' folders are on.
 import file_details
 import io
+import system
 import unix { FileInfo }
 import ./drives { Drive }
 import ./ledger { BlockSize, Room, Space, Target }
 
 pub type NotSeparate = overlapping(Text, Text) | same_disk(Text, Text)
+pub data EmptyDrive { folder: Text }
 
 pub fn examine(folder: Path, name: Str, place: Str) -> Drive {
   claim if succeeds {
@@ -92,6 +94,16 @@ pub fn check_separate(drives: [Drive], folders: [Path], may_share_a_disk: Bool) 
   }
 }
 
+pub NotSeparate is Shown {
+  fn text(self) -> LogLine {
+    match self {
+      :overlapping(a, b) => "{a} and {b} are the same folder, or one is inside the other"
+      :same_disk(a, b) =>
+        "{a} and {b} are on one disk. Is each drive mounted? For a trial, add --pretend-separate"
+    }
+  }
+}
+
 pub spec fn has_shown_a_name(folder: Path) -> Bool {
   any io.Folder.open_to_read(path) returned opened {
     path == folder and any io.Folder.list_names(listed, _) returned names {
@@ -100,12 +112,29 @@ pub spec fn has_shown_a_name(folder: Path) -> Bool {
   }
 }
 
-pub NotSeparate is Shown {
+// A drive that isn't plugged in may leave a bare mount point, which would pass for a drive with no
+// records. They're all listed first, since a folder that can't be listed is the surer fault.
+pub fn check_plugged_in(drives: [Drive], folders: [Path]) {
+  claim if succeeds {
+    every folder in folders { has_shown_a_name(folder) }
+  }
+
+  claim if fails EmptyDrive(_) {
+    any io.Folder.list_names(_, _) returned names { names.size == 0 }
+  }
+
+  var first_empty: Size? = none
+  for at, folder in folders {
+    names = io.Folder.open_to_read(folder).list_names()
+    if names.is_empty() and first_empty is none { first_empty = at }
+  }
+
+  if first_empty is some(at) { fail EmptyDrive { folder: drives[at].folder } }
+}
+
+pub EmptyDrive is Shown {
   fn text(self) -> LogLine {
-    match self {
-      :overlapping(a, b) => "{a} and {b} are the same folder, or one is inside the other"
-      :same_disk(a, b) =>
-        "{a} and {b} are on one disk. Is each drive mounted? For a trial, add --pretend-separate"
-    }
+    name = system.unquoted_line(@folder)
+    "{name} is empty. Is the drive plugged in? If it's a new drive, make a folder on it first."
   }
 }

@@ -71,6 +71,7 @@ fn survey_drives(options: Options) -> Survey {
   })
 
   disks.check_separate(drives, folders, options.pretend_separate)
+  if not options.pretend_separate { disks.check_plugged_in(drives, folders) }
   survey.take_survey(drives, folders)
 }
 

@@ -331,6 +331,29 @@ test "a drive whose folder is empty is refused, until it has a folder" with scen
   })
 }
 
+test "a hidden name is enough to show that a drive is plugged in" with scenarios {
+  with_safe_skull([(each("green/.nomedia", "green/.Trash-1000/a"), "")], () => {
+    io.remove_tree("green/photos")
+    expect is_all_clear(run_command("{both} -d green jeep"), "1 record")
+  })
+}
+
+test "the other refusals come before that of an empty folder" with scenarios {
+  with_safe_skull([], () => {
+    io.remove_tree("green/photos")
+    file_details.chmod("blue", each(0, 0o111))
+    (others, message) = each(
+      ("-d pink tent", "no such file or folder"),
+      ("-d red/rex truck -d red/photos tent", "are on one disk"),
+      ("-d green/ tent", "are the same folder"),
+      ("-d blue tent", "access is denied"),
+    )
+
+    refused = run_command("-d green jeep {others}")
+    expect refused.exit_code == 2 and refused.stderr.contains(message)
+  })
+}
+
 // The laptop's own disk may be one of the drives, or not.
 test "whenever a drive is unplugged, there's no all-clear for what only it holds" with scenarios {
   other = each("laptop", "blue")

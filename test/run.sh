@@ -73,6 +73,10 @@ expect_text out 'Unaccounted for: 5 links'
 expect_exit 2 "$PROGRAM" --drive red truck --drive blue tent
 expect_text err 'are on one disk'
 
+mkdir bare
+expect_exit 2 "$PROGRAM" --drive bare truck
+expect_text err 'bare is empty. Is the drive plugged in?'
+
 expect_exit 2 "$PROGRAM" --drive missing truck
 expect_text err 'no such file or folder'
 
