@@ -493,6 +493,46 @@ test "shortened files aren't backups, even of each other" with scenarios {
   })
 }
 
+const none_at_risk = "At risk: 0 of 1 record could be lost with one truck or tent.\n"
+
+test "there's no all-clear when a photograph is left only as empty files" with scenarios {
+  empties: List<(Str, [u8])> = [
+    ("red/trike/horn.jpg", ""),
+    ("blue/trike/horn.jpg", ""),
+    ("red/rex/.nomedia", ""),
+  ]
+
+  with_safe_skull(empties, () => {
+    result = run_command(both)
+    expect result.exit_code == 1 and not result.stdout.contains("Proposed")
+    expect result.stdout.starts_with("{none_at_risk}Unaccounted for: 2 files are empty.\n\n")
+    for (path, _) in empties { expect has_line(result, "{path} empty") }
+
+    io.remove("red/trike/horn.jpg")
+    io.remove("blue/trike/horn.jpg")
+    expect is_all_clear(run_command(both), "1 record")
+  })
+}
+
+test "an empty file rules out an all-clear even once its namesake has a backup" with scenarios {
+  with_safe_skull([("red/rex/tooth.jpg", "tooth"), ("blue/rex/tooth.jpg", "")], () => {
+    first = run_command(both)
+    expect first.stdout.starts_with("At risk: 1 of 2 records ")
+    expect has_line(first, "Unaccounted for: 1 file is empty.")
+    expect rows_under("Proposed copies", first.stdout)
+      == [("from red (truck) into blue/real-copies-1 (tent)", "rex/tooth.jpg")]
+
+    io.make_folders("blue/real-copies-1/rex")
+    io.copy_file("red/rex/tooth.jpg", "blue/real-copies-1/rex/tooth.jpg")
+    second = run_command(both)
+    expect second.exit_code == 1 and second.stdout.starts_with("At risk: 0 of 2 records ")
+    expect has_line(second, "Unaccounted for: 1 file is empty.")
+
+    io.remove("blue/rex/tooth.jpg")
+    expect is_all_clear(run_command(both), "2 records")
+  })
+}
+
 test "a file is shortened wherever it's cut, but not if its last byte differs" with scenarios {
   whole = List.filled_by(200_000, at => u8(at % 251))
   size = each(1, 2, 3, 4095, 4096, 65_536, 65_537, 131_071, 199_999)
