@@ -533,6 +533,39 @@ test "an empty file rules out an all-clear even once its namesake has a backup" 
   })
 }
 
+table EmptyName | text: Str   | is_marker: Bool {
+  photo         | "horn.jpg"  | false
+  bare          | "horn"      | false
+  dot_last      | "horn."     | false
+  spaced        | " .nomedia" | false
+  marker        | ".nomedia"  | true
+  hidden_photo  | ".horn.jpg" | true
+  dots          | "..."       | true
+}
+
+test "there's an all-clear exactly when every empty file is a marker" (
+  drawn: List<(Bool, u8, EmptyName)>,
+) with scenarios {
+  folders: List<Text> = ["red", "blue", "red/rex", "blue/.cache", "red/.a/b", "blue/a.b/.c"]
+  empties = Map.of(drawn, ((is_deep, pick, name)) => {
+    ("{folders[Int(pick) % folders.size]}{if is_deep { "/day 1" } else { "" }}/{name.text}", name)
+  })
+
+  paths = empties.keys()
+  with_safe_skull(paths.map(path => (path[..], "".bytes)), () => {
+    result = run_command(both)
+    count = empties.count((_, name) => not name.is_marker)
+    expect paths.all(path => has_line(result, "{path} empty".words().list().join(" ")))
+    if count == 0 {
+      expect is_all_clear(result, "1 record") and not result.stdout.contains("Unaccounted")
+    } else {
+      files = if count == 1 { "1 file is" } else { "{count} files are" }
+      expect result.exit_code == 1
+      expect result.stdout.starts_with("{none_at_risk}Unaccounted for: {files} empty.\n\n")
+    }
+  })
+}
+
 test "a file is shortened wherever it's cut, but not if its last byte differs" with scenarios {
   whole = List.filled_by(200_000, at => u8(at % 251))
   size = each(1, 2, 3, 4095, 4096, 65_536, 65_537, 131_071, 199_999)

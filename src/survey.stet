@@ -5,7 +5,7 @@ import ./links { Link }
 import ./records { File, Record }
 import ./scan { Found, Identity, Scan }
 import ./shortened { Marks }
-import ./uncounted { Reason, Uncounted, lists_file }
+import ./uncounted { Reason, Uncounted, is_marker, lists_file }
 
 pub data Survey { drives: List<Drive>, records: List<Record>, uncounted: List<Uncounted> }
 
@@ -234,6 +234,10 @@ pub fn Survey.is_safe(self) -> Bool {
 
   claim if result {
     every each in @uncounted { each.reason is not :unreadable(_) | :stray_link(_) }
+  }
+
+  claim if result {
+    every each in @uncounted { each.reason is not :empty or is_marker(each.path) }
   }
 
   // Nothing else spoils it, such as a link to something that was surveyed.

@@ -19,3 +19,10 @@ pub data Uncounted { drive: Size, path: Text, reason: Reason }
 pub spec fn lists_file(uncounted: [Uncounted], file: File) -> Bool {
   any each in uncounted { each.drive == file.drive and each.path == file.path }
 }
+
+// Whether the last name on the path begins with a dot, as that of the marker .nomedia does.
+pub spec fn is_marker(path: [u8]) -> Bool {
+  any at, byte in path {
+    byte == '.' and (at == 0 or path[at - 1] == '/') and not path[at..].has('/')
+  }
+}
