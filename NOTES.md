@@ -1,9 +1,8 @@
 # Notes
 
 ## Open questions about the spec
-- **Should an empty file, or a disk mounted inside a drive, spoil an all-clear, as a stray link
-  does?** The first may be all that's left of a photograph, and the second may hold the only copy.
-  Today they're only listed, under "Safe".
+- **Should a disk mounted inside a drive spoil an all-clear, as a stray link does?** It may hold the
+  only copy. Today it's only listed, under "Safe".
 - **May the drives be used during a survey, or before its script is run?** It's assumed not. A file
   that's moved from one drive to another between their reads counts on both. The script copies a
   file as it is by then, even if it has grown past the room or been cut short. The alternatives are
@@ -40,6 +39,7 @@
 6. The survey changes nothing on my drives, and reads and counts no file outside them.
 7. I never get an all-clear while a link leads to nothing that was surveyed.
 8. A link that leads to something surveyed doesn't by itself spoil an all-clear.
+9. I never get an all-clear while an empty file, other than a marker, is listed.
 
 ## Other rules
 - Places that differ only in case, or in spaces at their ends, are one place. A place can't begin

@@ -55,9 +55,9 @@ that each drive is plugged in, since a mount point with something left in it isn
 Don't move or change files while a survey runs. One that's moved from one drive to another between
 their reads counts on both.
 
-It exits with 0 if every record is safe, with 1 if any is at risk, something was unreadable, a link
-is stray or no record was found, with 2 if the drives can't be surveyed as given, and with 3 if
-output was lost.
+It exits with 0 if every record is safe, with 1 if any is at risk, something was unreadable or is
+unaccounted for, or no record was found, with 2 if the drives can't be surveyed as given, and with 3
+if output was lost.
 
 Every byte is read, on several drives at once. On a fast disk that's about 1 GB a second for each
 drive, and 370,000 small files took 5 s and 250 MB. Files of thousands of different sizes that all
@@ -79,6 +79,14 @@ missing drive with `--drive`, put the real file there or delete the link.
 A link that ends outside the drives also gets a line on standard error, up to 65 in all, which
 begins "Limits: denied a read" and says where it ends. That's the program being kept to the drives,
 and the report is still complete.
+
+## Empty files
+An empty file may be all that's left of a photograph, so it rules out "Safe" as a stray link does,
+unless it's a *marker*, whose own name begins with a dot, as .nomedia's does. The survey doesn't guess
+from the name whether the photograph is whole elsewhere. The cure is to put the real file there or
+delete the empty one.
+
+    Unaccounted for: 2 files are empty.
 
 ## What's proved
 The proofs are about runs that don't crash, and take the system's answers as true.
@@ -110,8 +118,8 @@ The proofs are about runs that don't crash, and take the system's answers as tru
   copy however many of its drives do. Without `--pretend-separate`, no two drives have one device
   number.
 - A record is at risk exactly when all its counted files are in one place. The survey is only safe
-  if no record is at risk and nothing is listed as unreadable or as a stray link. If it found any
-  records, nothing else keeps it from being safe.
+  if no record is at risk and nothing is listed as unreadable, as a stray link, or as empty, other
+  than a marker. If it found any records, nothing else keeps it from being safe.
 - The report begins with "Safe" exactly when the survey is safe, and so do the script's comments.
   Otherwise the report's first line gives the number at risk, or says that there are no records.
 - After a survey, the exit code is 0 if it's safe and 1 if it isn't, or 3 if the output was lost.

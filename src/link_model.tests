@@ -6,7 +6,7 @@ pub table Spot | path: Str                         | is_folder: Bool | is_survey
   blue         | "/here/blue"                      | true            | true
   blue_rex     | "/here/blue/rex"                  | true            | true
   blue_tooth   | "/here/blue/rex/tooth.jpg"        | false           | true
-  empty        | "/here/blue/empty"                | false           | true
+  empty        | "/here/blue/.empty"               | false           | true
   red          | "/here/red"                       | true            | true
   red_rex      | "/here/red/rex"                   | true            | true
   red_tooth    | "/here/red/rex/tooth.jpg"         | false           | true

@@ -227,7 +227,7 @@ test "there's an all-clear exactly when every link leads to something that was s
   drawn: List<Drawn>,
 ) with scenarios {
   links = links_of(drawn)
-  others: List<(Str, [u8])> = [("blue/empty", ""), ("red-old/tooth.jpg", "tooth")]
+  others: List<(Str, [u8])> = [("blue/.empty", ""), ("red-old/tooth.jpg", "tooth")]
   with_links(others, [], () => {
     io.make_folders("red/.Trash-1000")
     io.make_folders("red/stick")

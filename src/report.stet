@@ -63,6 +63,11 @@ fn verdict(survey: Survey) -> Text {
     text.add("Unaccounted for: {links_lead} to nothing that was surveyed.\n")
   }
 
+  empties = survey.empty_file_count()
+  if empties > 0 {
+    text.add("Unaccounted for: {empties.with_noun("file is", "files are")} empty.\n")
+  }
+
   if Set.of(survey.drives.map(drive => drive.disk)).size < survey.drives.size {
     text.add("Only a trial: some of these folders are really on one disk.\n")
   }

@@ -220,9 +220,9 @@ pub fn Survey.at_risk(self) -> List<Record> {
   @records.filter(record => record.is_at_risk(@drives))
 }
 
-// What couldn't be read may be the only copy of something, and a stray link may stand for something
-// that has none, so each rules out an all-clear. So does finding nothing, which usually means that
-// the folders are the wrong ones.
+// What couldn't be read may be the only copy of something, and a stray link or an empty file may
+// stand for something that has none, so each rules out an all-clear. So does finding nothing, which
+// usually means that the folders are the wrong ones.
 pub fn Survey.is_safe(self) -> Bool {
   claim if result {
     every record in @records {
@@ -244,13 +244,15 @@ pub fn Survey.is_safe(self) -> Bool {
   claim if not result {
     @records.is_empty()
       or (any record in @records { record.is_at_risk(@drives) })
-      or any each in @uncounted { each.reason is :unreadable(_) | :stray_link(_) }
+      or (any each in @uncounted { each.reason is :unreadable(_) | :stray_link(_) })
+      or any each in @uncounted { each.reason is :empty and not is_marker(each.path) }
   }
 
   not @records.is_empty()
     and @at_risk().is_empty()
     and @unreadable_count() == 0
     and @stray_link_count() == 0
+    and @empty_file_count() == 0
 }
 
 pub fn Survey.unreadable_count(self) -> Int {
@@ -259,4 +261,9 @@ pub fn Survey.unreadable_count(self) -> Int {
 
 pub fn Survey.stray_link_count(self) -> Int {
   @uncounted.count(each => each.reason is :stray_link(_))
+}
+
+// A marker such as .nomedia is meant to be empty, and isn't counted.
+pub fn Survey.empty_file_count(self) -> Int {
+  @uncounted.count(each => each.reason is :empty and not each.has_hidden_name())
 }

@@ -26,3 +26,10 @@ pub spec fn is_marker(path: [u8]) -> Bool {
     byte == '.' and (at == 0 or path[at - 1] == '/') and not path[at..].has('/')
   }
 }
+
+pub fn Uncounted.has_hidden_name(self) -> Bool {
+  claim result == is_marker(@path)
+
+  name = @path.cut_last('/').1 else @path
+  name.starts_with(".")
+}
