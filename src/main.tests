@@ -396,6 +396,26 @@ test "nor is one in the recycle bin of a Windows laptop's own disk" with scenari
   })
 }
 
+test "nor is one in a home folder's trash, or in an old disk's recycle bin" with scenarios {
+  files: List<(Str, [u8])> = [
+    ("red/rex/skull.jpg", "skull\n"),
+    ("blue/home/field/.local/share/Trash/files/skull.jpg", "skull\n"),
+    ("blue/old/$RECYCLE.BIN/skull.jpg", "skull\n"),
+  ]
+
+  with_drives(files, () => {
+    result = run_command(both)
+    expect result.exit_code == 1 and result.stdout.starts_with("At risk: 1 of 1 record ")
+    for folder in ["blue/home/field/.local/share/Trash/", "blue/old/$RECYCLE.BIN/"] {
+      expect has_line(result, "{folder} trash, or a folder of the system's")
+    }
+
+    io.make_folders("blue/rex/Trash")
+    io.save("blue/rex/Trash/skull.jpg", "skull\n")
+    expect is_all_clear(run_command(both), "1 record")
+  })
+}
+
 test "nor is one in a folder of the system's, but only at the top of a drive" with scenarios {
   name = each(
     ".Trash",
