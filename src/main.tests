@@ -463,6 +463,61 @@ test "a folder of the system's is known in any mix of capitals" (capitals: [Bool
   })
 }
 
+// Steps on the way down to a file. Those that only look like trash can't add up to any.
+table Descent  | path: Str                 | is_trash: Bool {
+  home         | "home/field"              | false
+  home_trash   | ".local/share/Trash"      | true
+  trash        | ".Trash"                  | true
+  trashes      | ".Trashes"                | true
+  own_trash    | ".Trash-1000"             | true
+  recycle_bin  | "$Recycle.Bin"            | true
+  plain_trash  | "Trash"                   | false
+  shared_trash | "a/share/Trash"           | false
+  local_trash  | ".local/Trash"            | false
+  longer_start | "my.local/share/Trash"    | false
+  longer_end   | ".local/share/Trash 2"    | false
+  spread_out   | ".local/share/a/Trash"    | false
+  no_dash      | ".Trash1000"              | false
+  not_hidden   | "old.Trash-1000"          | false
+  old_bin      | "$Recycle.Bin.old"        | false
+  not_at_top   | "a/.fseventsd/lost+found" | false
+}
+
+type Descents = List<(Descent, u32)> where it.size <= 8
+
+// Each bit of `capitals` says whether one letter is a capital.
+fn Descent.spelled(self, capitals: u32) -> Text {
+  List
+    .filled_by(@path.size, at => {
+      letter = @path[at..at + 1]
+      if (capitals >> at) & 1 == 1 { letter.upper_ascii() } else { letter.lower_ascii() }
+    })
+    .join("")
+}
+
+test "a file is a backup exactly when no folder above it is trash" (drawn: Descents)
+    with scenarios {
+  folders = ["blue"] + drawn.map(((descent, capitals)) => descent.spelled(capitals))
+  with_drives([("red/a", "skull"), ("{folders.join("/")}/a", "skull")], () => {
+    result = run_command(both)
+    if drawn.find_where(((descent, _)) => descent.is_trash) is some(at) {
+      expect result.exit_code == 1 and result.stdout.starts_with("At risk: 1 of 1 record ")
+      expect has_line(result, "{folders[..at + 2].join("/")}/ trash, or a folder of the system's")
+    } else {
+      expect is_all_clear(result, "1 record") and not result.stdout.contains("Not counted")
+    }
+  })
+}
+
+test "a home folder's trash is known wherever the drive's folder is above it" with scenarios {
+  with_drives([("red/a", "skull"), ("blue/.local/share/Trash/a", "skull")], () => {
+    file_details.make_symlink("blue/.local/share", "alias")
+    folder = each("blue", "blue/.local", "blue/.local/share", "alias")
+    result = run_command("-d red truck -d {folder} tent")
+    expect result.exit_code == 1 and result.stdout.starts_with("At risk: 1 of 1 record ")
+  })
+}
+
 test "an unreadable file or folder isn't a backup" with scenarios {
   with_drives([("red/rex/a", "skull"), ("blue/rex/a", "skull")], () => {
     shown = each("blue/rex/a", "blue/rex/")

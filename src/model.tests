@@ -41,13 +41,14 @@ const header: List<u8> = List.filled_by(Header.large.size, at => u8(at % 251))
 
 fn Photo.bytes(self) -> List<u8> { concat([header[..@header.size], @ending.text]) }
 
-// A folder that isn't entered is listed as `skipped_as`. Only the trash at a drive's top is trash.
+// A folder that isn't entered is listed as `skipped_as`.
 table Folder | path: Str          | skipped_as: Fate? {
   top        | ""                 | none
   rex        | "rex/"             | none
   rex_day    | "rex/day 1/"       | none
   rex_old    | "rex-old/"         | none
-  not_trash  | "rex/.Trash-1000/" | none
+  not_trash  | "rex/Trash/"       | none
+  deep_trash | "rex/.Trash-1000/" | :housekeeping
   trash      | ".Trash-1000/"     | :housekeeping
   locked     | "rex/locked/"      | :unreadable
   stick      | "rex/day 1/stick/" | :other_disk
