@@ -25,8 +25,6 @@
 - **Is a link to something unreadable stray?** The survey didn't go through a file that it couldn't
   read or a folder that it couldn't list, so it's taken to be. So is a link to a pipe or a device.
   One to an empty or shortened file isn't, since that was read.
-- **Is a trash folder below a drive's top still trash?** Today it isn't, so a photograph in a home
-  folder's .local/share/Trash counts as a backup.
 
 ## Rules that must always hold
 1. Links and duplicates on one drive count as one copy, and a link never passes for a backup.
@@ -40,15 +38,19 @@
 7. I never get an all-clear while a link leads to nothing that was surveyed.
 8. A link that leads to something surveyed doesn't by itself spoil an all-clear.
 9. I never get an all-clear while an empty file, other than a marker, is listed.
+10. Nothing in the trash counts as a copy, however deep the trash is.
 
 ## Other rules
 - Places that differ only in case, or in spaces at their ends, are one place. A place can't begin
   with a dash, since that's an option after a place that was forgotten.
 - A record that's filed under several specimens is listed under each. It's only under
   "(no specimen)" if none of its files is in a specimen's folder.
-- Trash, lost+found and the like at the top of a drive are listed, but not read or counted. All but
-  lost+found are known in capitals or not. Another disk or subvolume that's mounted inside a drive's
-  folder is skipped in the same way.
+- The trash is any folder below a drive's whose real path ends in .local/share/Trash, or that's
+  named .Trash, .Trashes, .Trash-* or $Recycle.Bin. Any other folder called Trash is ordinary.
+- The system's other folders are only known at the top of a drive. They're lost+found,
+  .Spotlight-V100, .fseventsd and System Volume Information.
+- Those and the trash are listed, but not read or counted. All but lost+found are known in capitals
+  or not. Another disk or subvolume that's mounted inside a drive's folder is skipped in the same way.
 - A link is judged by the real path that it ends at. It may pass through folders and links outside
   the drives on its way. One that ends outside them is stray even if that's a hard link to a
   surveyed file, or a second mount of a drive.

@@ -417,15 +417,7 @@ test "nor is one in a home folder's trash, or in an old disk's recycle bin" with
 }
 
 test "nor is one in a folder of the system's, but only at the top of a drive" with scenarios {
-  name = each(
-    ".Trash",
-    ".Trashes",
-    "$RECYCLE.BIN",
-    "lost+found",
-    ".Spotlight-V100",
-    ".fseventsd",
-    "System Volume Information",
-  )
+  name = each("lost+found", ".Spotlight-V100", ".fseventsd", "System Volume Information")
   with_drives([("red/rex/{name}/a", "skull"), ("blue/{name}/a", "skull")], () => {
     result = run_command(both)
     expect has_line(result, "truck 0 1 5 B 1")

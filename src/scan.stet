@@ -217,7 +217,8 @@ fn Walk.visit(edit self, top: io.Folder, path: Str) {
   metadata = file_details.metadata_in(top, path) else fail top.error(path, :missing)
   match metadata.kind {
     :folder if metadata.device != @disk => @leave_out("{path}/", :other_disk)
-    :folder if is_housekeeping(path) => @leave_out("{path}/", :housekeeping)
+    :folder if is_trash(@real_top, path) or is_system_folder(path) =>
+      @leave_out("{path}/", :housekeeping)
     :folder => @folders_to_visit.push(path)
     :file if metadata.device != @disk => @leave_out(path, :other_disk)
     :file => @visit_file(top, path, metadata)
@@ -243,14 +244,21 @@ fn Walk.visit_file(edit self, top: io.Folder, path: Str, metadata: Metadata) {
 
 fn read_file(top: io.Folder, path: Str) -> Reading { reading.read_whole(top.open(path)) }
 
-// Systems make these at the top of a drive. What's in the trash may be emptied at any time, and
-// only root can read lost+found. The others are found on disks that ignore case.
-fn is_housekeeping(path: Str) -> Bool {
-  name = path.lower_ascii()
-  path == "lost+found"
+// What's in the trash may be emptied at any time. This goes by the folder's real path, since the
+// drive's own folder may be .local or .local/share.
+fn is_trash(real_top: Str, path: Str) -> Bool {
+  real_path = "{real_top}/{path}".lower_ascii()
+  name = real_path.cut_last('/').1 else panic("the path has a slash")
+  real_path.ends_with("/.local/share/trash")
     or name.starts_with(".trash-")
     or name is ".trash" | ".trashes" | "$recycle.bin"
-    or name is ".spotlight-v100" | ".fseventsd" | "system volume information"
+}
+
+// Systems make these at the top of a drive. Only root can read lost+found. The others are found on
+// disks that ignore case.
+fn is_system_folder(path: Str) -> Bool {
+  path == "lost+found"
+    or path.lower_ascii() is ".spotlight-v100" | ".fseventsd" | "system volume information"
 }
 
 fn Walk.leave_out(edit self, path: Str, reason: Reason) {
