@@ -354,6 +354,41 @@ test "the other refusals come before that of an empty folder" with scenarios {
   })
 }
 
+// Mounts another disk at the folder, with the same skull.jpg on it.
+fn mount_skull_at(folder: Str) {
+  io.make_folders(system.any_path(folder))
+  main_host().edit_disk(disk => disk.mount(folder))
+  io.save(system.any_path("{folder}/skull.jpg"), "skull\n")
+}
+
+test "there's no all-clear until a disk that's mounted inside a drive is surveyed" with scenarios {
+  with_safe_skull([], () => {
+    mount_skull_at("red/stick")
+    result = run_command(both)
+    expect result.exit_code == 1 and not result.stdout.contains("Proposed")
+    expect result.stdout.starts_with(
+      "{none_at_risk}Unaccounted for: 1 mounted disk wasn't surveyed.\n\n"
+    )
+
+    expect is_all_clear(run_command("{both} --drive ./red/stick/ truck"), "1 record")
+  })
+}
+
+test "what's unaccounted for is told in order: links, empty files and disks" with scenarios {
+  with_safe_skull([("red/.cache/horn.jpg", "")], () => {
+    mount_skull_at("red/stick")
+    file_details.make_symlink("gone", "red/link")
+    result = run_command(both)
+    expect result.exit_code == 1 and result.stdout.starts_with("""
+      At risk: 0 of 1 record could be lost with one truck or tent.
+      Unaccounted for: 1 link leads to nothing that was surveyed.
+      Unaccounted for: 1 file is empty.
+      Unaccounted for: 1 mounted disk wasn't surveyed.
+
+      """)
+  })
+}
+
 // The laptop's own disk may be one of the drives, or not.
 test "whenever a drive is unplugged, there's no all-clear for what only it holds" with scenarios {
   other = each("laptop", "blue")
