@@ -1,8 +1,6 @@
 # Notes
 
 ## Open questions about the spec
-- **Should a disk mounted inside a drive spoil an all-clear, as a stray link does?** It may hold the
-  only copy. Today it's only listed, under "Safe".
 - **May the drives be used during a survey, or before its script is run?** It's assumed not. A file
   that's moved from one drive to another between their reads counts on both. The script copies a
   file as it is by then, even if it has grown past the room or been cut short. The alternatives are
@@ -37,7 +35,8 @@
 6. The survey changes nothing on my drives, and reads and counts no file outside them.
 7. I never get an all-clear while a link leads to nothing that was surveyed.
 8. A link that leads to something surveyed doesn't by itself spoil an all-clear.
-9. I never get an all-clear while an empty file, other than a marker, is listed.
+9. I never get an all-clear while an empty file, other than a marker, or a mounted disk that wasn't
+   surveyed is listed.
 10. Nothing in the trash counts as a copy, however deep the trash is.
 
 ## Other rules
@@ -51,6 +50,9 @@
   .Spotlight-V100, .fseventsd and System Volume Information.
 - Those and the trash are listed, but not read or counted. All but lost+found are known in capitals
   or not. Another disk or subvolume that's mounted inside a drive's folder is skipped in the same way.
+- A mounted disk was surveyed if its folder has the same device and inode as a drive's, so a second
+  mount of that folder will do, and a folder further down won't. A single file that's mounted from
+  another disk can't be given as a drive, so it always rules out an all-clear.
 - A link is judged by the real path that it ends at. It may pass through folders and links outside
   the drives on its way. One that ends outside them is stray even if that's a hard link to a
   surveyed file, or a second mount of a drive.

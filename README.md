@@ -80,13 +80,20 @@ A link that ends outside the drives also gets a line on standard error, up to 65
 begins "Limits: denied a read" and says where it ends. That's the program being kept to the drives,
 and the report is still complete.
 
-## Empty files
+## Empty files and mounted disks
 An empty file may be all that's left of a photograph, so it rules out "Safe" as a stray link does,
 unless it's a *marker*, whose own name begins with a dot, as .nomedia's does. The survey doesn't guess
 from the name whether the photograph is whole elsewhere. The cure is to put the real file there or
 delete the empty one.
 
     Unaccounted for: 2 files are empty.
+
+A disk that's mounted inside a drive's folder is skipped, and may hold the only copy of something.
+So it rules out "Safe" too, unless the folder that it's mounted at is also given with `--drive`.
+
+    Unaccounted for: 1 mounted disk wasn't surveyed.
+
+No copy is proposed for either, and both are listed under "Not counted as copies".
 
 ## What's proved
 The proofs are about runs that don't crash, and take the system's answers as true.
@@ -118,8 +125,10 @@ The proofs are about runs that don't crash, and take the system's answers as tru
   copy however many of its drives do. Without `--pretend-separate`, no two drives have one device
   number.
 - A record is at risk exactly when all its counted files are in one place. The survey is only safe
-  if no record is at risk and nothing is listed as unreadable, as a stray link, or as empty, other
-  than a marker. If it found any records, nothing else keeps it from being safe.
+  if no record is at risk and nothing is listed as unreadable, as a stray link, as empty (other than
+  a marker), or as a mounted disk whose device and inode aren't those of a drive's folder. If it
+  found any records, nothing else keeps it from being safe. That empty files and mounted disks are
+  listed as such, with the right numbers, is only tested.
 - The report begins with "Safe" exactly when the survey is safe, and so do the script's comments.
   Otherwise the report's first line gives the number at risk, or says that there are no records.
 - After a survey, the exit code is 0 if it's safe and 1 if it isn't, or 3 if the output was lost.

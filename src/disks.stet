@@ -13,11 +13,13 @@ pub fn examine(folder: Path, name: Str, place: Str) -> Drive {
   claim if succeeds {
     result.folder == name
       and result.place == place
-      and any file_details.metadata_of(_) returned metadata { result.disk == metadata.device }
+      and any file_details.metadata_of(_) returned metadata {
+        result.disk == metadata.device and result.inode == metadata.inode
+      }
   }
 
   metadata = file_details.metadata_of(io.Folder.open_to_read(folder))
-  Drive { folder: name, place, disk: metadata.device }
+  Drive { folder: name, place, disk: metadata.device, inode: metadata.inode }
 }
 
 // A drive that can't be measured gets no copies, but doesn't spoil the survey of what's on it.

@@ -4,6 +4,7 @@ pub data Drive {
   folder: Text,  // as the leader typed it
   place: Text,   // the truck or tent that it travels in
   disk: Int,     // the device number of its file system
+  inode: Int,    // of its folder, which with `disk` identifies that however it's spelled
 }
 
 // Returns each truck or tent once, in the order that the leader first named them.

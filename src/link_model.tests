@@ -54,8 +54,13 @@ pub fn links_of(drawn: [Drawn]) -> List<Link> {
   })
 }
 
-pub fn Link.is_stray(self, links: [Link]) -> Bool {
-  not (follow(self, links) is some(end) and end.is_surveyed)
+// The stick is a disk that's mounted inside red, and may be given as a third drive.
+pub fn Spot.is_reached(self, is_stick_given: Bool) -> Bool {
+  @is_surveyed or (is_stick_given and self is :stick | :stick_tooth)
+}
+
+pub fn Link.is_stray(self, links: [Link], is_stick_given: Bool) -> Bool {
+  not (follow(self, links) is some(end) and end.is_reached(is_stick_given))
 }
 
 // Linux gives up after 40 links.

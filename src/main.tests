@@ -8,6 +8,7 @@ import ./link_model { Drawn, links_of }
 import ./report_model { Camp, Color, Place, copies_in, rows_under }
 
 const both = "-d red truck -d blue tent"
+const none_at_risk = "At risk: 0 of 1 record could be lost with one truck or tent.\n"
 
 // Runs a scene on a machine that has these files, and a disk for each of red, green and blue.
 // Each has an empty folder, to show that it's plugged in.
@@ -225,6 +226,7 @@ test "a link to what couldn't be read is stray" with scenarios {
 
 test "there's an all-clear exactly when every link leads to something that was surveyed" (
   drawn: List<Drawn>,
+  is_stick_given: Bool,
 ) with scenarios {
   links = links_of(drawn)
   others: List<(Str, [u8])> = [("blue/.empty", ""), ("red-old/tooth.jpg", "tooth")]
@@ -237,20 +239,23 @@ test "there's an all-clear exactly when every link leads to something that was s
     file_details.make_pipe("red/pipe", 0o600)
     for link in links { make_link(link.path, link.target) }
 
-    result = run_command(both)
-    on_drives = links.filter(link => link.folder.is_surveyed)
-    strays = on_drives.count(link => link.is_stray(links))
-    expect result.exit_code == if strays == 0 { 0 } else { 1 }
+    result = run_command(if is_stick_given { "{both} -d red/stick truck" } else { both })
+    on_drives = links.filter(link => link.folder.is_reached(is_stick_given))
+    strays = on_drives.count(link => link.is_stray(links, is_stick_given))
+    expect result.exit_code == if strays == 0 and is_stick_given { 0 } else { 1 }
     expect result.stdout.starts_with(
-      if strays == 0 {
+      if strays > 0 {
+        "{none_at_risk}Unaccounted for: {strays} link"
+      } else if is_stick_given {
         "Safe: 1 record found, and none would be lost with any one truck or tent.\n\n"
       } else {
-        "At risk: 0 of 1 record could be lost with one truck or tent.\nUnaccounted for: {strays} link"
+        "{none_at_risk}Unaccounted for: 1 mounted disk wasn't surveyed.\n\n"
       }
     )
 
     for link in on_drives {
-      ending = if link.is_stray(links) { ", which leads to nothing that was surveyed" } else { "" }
+      is_stray = link.is_stray(links, is_stick_given)
+      ending = if is_stray { ", which leads to nothing that was surveyed" } else { "" }
       shown = link.path.trim_prefix("/here/")
       expect has_line(result, "{shown} only a link to {link.target}{ending}")
     }
@@ -636,8 +641,6 @@ test "shortened files aren't backups, even of each other" with scenarios {
     expect has_line(result, "blue/rex/skull.jpg empty")
   })
 }
-
-const none_at_risk = "At risk: 0 of 1 record could be lost with one truck or tent.\n"
 
 test "there's no all-clear when a photograph is left only as empty files" with scenarios {
   empties: List<(Str, [u8])> = [

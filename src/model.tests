@@ -162,7 +162,7 @@ fn fate_for(reason: Reason) -> Fate {
     :unreadable(_) => :unreadable
     :shortened(_, _, _) => :shortened
     :empty => :empty
-    :other_disk => :other_disk
+    :other_disk(_, _) => :other_disk
     :housekeeping => :housekeeping
     :special => :special
   }

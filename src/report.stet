@@ -68,6 +68,12 @@ fn verdict(survey: Survey) -> Text {
     text.add("Unaccounted for: {empties.with_noun("file is", "files are")} empty.\n")
   }
 
+  missed = survey.missed_disk_count()
+  if missed > 0 {
+    disks_were_not = missed.with_noun("mounted disk wasn't", "mounted disks weren't")
+    text.add("Unaccounted for: {disks_were_not} surveyed.\n")
+  }
+
   if Set.of(survey.drives.map(drive => drive.disk)).size < survey.drives.size {
     text.add("Only a trial: some of these folders are really on one disk.\n")
   }
@@ -198,7 +204,7 @@ fn explain(reason: Reason) -> Text {
     :link(target) => "only a link to {target}"
     :stray_link(target) => "only a link to {target}, which leads to nothing that was surveyed"
     :hard_link(other_name) => "only a hard link to {other_name}"
-    :other_disk => "on another disk that's mounted here"
+    :other_disk(_, _) => "on another disk that's mounted here"
     :housekeeping => "trash, or a folder of the system's"
     :unreadable(cause) => "unreadable: {cause}"
     :shortened(size, whole_size, name) =>

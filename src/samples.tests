@@ -5,7 +5,12 @@ import ./ledger { BlockSize, Space, Target }
 import ./records { Contents, File }
 
 pub fn drives_in(places: [Str]) -> List<Drive> {
-  List.filled_by(places.size, at => Drive { folder: "drive-{at}", place: places[at], disk: at })
+  List.filled_by(places.size, at => Drive {
+    folder: "drive-{at}",
+    place: places[at],
+    disk: at,
+    inode: 1,
+  })
 }
 
 pub fn file_on(drive: Size, path: Str, text: Str) -> File {
@@ -15,7 +20,7 @@ pub fn file_on(drive: Size, path: Str, text: Str) -> File {
 // Each place has a disk of its own.
 pub fn target_in(place: Str, bytes: Size, block_size: BlockSize = 1) -> Target {
   Target {
-    drive: Drive { folder: place, place, disk: place.bytes.sum(byte => Int(byte)) },
+    drive: Drive { folder: place, place, disk: place.bytes.sum(byte => Int(byte)), inode: 1 },
     room: :free(Space { bytes, files: none, block_size }),
   }
 }

@@ -216,11 +216,13 @@ fn Walk.visit(edit self, top: io.Folder, path: Str) {
 
   metadata = file_details.metadata_in(top, path) else fail top.error(path, :missing)
   match metadata.kind {
-    :folder if metadata.device != @disk => @leave_out("{path}/", :other_disk)
+    :folder if metadata.device != @disk =>
+      @leave_out("{path}/", :other_disk(metadata.device, metadata.inode))
     :folder if is_trash(@real_top, path) or is_system_folder(path) =>
       @leave_out("{path}/", :housekeeping)
     :folder => @folders_to_visit.push(path)
-    :file if metadata.device != @disk => @leave_out(path, :other_disk)
+    :file if metadata.device != @disk =>
+      @leave_out(path, :other_disk(metadata.device, metadata.inode))
     :file => @visit_file(top, path, metadata)
     :link => @links.push(links.examine(@drive, top, @real_top, path))
     :pipe | :socket | :char_device | :block_device | :unknown => @leave_out(path, :special)

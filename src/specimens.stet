@@ -74,7 +74,7 @@ pub fn sort_by_specimen(survey: Survey, pattern: Str) -> List<Specimen> {
     invariant are_filed(survey.records, specimens)
     invariant every _, specimen in specimens { specimen.has_only(survey.records) }
 
-    if each.reason is :other_disk | :housekeeping { continue }
+    if each.reason is :other_disk(_, _) | :housekeeping { continue }
     name = specimen_of(each.path, pattern)
     specimens.get_or_insert(name, Specimen { name }).uncounted += 1
   }

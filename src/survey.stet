@@ -220,9 +220,9 @@ pub fn Survey.at_risk(self) -> List<Record> {
   @records.filter(record => record.is_at_risk(@drives))
 }
 
-// What couldn't be read may be the only copy of something, and a stray link or an empty file may
-// stand for something that has none, so each rules out an all-clear. So does finding nothing, which
-// usually means that the folders are the wrong ones.
+// What couldn't be read, or is on a disk that wasn't surveyed, may be the only copy of something.
+// A stray link or an empty file may stand for something that has none. So each rules out an
+// all-clear. So does finding nothing, which usually means that the folders are the wrong ones.
 pub fn Survey.is_safe(self) -> Bool {
   claim if result {
     every record in @records {
@@ -240,12 +240,17 @@ pub fn Survey.is_safe(self) -> Bool {
     every each in @uncounted { each.reason is not :empty or is_marker(each.path) }
   }
 
+  claim if result {
+    every each in @uncounted { not is_missed_disk(each.reason, @drives) }
+  }
+
   // Nothing else spoils it, such as a link to something that was surveyed.
   claim if not result {
     @records.is_empty()
       or (any record in @records { record.is_at_risk(@drives) })
       or (any each in @uncounted { each.reason is :unreadable(_) | :stray_link(_) })
-      or any each in @uncounted { each.reason is :empty and not is_marker(each.path) }
+      or (any each in @uncounted { each.reason is :empty and not is_marker(each.path) })
+      or any each in @uncounted { is_missed_disk(each.reason, @drives) }
   }
 
   not @records.is_empty()
@@ -253,6 +258,7 @@ pub fn Survey.is_safe(self) -> Bool {
     and @unreadable_count() == 0
     and @stray_link_count() == 0
     and @empty_file_count() == 0
+    and @missed_disk_count() == 0
 }
 
 pub fn Survey.unreadable_count(self) -> Int {
@@ -266,4 +272,17 @@ pub fn Survey.stray_link_count(self) -> Int {
 // A marker such as .nomedia is meant to be empty, and isn't counted.
 pub fn Survey.empty_file_count(self) -> Int {
   @uncounted.count(each => each.reason is :empty and not each.has_hidden_name())
+}
+
+// Whether it's a mounted disk whose folder isn't that of any drive.
+spec fn is_missed_disk(reason: Reason, drives: [Drive]) -> Bool {
+  reason is :other_disk(disk, inode)
+    and every drive in drives { (drive.disk, drive.inode) != (disk, inode) }
+}
+
+pub fn Survey.missed_disk_count(self) -> Int {
+  @uncounted.count(each => {
+    each.reason is :other_disk(disk, inode)
+      and not @drives.any(drive => drive.disk == disk and drive.inode == inode)
+  })
 }

@@ -9,9 +9,9 @@ pub type Reason =
   | unreadable(system.FsError)
   | shortened(size: Size, whole_size: Size, whole_name: Text)
   | empty
-  | other_disk    // mounted inside the drive's folder
-  | housekeeping  // a system's own folder, such as its trash
-  | special       // a pipe, a socket or a device
+  | other_disk(disk: Int, inode: Int)  // mounted inside the drive's folder
+  | housekeeping                       // a system's own folder, such as its trash
+  | special                            // a pipe, a socket or a device
 
 // `path` starts below the drive's folder, and ends with a slash if it's known to be a folder.
 pub data Uncounted { drive: Size, path: Text, reason: Reason }
