@@ -24,3 +24,50 @@ truncate -s 7 red/rex/b.jpg
 expect_exit 1
 [ "$(cat errors)" = "$(printf '%s\n' "$changed/a.jpg" "$changed/b.jpg")" ]
 [ "$(copies)" = c.jpg ]
+
+# Each program that the script runs is wrapped, so that $ACTION is run just before the call numbered
+# $MOMENT. The wrapper also notes any copy that's larger than it should be, even for a moment.
+mkdir wrapped
+for program in stat mkdir cp cmp; do
+  cat > "wrapped/$program" <<END
+#!/bin/sh
+PATH='$PATH'
+echo >> calls
+if [ "\$(wc -l < calls)" = "\$MOMENT" ]; then eval "\$ACTION"; fi
+find blue -type f -size +6c >> oversized
+exec $program "\$@"
+END
+  chmod +x "wrapped/$program"
+done
+
+run_with() {
+  rm -rf blue/real-copies-1 calls oversized
+  code=0
+  MOMENT=$1 ACTION=$2 PATH=$PWD/wrapped:$PATH sh copy.sh 2> errors || code=$?
+}
+
+restore() { for name in a b c; do echo "pic $name" > "red/rex/$name.jpg"; done; }
+
+restore
+run_with 0 :
+[ "$code $(copies)" = '0 a.jpg b.jpg c.jpg' ]
+last=$(wc -l < calls)
+
+# Whenever b.jpg changes, it's either copied as it was surveyed, or reported and left out.
+for size in 0 5 7 60; do
+  for moment in $(seq 1 "$last"); do
+    restore
+    run_with "$moment" "truncate -s $size red/rex/b.jpg"
+    if [ "$code" = 0 ]; then
+      [ "$(copies)" = 'a.jpg b.jpg c.jpg' ]
+      echo 'pic b' | cmp - blue/real-copies-1/rex/b.jpg
+      [ ! -s errors ]
+    else
+      [ "$code $(copies)" = '1 a.jpg c.jpg' ]
+      grep -qxF "$changed/b.jpg" errors
+    fi
+
+    # One that grew before the script began takes no room at all.
+    if [ "$moment" = 1 ]; then [ ! -s oversized ]; fi
+  done
+done
