@@ -2,9 +2,8 @@
 
 ## Open questions about the spec
 - **May the drives be used during a survey, or before its script is run?** It's assumed not. A file
-  that's moved from one drive to another between their reads counts on both. The script copies a
-  file as it is by then, even if it has grown past the room or been cut short. The alternatives are
-  to look at every file again at the end, and to have the script check sizes and free space.
+  that's moved from one drive to another between their reads counts on both. The alternative is
+  to look at every file again at the end.
 - **Should some room be left spare on each drive?** None is. A block is taken to be the size that
   the system prefers to write, as Stet doesn't give the size that it allocates. Where that's larger,
   as it may be for exFAT through FUSE, many small copies would need more room than they're charged.
@@ -38,6 +37,7 @@
 9. I never get an all-clear while an empty file, other than a marker, or a mounted disk that wasn't
    surveyed is listed.
 10. Nothing in the trash counts as a copy, however deep the trash is.
+11. The script only leaves copies of the size that the survey made room for.
 
 ## Other rules
 - Places that differ only in case, or in spaces at their ends, are one place. A place can't begin
@@ -73,5 +73,7 @@
   best of three greedy tries, so a cleverer packing may exist.
 - The script stops at a drive whose device number has changed since the survey, as it may when the
   drive is plugged in again. It doesn't measure free space again.
+- The script copies a file that has changed since the survey as it is by then, if its size is the
+  same. One that's gone is reported as "not copied".
 - A copy that the target's file system refuses, as FAT does one of 4 GiB or with `:` in its name, is
   still proposed. The script reports it, removes what it wrote and goes on.

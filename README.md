@@ -42,6 +42,9 @@ make the proposed copies, each in a new folder named real-copies-N:
     real-copies --pretend-separate --drive red truck --drive blue tent --script > copy.sh
     sh copy.sh
 
+If a file's size is no longer what the survey found, the script leaves no copy of it, says so on
+standard error, goes on with the rest, and exits with 1.
+
 | Option | What it does |
 |-|-|
 | `--specimens 'MOR-*'` | A file's specimen is the first folder on its path that matches, with `*` and `?` as wildcards. By default it's the first folder. |
@@ -144,8 +147,9 @@ The proofs are about runs that don't crash, and take the system's answers as tru
   folder has a name that wasn't at the top of that drive, in ASCII capitals or not, and that no
   other batch has there.
 - The report has a table for each batch, made from one row for each file. The script has one `begin`
-  for each, with its drive's real path and disk, and one `copy` for each file. No line of the report
-  can run as a command. Laying out the tables and quoting the names are only tested.
+  for each, with its drive's real path and disk, and one `copy` for each file, with the size that
+  the survey found. No line of the report can run as a command. Laying out the tables and quoting
+  the names are only tested.
 - The program writes no file.
 
 ## What's only tested
@@ -159,13 +163,15 @@ The proofs are about runs that don't crash, and take the system's answers as tru
 - Refusing a folder that's inside another drive's, and which spellings are one place.
 - The rest of the report. The losses, the records at risk by specimen and those with no room are
   compared with a slow model, and the other totals and lists have examples.
-- What the script's `begin` and `copy` do, on a real file system. On generated drives, its copies
-  are carried out, and a second survey has to find at risk only what had no room.
+- What the script's `begin` and `copy` do, on a real file system, with a file changing size before
+  each step. On generated drives, its copies are carried out, and a second survey has to find at
+  risk only what had no room.
 
 ## What's neither
 - The allowance for a file's index, its name and its folders is an estimate, and so is the size of
   a block. It was enough for 6,000 files with long names on ext4. It hasn't been tried on a disk
   that's nearly full, or on FAT or exFAT.
-- A drive may fill up, or a file change, after it was last measured or read.
+- A drive may fill up, or a file change, after it was last measured or read. The script only notices
+  a change of size, and a file that grows while it's being copied takes more room until that's done.
 
 NOTES.md has the choices that the spec left open.

@@ -13,18 +13,26 @@ begin() {
   mkdir "$into"
 }
 
-# A copy that fails is removed, and the rest go on.
+# copy PATH SIZE. A copy that fails is removed, and the rest go on. The size is checked first, so
+# that a file that has grown takes no room, and last, since it may change while it's copied.
 copy() {
+  original=$from/$1
   target=$into/$1
   if [ -e "$target" ]; then
     printf 'not copied, since its name is taken: %s\n' "$target" >&2
     status=1
-  elif ! { mkdir -p "${target%/*}" &&
-    cp --preserve=timestamps "$from/$1" "$target" &&
-    cmp "$from/$1" "$target"; }; then
-    printf 'not copied: %s\n' "$from/$1" >&2
+  elif ! { [ "$(stat -L -c %s "$original")" = "$2" ] &&
+    { [ -d "${target%/*}" ] || mkdir -p "${target%/*}"; } &&
+    cp --preserve=timestamps "$original" "$target" &&
+    cmp "$original" "$target" &&
+    [ "$(stat -c %s "$target")" = "$2" ]; }; then
     rm -f "$target" || true
     status=1
+    if [ -e "$original" ] && size=$(stat -L -c %s "$original") && [ "$size" != "$2" ]; then
+      printf 'not copied, since its size has changed: %s\n' "$original" >&2
+    else
+      printf 'not copied: %s\n' "$original" >&2
+    fi
   fi
 }
 

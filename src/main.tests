@@ -833,6 +833,7 @@ test "the script makes the report's copies, and then only what had no room is at
     })
 
     copied = copies.map(each => camp.photo_at("{each.from}/{each.path}"))
+    expect copies.map(each => each.size) == copied.map(photo => "{photo.size}")
     left = rows_under("No room on any drive in another place", report)
       .map(((_, path)) => camp.photo_at(path))
     expect (copied + left).map(photo => photo.name).sorted()

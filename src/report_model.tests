@@ -96,7 +96,7 @@ pub fn rows_under(title: Str, report: Str) -> List<(Text, Text)> {
 }
 
 // One copy that a script makes, with the words that the shell would give `begin` and `copy`.
-pub data Copying { from: Color, to: Color, disk: Text, folder: Text, path: Text }
+pub data Copying { from: Color, to: Color, disk: Text, folder: Text, path: Text, size: Text }
 
 pub fn copies_in(script: Str) -> List<Copying> {
   var copies = List<Copying>(), begun = List<Text>()
@@ -108,8 +108,9 @@ pub fn copies_in(script: Str) -> List<Copying> {
       continue
     }
 
-    ([_, from, to, disk, folder], [_, path]) = (begun, words) else panic("a command is misquoted")
-    copies.push(Copying { from: drive_at(from), to: drive_at(to), disk, folder, path })
+    ([_, from, to, disk, folder], [_, path, size]) =
+      (begun, words) else panic("a command is misquoted")
+    copies.push(Copying { from: drive_at(from), to: drive_at(to), disk, folder, path, size })
   }
 
   copies

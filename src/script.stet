@@ -63,13 +63,14 @@ fn comments_for(report: Str) -> Text {
   comments
 }
 
-// A batch begins on its own drive's disk, and has one `copy` for each of its files.
+// A batch begins on its own drive's disk, and has one `copy` for each of its files, with the size
+// that it was charged for.
 spec fn batch_commands(batch: Batch, drives: [Drive], real_paths: [Text]) -> [u8] {
   from = real_paths.get(batch.from) else return []
   to = real_paths.get(batch.to) else return []
   drive = drives.get(batch.to) else return []
   "\nbegin {quote(from)} {quote(to)} {drive.disk} {batch.folder}\n".bytes
-    + batch.files.flat_map(file => "copy {quote(file.path)}\n".bytes)
+    + batch.files.flat_map(file => "copy {quote(file.path)} {file.contents.size}\n".bytes)
     + "finish\n"
 }
 
@@ -86,9 +87,11 @@ fn commands_for(batches: [Batch], drives: [Drive], real_paths: [Text]) -> Text {
     spec begun = commands.bytes
     for at, file in batch.files {
       invariant commands.bytes
-        == begun + batch.files[..at].flat_map(each => "copy {quote(each.path)}\n".bytes)
+        == begun + batch.files[..at].flat_map(
+          each => "copy {quote(each.path)} {each.contents.size}\n".bytes
+        )
 
-      commands.add("copy {quote(file.path)}\n")
+      commands.add("copy {quote(file.path)} {file.contents.size}\n")
     }
 
     commands.add("finish\n")
