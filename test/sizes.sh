@@ -40,10 +40,11 @@ END
   chmod +x "wrapped/$program"
 done
 
+# A test that runs in the background may have been told to ignore signals.
 run_with() {
   rm -rf blue/real-copies-1 calls oversized
   code=0
-  MOMENT=$1 ACTION=$2 PATH=$PWD/wrapped:$PATH sh copy.sh 2> errors || code=$?
+  MOMENT=$1 ACTION=$2 PATH=$PWD/wrapped:$PATH env --default-signal sh copy.sh 2> errors || code=$?
 }
 
 restore() { for name in a b c; do echo "pic $name" > "red/rex/$name.jpg"; done; }
@@ -70,4 +71,18 @@ for size in 0 5 7 60; do
     # One that grew before the script began takes no room at all.
     if [ "$moment" = 1 ]; then [ ! -s oversized ]; fi
   done
+done
+
+# A script that's stopped partway through a copy leaves no stump, and keeps the finished ones.
+cat > wrapped/cp <<END
+#!/bin/sh
+PATH='$PATH'
+cp "\$@"
+case \$3 in */b.jpg) truncate -s 3 "\$3" && kill -s "\$ACTION" \$PPID ;; esac
+END
+
+restore
+for stop in HUP:129 INT:130 TERM:143; do
+  run_with 0 "${stop%:*}"
+  [ "$code $(copies)" = "${stop#*:} a.jpg" ] || { echo "after $stop: $code $(copies)"; exit 1; }
 done
