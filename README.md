@@ -43,7 +43,8 @@ make the proposed copies, each in a new folder named real-copies-N:
     sh copy.sh
 
 If a file's size is no longer what the survey found, the script leaves no copy of it, says so on
-standard error, goes on with the rest, and exits with 1.
+standard error, goes on with the rest, and exits with 1. If it's stopped, as by Ctrl-C, it removes
+the copy that it was making.
 
 | Option | What it does |
 |-|-|
@@ -173,5 +174,7 @@ The proofs are about runs that don't crash, and take the system's answers as tru
   that's nearly full, or on FAT or exFAT.
 - A drive may fill up, or a file change, after it was last measured or read. The script only notices
   a change of size, and a file that grows while it's being copied takes more room until that's done.
+- A power cut, `kill -9` or a pulled drive can leave part of a copy. The next survey lists it as
+  shortened or empty.
 
 NOTES.md has the choices that the spec left open.

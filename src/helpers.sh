@@ -1,6 +1,13 @@
 set -eu
 status=0
 
+# If the script is stopped, the copy that it was making is removed.
+unchecked=
+trap 'rm -f "$unchecked"' EXIT
+trap 'exit 129' HUP
+trap 'exit 130' INT
+trap 'exit 143' TERM
+
 # begin FROM TO DISK NEW_FOLDER. It stops the script if the new folder is already there.
 begin() {
   from=$1
@@ -21,7 +28,11 @@ copy() {
   if [ -e "$target" ]; then
     printf 'not copied, since its name is taken: %s\n' "$target" >&2
     status=1
-  elif ! { [ "$(stat -L -c %s "$original")" = "$2" ] &&
+    return
+  fi
+
+  unchecked=$target
+  if ! { [ "$(stat -L -c %s "$original")" = "$2" ] &&
     { [ -d "${target%/*}" ] || mkdir -p "${target%/*}"; } &&
     cp --preserve=timestamps "$original" "$target" &&
     cmp "$original" "$target" &&
@@ -34,6 +45,8 @@ copy() {
       printf 'not copied: %s\n' "$original" >&2
     fi
   fi
+
+  unchecked=
 }
 
 finish() { sync -f "$into"; }
