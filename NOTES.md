@@ -1,27 +1,9 @@
 # Notes
 
 ## Open questions about the spec
-- **May the drives be used during a survey, or before its script is run?** It's assumed not. A file
-  that's moved from one drive to another between their reads counts on both. The alternative is
-  to look at every file again at the end.
-- **Should some room be left spare on each drive?** None is. A block is taken to be the size that
-  the system prefers to write, as Stet doesn't give the size that it allocates. Where that's larger,
-  as it may be for exFAT through FUSE, many small copies would need more room than they're charged.
-- **Which specimen does a file belong to?** The spec doesn't say. It's taken to be the file's first
-  folder below the drive's, or with `--specimens`, the first that matches the pattern.
-- **How is a shortened file known?** There's no list of what the files should be, so a file is
-  shortened if it's empty, or is the exact beginning of a longer file on any drive, even one that
-  can only be read that far. So an older version of a log that has only grown is listed as
-  shortened. If the longer one is gone or can't be read that far, the short one is a record of its
-  own, and can be "Safe". The alternative is to look inside the formats, as for a JPEG's end.
-- **Should the stump of an unreadable file be copied?** It may be the best that's left, but it isn't
-  a record, so no copy is proposed while the unreadable file is there.
-- **May two drives' folders be on one disk?** Then they aren't two drives, so the survey refuses
-  them unless the leader says to pretend. It goes by file systems, so it takes the leader's word
-  that two partitions or subvolumes are two drives, each with free space of its own.
-- **Is a link to something unreadable stray?** The survey didn't go through a file that it couldn't
-  read or a folder that it couldn't list, so it's taken to be. So is a link to a pipe or a device.
-  One to an empty or shortened file isn't, since that was read.
+- **What if a drive's own folder is the trash, or is inside it?** Only trash below a drive's folder
+  is known, so with `--drive blue/.Trash-1000/files tent`, those files count. The alternative is to
+  refuse such a drive.
 
 ## Rules that must always hold
 1. Links and duplicates on one drive count as one copy, and a link never passes for a backup.
@@ -40,6 +22,16 @@
 11. The script only leaves copies of the size that the survey made room for.
 
 ## Other rules
+- A file's specimen is its first folder below the drive's, or with `--specimens`, the first that
+  matches the pattern.
+- A file is shortened if it's the exact beginning of a longer file on any drive, even one that can
+  only be read that far. So an older version of a log that has only grown is listed as shortened.
+  If the longer one is gone or can't be read that far, the short one is a record of its own, and can
+  be "Safe".
+- The stump of an unreadable file isn't a record, so no copy of it is proposed.
+- Drives are told apart by their file systems, so two partitions or subvolumes are two drives, each
+  with free space of its own. Two folders on one are refused, without `--pretend-separate`.
+- The drives are taken to be left alone during a survey. No file is looked at again at its end.
 - Places that differ only in case, or in spaces at their ends, are one place. A place can't begin
   with a dash, since that's an option after a place that was forgotten.
 - A record that's filed under several specimens is listed under each. It's only under
@@ -56,6 +48,8 @@
 - A link is judged by the real path that it ends at. It may pass through folders and links outside
   the drives on its way. One that ends outside them is stray even if that's a hard link to a
   surveyed file, or a second mount of a drive.
+- A link is stray if it ends at a file that couldn't be read, a folder that couldn't be listed, a
+  pipe or a device. One to an empty or shortened file isn't, since that was read.
 - A file that changes while it's read counts as unreadable. So does one whose beginning has changed
   by the time that it's read again, to look for shortened copies of it.
 - An unreadable file is read again, at most twice and only as far as its damage, to look for copies
@@ -68,6 +62,7 @@
 - A copy is charged for whole blocks, under 1% more for their index, a block for its name, two for
   each new folder, and its inodes. Space that's kept for root isn't used. Drives that share a disk
   share its free space.
+- No room is left spare. A block is taken to be the size that the system prefers to write.
 - A drive that's read-only, or whose free space is unknown, gets no copies.
 - When not everything fits, the plan favors saving many records over saving large ones. It's the
   best of three greedy tries, so a cleverer packing may exist.

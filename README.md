@@ -161,6 +161,8 @@ The proofs are about runs that don't crash, and take the system's answers as tru
   20,000 records, a file of over 4 GiB, and 5,000 specimens that share a file.
 - Where links end. That's compared with a slow model on generated links, and tried on a real file
   system.
+- Which folders are trash, on generated paths in any capitals. Which mounted disks were given as
+  drives, on generated mounts and spellings, but only on a simulated machine.
 - Refusing a folder that's inside another drive's, and which spellings are one place.
 - The rest of the report. The losses, the records at risk by specimen and those with no room are
   compared with a slow model, and the other totals and lists have examples.
@@ -170,8 +172,8 @@ The proofs are about runs that don't crash, and take the system's answers as tru
 
 ## What's neither
 - The allowance for a file's index, its name and its folders is an estimate, and so is the size of
-  a block. It was enough for 6,000 files with long names on ext4. It hasn't been tried on a disk
-  that's nearly full, or on FAT or exFAT.
+  a block, which may be too small for exFAT through FUSE. It was enough for 6,000 files with long
+  names on ext4. It hasn't been tried on a disk that's nearly full, or on FAT or exFAT.
 - A drive may fill up, or a file change, after it was last measured or read. The script only notices
   a change of size, and a file that grows while it's being copied takes more room until that's done.
 - A power cut, `kill -9` or a pulled drive can leave part of a copy. The next survey lists it as
