@@ -41,7 +41,7 @@
 - The system's other folders are only known at the top of a drive. They're lost+found,
   .Spotlight-V100, .fseventsd and System Volume Information.
 - Those and the trash are listed, but not read or counted. All but lost+found are known in capitals
-  or not. Another disk or subvolume that's mounted inside a drive's folder is skipped in the same way.
+  or not. Another disk or subvolume that's mounted inside a drive's folder is skipped too.
 - A mounted disk was surveyed if its folder has the same device and inode as a drive's, so a second
   mount of that folder will do, and a folder further down won't. A single file that's mounted from
   another disk can't be given as a drive, so it always rules out an all-clear.

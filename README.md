@@ -53,8 +53,8 @@ the copy that it was making.
 | `--script` | Prints a shell script that makes and checks the copies, with the report as its comments. |
 | `--pretend-separate` | Allows empty folders, and folders on one disk. They're otherwise refused, since that's how unplugged drives look. |
 
-A drive whose folder has nothing in it is refused, so make a folder on a new drive first. Still check
-that each drive is plugged in, since a mount point with something left in it isn't noticed.
+A drive whose folder has nothing in it is refused, so make a folder on a new drive first. Still
+check that each drive is plugged in, since a mount point with something left in it isn't noticed.
 
 Don't move or change files while a survey runs. One that's moved from one drive to another between
 their reads counts on both.
@@ -86,9 +86,9 @@ and the report is still complete.
 
 ## Empty files and mounted disks
 An empty file may be all that's left of a photograph, so it rules out "Safe" as a stray link does,
-unless it's a *marker*, whose own name begins with a dot, as .nomedia's does. The survey doesn't guess
-from the name whether the photograph is whole elsewhere. The cure is to put the real file there or
-delete the empty one.
+unless it's a *marker*, whose own name begins with a dot, as .nomedia's does. The survey doesn't
+guess from the name whether the photograph is whole elsewhere. The cure is to put the real file
+there or delete the empty one.
 
     Unaccounted for: 2 files are empty.
 

@@ -22,6 +22,14 @@ awk 'BEGIN {
 truncate -s 4294967300 red/MOR-1/scan.raw
 truncate -s 1000000 blue/MOR-1/scan.raw
 
+# Each specimen has an empty photograph, a marker, and a deleted photograph in a trash of its own.
+for folder in blue/MOR-*; do
+  : > "$folder/empty.jpg"
+  : > "$folder/.nomedia"
+  mkdir -p "$folder/.local/share/Trash"
+  echo deleted > "$folder/.local/share/Trash/old.jpg"
+done
+
 # A link to each of ten specimens' photographs, and to each one's backup. Four have none.
 mkdir blue/best red/backups
 for specimen in $(seq 1 10); do
@@ -35,6 +43,8 @@ code=0
 [ "$code" = 1 ]
 grep -q '^At risk: 10,001 of 20,001 records' report
 grep -q '^Unaccounted for: 400 links lead' report
+grep -q '^Unaccounted for: 200 files are empty' report
+[ "$(grep -c '/Trash/  *trash, or' report)" = 200 ]
 [ "$(grep -c ' only a link to ' report)" = 2000 ]
 grep -q 'shortened: 1,000,000 of the 4,294,967,300 bytes' report
 [ "$(grep -c ' shortened: ' report)" = 1001 ]
