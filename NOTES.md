@@ -1,25 +1,31 @@
 # Notes
 
 ## Open questions about the spec
-- **What if a drive's own folder is the trash, or is inside it?** Only trash below a drive's folder
-  is known, so with `--drive blue/.Trash-1000/files tent`, those files count. The alternative is to
-  refuse such a drive.
+- **Should a catalog be refused if its drive may be counted under another name?** Only its name
+  identifies a cataloged drive, since device numbers change. So a drive that's been renamed counts
+  again by its old catalog, and two named folders on one disk pass for two drives once either is
+  given only by its catalog. Telling them apart would take something like the disk's serial number.
 
 ## Rules that must always hold
 1. Links and duplicates on one drive count as one copy, and a link never passes for a backup.
 2. Drives that travel together share one fate: a record is only called safe if, whichever truck or
    tent is lost, a copy is left somewhere else.
-3. An unreadable or shortened file is never counted as a backup, and I'm told about it.
+3. An unreadable or shortened file is never counted as a backup, and I'm told about it. The one limit
+   is that a catalog can't show that another drive's file is the beginning of one of its own.
 4. No proposed copy overfills its drive, even when all of them are made.
 5. A proposed copy really protects its record: it goes to another truck or tent, and replaces
    nothing.
-6. The survey changes nothing on my drives, and reads and counts no file outside them.
+6. The program writes no file. Outside my drives it counts no file, and reads only the catalogs that
+   I give.
 7. I never get an all-clear while a link leads to nothing that was surveyed.
 8. A link that leads to something surveyed doesn't by itself spoil an all-clear.
 9. I never get an all-clear while an empty file, other than a marker, or a mounted disk that wasn't
    surveyed is listed.
 10. Nothing in the trash counts as a copy, however deep the trash is.
 11. The script only leaves copies of the size that the survey made room for.
+12. No drive counts twice, and its catalog never stands in for a drive that's plugged in.
+13. I never get an all-clear from a damaged catalog, or while a record is gone.
+14. Copies are only proposed between drives that are plugged in.
 
 ## Other rules
 - A file's specimen is its first folder below the drive's, or with `--specimens`, the first that
@@ -37,7 +43,8 @@
 - A record that's filed under several specimens is listed under each. It's only under
   "(no specimen)" if none of its files is in a specimen's folder.
 - The trash is any folder below a drive's whose real path ends in .local/share/Trash, or that's
-  named .Trash, .Trashes, .Trash-* or $Recycle.Bin. Any other folder called Trash is ordinary.
+  named .Trash, .Trashes, .Trash-* or $Recycle.Bin. Any other folder called Trash is ordinary. A
+  drive's own folder counts even if it's the trash, or is inside it.
 - The system's other folders are only known at the top of a drive. They're lost+found,
   .Spotlight-V100, .fseventsd and System Volume Information.
 - Those and the trash are listed, but not read or counted. All but lost+found are known in capitals
@@ -72,3 +79,18 @@
   same. One that's gone is reported as "not copied".
 - A copy that the target's file system refuses, as FAT does one of 4 GiB or with `:` in its name, is
   still proposed. The script reports it, removes what it wrote and goes on.
+- A drive is plugged in if it's given with `--drive`. The program doesn't look for others.
+- Only an empty regular file names a drive, and only with more than spaces after `.drive-`, which
+  may be in capitals too. Names are compared as places are, and shown in lower case. So `.drive-red`
+  beside `.drive-RED` is one name. The file is listed as empty, like any other marker.
+- After the other refusals come those of the drives' names, then of catalogs that aren't whole, and
+  then of catalogs with one name. All come before any drive is read, and only the first is told.
+- A catalog that's missing or can't be read is refused with the system's reason.
+- A catalog's time is when its survey began. `--make-catalog` can't be repeated.
+- The place that's given with a plugged-in drive's catalog has to be a valid one, and isn't used.
+- A disk that was mounted inside a drive that's away rules out an all-clear, even if that disk is
+  given too. Nor does a disk's catalog excuse it where it's mounted inside a plugged-in drive.
+- A link from a plugged-in drive to one that's away is stray.
+- A gone record's first old path is on the first drive, in the order of `--drive`, whose catalog has
+  it, and is shown below the folder that's given now. The gone records are sorted by that path.
+- A record whose files are all unreadable now is gone too, since none of them is counted.
