@@ -592,6 +592,13 @@ test "a home folder's trash is known wherever the drive's folder is above it" wi
   })
 }
 
+test "a drive's own folder counts even in the trash" with scenarios {
+  with_drives([("red/a", "skull"), ("blue/.Trash-1000/files/a", "skull")], () => {
+    folder = each("blue/.Trash-1000", "blue/.Trash-1000/files")
+    expect is_all_clear(run_command("-d red truck -d {folder} tent"), "1 record")
+  })
+}
+
 test "an unreadable file or folder isn't a backup" with scenarios {
   with_drives([("red/rex/a", "skull"), ("blue/rex/a", "skull")], () => {
     shown = each("blue/rex/a", "blue/rex/")
