@@ -51,7 +51,7 @@ test "copies that stopped at a bad sector aren't a record with a backup" {
   expect found.records.is_empty()
   reason: Reason = :shortened(81_920, 200_000, "card/skull.jpg")
   expect found.uncounted == [
-    Uncounted { drive: 0, path: "skull.jpg", reason: :unreadable(:other) },
+    Uncounted { drive: 0, path: "skull.jpg", reason: :unreadable("{system.FsError.other}") },
     Uncounted { drive: 1, path: "0", reason },
     Uncounted { drive: 2, path: "0", reason },
   ]

@@ -157,7 +157,7 @@ pub fn scan_drive(at: Size, drive: Drive, folder: Path) -> Scan {
     invariant every each in walk.found { was_read(each) or walk.is_known(each) }
     invariant every key, contents in walk.already_read { has_read(walk.found, key, contents) }
 
-    walk.visit_folder(top, path) catch e { walk.leave_out("{path}/", :unreadable(e.reason)) }
+    walk.visit_folder(top, path) catch e { walk.leave_out("{path}/", :unreadable("{e.reason}")) }
   }
 
   walk.found.sort_by(each => each.file.path[..])
@@ -203,7 +203,7 @@ fn Walk.visit_folder(edit self, top: io.Folder, folder: Str) {
     invariant keeps_links(@links, @uncounted)
 
     path = if folder.is_empty() { name } else { "{folder}/{name}" }
-    @visit(top, path) catch e { @leave_out(path, :unreadable(e.reason)) }
+    @visit(top, path) catch e { @leave_out(path, :unreadable("{e.reason}")) }
   }
 
   @folders_visited.add(folder)

@@ -135,7 +135,7 @@ fn read_one_again(
 
   for at, file in files {
     beginnings = read_again(file, cuts, marks, folders) catch e {
-      uncounted.push(leave_out(file, :unreadable(e.reason)))
+      uncounted.push(leave_out(file, :unreadable("{e.reason}")))
       continue
     }
 

@@ -23,7 +23,7 @@ test "a file that's replaced between its two reads doesn't let its beginnings pa
   expect whole == [files[1]]
   reason: Reason = :shortened(cut.size, photo.size, "drive-1/a")
   expect uncounted == [
-    Uncounted { drive: 0, path: "a", reason: :unreadable(:changed) },
+    Uncounted { drive: 0, path: "a", reason: :unreadable("{system.FsError.changed}") },
     Uncounted { drive: 0, path: "cut", reason },
     Uncounted { drive: 1, path: "cut", reason },
   ]

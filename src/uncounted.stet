@@ -1,12 +1,11 @@
 // What's on a drive, and may look like a backup, but isn't counted as one.
-import system
 import ./records { File }
 
 pub type Reason =
   | link(target: Text)           // to a file or folder that was surveyed
   | stray_link(target: Text)     // to anything else, or to nothing
   | hard_link(other_name: Text)  // to a file that's counted on an earlier drive
-  | unreadable(system.FsError)
+  | unreadable(cause: Text)      // in words, so that a catalog can hold it
   | shortened(size: Size, whole_size: Size, whole_name: Text)
   | empty
   | other_disk(disk: Int, inode: Int)  // mounted inside the drive's folder
