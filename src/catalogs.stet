@@ -4,6 +4,7 @@ import codec
 import io
 import json { Json }
 import sha256
+import system { unquoted_line }
 import ./records { Contents }
 import ./uncounted { Reason }
 
@@ -23,7 +24,7 @@ pub Catalog is Json { is_saved = true }
 pub data NotWhole { file: Text }
 
 pub NotWhole is Shown {
-  fn text(self) -> LogLine { "{@file} isn't a whole catalog" }
+  fn text(self) -> LogLine { "{unquoted_line(@file)} isn't a whole catalog" }
 }
 
 fn seal_for(body: [u8]) -> Text { "sha256 {codec.hex(sha256.sha256(body))}\n" }

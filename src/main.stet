@@ -1,9 +1,12 @@
 // real-copies --drive FOLDER PLACE --drive FOLDER PLACE ...
+// real-copies --make-catalog FOLDER
 import cli
 import io
 import unicode
 import ./batches { batches_of, carry_out, have_new_folders }
+import ./catalogs
 import ./disks
+import ./names
 import ./plan { Plan }
 import ./records
 import ./report
@@ -19,15 +22,32 @@ data Options {
   all: Bool,                       // list the safe records too
   script: Bool,                    // print a shell script that makes the proposed copies
   pretend_separate: Bool,          // treat folders on one disk as separate drives, for a trial
+  make_catalog: cli.File?,         // print one drive's catalog, with no other option
 }
-  where not drives.is_empty(), "name each drive, as in --drive /media/red truck",
+  where not (drives.is_empty() and make_catalog is none),
+    "name each drive, as in --drive /media/red truck",
     drives.all(((_, place)) => not unicode.trim(place).is_empty()), "a place can't be blank",
     // If a place is forgotten, cli takes the next option for it.
     drives.all(((_, place)) => not place.starts_with("-")),
     "each drive needs a place after its folder, and a place can't begin with a dash"
 
 Options is cli.Cli {
-  drives as "-d --drive FOLDER PLACE", specimens as "--specimens PATTERN"
+  drives as "-d --drive FOLDER PLACE",
+  specimens as "--specimens PATTERN",
+  make_catalog as "--make-catalog FOLDER"
+}
+
+fn read_options() -> Options {
+  options = cli.read<Options>("real-copies")
+  if options.make_catalog is none { return options }
+
+  // The options don't show one that was repeated, or given with its default.
+  words = Env.args()
+  if words.size > if words[0] == "--make-catalog" { 2 } else { 1 } {
+    fail cli.invalid("real-copies", "--make-catalog takes one folder, and no other option")
+  }
+
+  options
 }
 
 // "Truck" and "truck" are one place, or a slip in typing would pass for an independent copy.
@@ -120,14 +140,14 @@ fn real_paths_of(options: Options) -> List<Text> {
   paths
 }
 
-data Outcome { output: List<u8>, is_safe: Bool }
+data Outcome { output: List<u8>, exit_code: u8 }
 
-fn run(options: Options) -> Outcome {
+fn make_report(options: Options) -> Outcome {
   // The verdict and the report's first line come from the same survey.
   claim survey_drives.calls.size <= 1
   claim if succeeds {
     any survey_drives(_) returned found {
-      result.is_safe == found.is_safe()
+      result.exit_code == (if found.is_safe() { 0 } else { 1 })
         and if options.script {
           result.output.starts_with("#!/bin/sh\n# Safe: ") == found.is_safe()
         } else {
@@ -174,7 +194,32 @@ fn run(options: Options) -> Outcome {
     text.into_bytes()
   }
 
-  Outcome { output, is_safe: found.is_safe() }
+  Outcome { output, exit_code: if found.is_safe() { 0 } else { 1 } }
+}
+
+fn make_catalog(folder: cli.File) -> Outcome {
+  claim if succeeds { result.exit_code == 0 }
+
+  // A drive is only given its place when its catalog is used.
+  drives = [disks.examine(folder.path(), folder.text(), place: "")]
+  folders = [folder.path()]
+  disks.check_plugged_in(drives, folders)
+  name = names.read_names(drives, folders)[0]
+  made = Clock.now()
+  catalog = survey.take_survey(drives, folders).catalog(name, made)
+  Outcome { output: catalogs.encode(catalog), exit_code: 0 }
+}
+
+fn run(options: Options) -> Outcome {
+  claim if succeeds {
+    if options.make_catalog is some(folder) {
+      make_catalog(folder) returned result
+    } else {
+      make_report(options) returned result
+    }
+  }
+
+  if options.make_catalog is some(folder) { make_catalog(folder) } else { make_report(options) }
 }
 
 fn main() -> u8 {
@@ -188,19 +233,19 @@ fn main() -> u8 {
   }
 
   claim every run(_) returned outcome {
-    result == if io.write_stdout failed _ { 3 } else if outcome.is_safe { 0 } else { 1 }
+    result == if io.write_stdout failed _ { 3 } else { outcome.exit_code }
   }
 
   claim not run returned _ or io.write_stdout called
 
   // With no outcome it's 2, unless the command line was refused or asked for help.
-  claim run returned _ or result == 2 or cli.read failed _
+  claim run returned _ or result == 2 or read_options failed _
 
-  options = cli.read<Options>("real-copies") catch e { return cli.report(e) }
+  options = read_options() catch e { return cli.report(e) }
   outcome = run(options) catch e { return io.report(2, "real-copies: {e}") }
   io.write_stdout(outcome.output) catch e {
     return io.report(3, "real-copies: the output is incomplete: {e}")
   }
 
-  if outcome.is_safe { 0 } else { 1 }
+  outcome.exit_code
 }

@@ -953,3 +953,90 @@ test "lost output is reported" with scenarios {
     expect process.wait_for_exit(1m) == 3
   })
 }
+
+// Like `with_safe_skull`, with a name on each of the three drives.
+fn with_named_drives(others: [(Str, [u8])], scene: fn()) {
+  with_safe_skull(others, () => {
+    for color in Color.all { io.save("./{color}/.drive-{color}", "") }
+    scene()
+  })
+}
+
+// Saves the drive's catalog beside it, as red.cat for red.
+fn save_catalog(drive: Str) {
+  made = run_command("--make-catalog {drive}")
+  expect made.exit_code == 0
+  io.save("./{drive}.cat", made.stdout)
+}
+
+test "a catalog has what was counted and what wasn't, wherever its drive was" with scenarios {
+  with_named_drives([("blue/rex/cut.jpg", "sku")], () => {
+    made = run_command("--make-catalog {each("blue", "blue/", "/here/blue")}")
+    expect made.exit_code == 0 and made.stderr == ""
+    io.save("blue.cat", made.stdout)
+    catalog = catalogs.load("blue.cat", "blue.cat")
+    expect catalog.name == "blue"
+    expect catalog.counted.map(each => (each.path, each.contents.size)) == [("rex/skull.jpg", 6)]
+    expect catalog.left_out == [
+      catalogs.LeftOut { path: ".drive-blue", reason: :empty },
+      catalogs.LeftOut { path: "rex/cut.jpg", reason: :shortened(3, 6, "rex/skull.jpg") },
+    ]
+  })
+}
+
+fn is_refused(command: Str, message: Str) -> Bool {
+  result = run_command(command)
+  result.exit_code == 2 and result.stdout == "" and result.stderr.contains(message)
+}
+
+type Misnaming = removed | second_name | not_empty | folder | link | further_down
+
+fn misname_red(how: Misnaming) {
+  if how != :second_name { io.remove("red/.drive-red") }
+  match how {
+    :removed => {}
+    :second_name => io.save("red/.drive-pink", "")
+    :not_empty => io.save("red/.drive-red", "skull\n")
+    :folder => io.make_folders("red/.drive-red")
+    :link => file_details.make_symlink("../blue/.drive-blue", "red/.drive-red")
+    :further_down => io.save("red/rex/.drive-red", "")
+  }
+}
+
+test "a drive needs one name, but only for catalogs" with scenarios {
+  with_named_drives([], () => {
+    misname_red(each(Misnaming.all))
+    expect is_refused("--make-catalog red", "red needs one name")
+    expect is_all_clear(run_command(both), "1 record")
+  })
+}
+
+test "one name in two spellings is one name" with scenarios {
+  with_named_drives([("red/.Drive-RED", "")], () => save_catalog("red"))
+}
+
+test "a catalog is made with no other option" with scenarios {
+  with_named_drives([], () => {
+    other = each(
+      "--script",
+      "--all",
+      "--pretend-separate",
+      "--specimens *",
+      "-d blue tent",
+      "--make-catalog blue",
+    )
+
+    option = each("--make-catalog red", "--make-catalog=red")
+    expect run_command(option).exit_code == 0
+    expect is_refused("{option} {other}", "no other option")
+    expect is_refused("{other} {option}", "no other option")
+  })
+}
+
+test "no catalog is made of a folder that's missing or empty" with scenarios {
+  with_drives([], () => {
+    io.remove_tree("green/photos")
+    expect is_refused("--make-catalog green", "green {is_empty_message}")
+    expect is_refused("--make-catalog pink", "no such file or folder")
+  })
+}

@@ -1,5 +1,6 @@
 // Reads all the drives, and puts together what's on them.
 import cores
+import ./catalogs { Catalog, Counted, LeftOut }
 import ./drives { Drive }
 import ./links { Link }
 import ./records { File, Record }
@@ -7,7 +8,12 @@ import ./scan { Found, Identity, Scan }
 import ./shortened { Marks }
 import ./uncounted { Reason, Uncounted, is_marker, lists_file }
 
-pub data Survey { drives: List<Drive>, records: List<Record>, uncounted: List<Uncounted> }
+pub data Survey {
+  drives: List<Drive>,
+  records: List<Record>,
+  uncounted: List<Uncounted>,
+  marks: Marks = Map(),
+}
 
 // `folders` has the folder of each of `drives`.
 pub fn take_survey(drives: [Drive], folders: [Path]) -> Survey {
@@ -118,7 +124,26 @@ fn put_together(take scans: List<Scan>, drives: [Drive], folders: [Path]) -> Sur
   prove every each in found { kept.has(each.file) or lists_file(uncounted, each.file) }
   uncounted.sort_by(each => (each.drive, each.path[..]))
   prove every listed in links { uncounted.has(listed) }
-  Survey { drives, records: records.match_by_contents(kept), uncounted }
+  Survey { drives, records: records.match_by_contents(kept), uncounted, marks }
+}
+
+// Returns the catalog of a drive that was surveyed alone.
+pub fn Survey.catalog(self, name: Str, made: Moment) -> Catalog {
+  require @drives.size == 1
+
+  counted = @records.flat_map(record => record.files).map(file => {
+    mark = @marks[file.contents].last() else panic("a counted file isn't empty")
+    Counted { path: file.path, contents: file.contents, mark }
+  })
+
+  top = @drives[0].path_of("")
+  left_out = @uncounted.map(each => {
+    var reason = each.reason
+    if edit reason is :shortened(_, _, whole_name) { whole_name = whole_name.trim_prefix(top) }
+    LeftOut { path: each.path, reason }
+  })
+
+  Catalog { name, made, counted, left_out }
 }
 
 spec fn is_counted(file: File, counted: [Record]) -> Bool {

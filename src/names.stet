@@ -1,0 +1,60 @@
+// The leader names a drive by an empty file at its top. Nothing else identifies a cataloged drive.
+import file_details
+import io
+import system { unquoted_line }
+import unicode
+import ./drives { Drive }
+
+const prefix = ".drive-"
+
+pub type BadName = not_one(folder: Text)
+
+pub BadName is Shown {
+  fn text(self) -> LogLine {
+    match self {
+      :not_one(folder) =>
+        "{unquoted_line(folder)} needs one name: an empty file at its top, such as .drive-blue"
+    }
+  }
+}
+
+// Returns the name that a file called this would give its drive, in lower case.
+fn name_from(file_name: Str) -> Text? {
+  if not file_name.lower_ascii().starts_with(prefix) { return none }
+  name = unicode.name_key(file_name[prefix.size..])
+  if name.is_empty() { none } else { name }
+}
+
+fn names_in(folder: Path) -> List<Text> {
+  top = io.Folder.open_to_read(folder)
+  var names = List<Text>()
+  for file_name in top.list_names() {
+    name = name_from(file_name) else continue
+    metadata = file_details.metadata_in(top, file_name) else fail top.error(file_name, :missing)
+    if metadata.kind == :file and metadata.size == 0 { names.push_unique(name) }
+  }
+
+  names
+}
+
+// Returns each drive's name. They're all listed first, since a folder that can't be listed is the
+// surer fault.
+pub fn read_names(drives: [Drive], folders: [Path]) -> List<Text> {
+  claim if succeeds {
+    result.size == folders.size and every at, name in result {
+      any names_in(folder) returned found { folder == folders[at] and found == [name] }
+    }
+  }
+
+  var names = List<Text>()
+  for at, found in folders.map(folder => names_in(folder)) {
+    [name] = found else fail BadName.not_one(drives[at].folder)
+    names.push(name)
+  }
+
+  names
+}
+
+expect name_from(".drive-blue") == "blue"
+expect name_from(".DRIVE-Émile 2") == "émile 2"
+expect name_from(each(".drive-", ".drive- ", ".drive", "drive-blue", "a.drive-blue")) is none
