@@ -1,11 +1,20 @@
 // The expedition's drives. Other modules refer to a drive by its position in the leader's list.
 
 pub data Drive {
-  folder: Text,  // as the leader typed it
-  place: Text,   // the truck or tent that it travels in
-  disk: Int,     // the device number of its file system
-  inode: Int,    // of its folder, which with `disk` identifies that however it's spelled
+  folder: Text,               // as the leader typed it, or its name in brackets if it's away
+  place: Text,                // the truck or tent that it travels in
+  disk: Int?,                 // the device number of its file system
+  inode: Int?,                // of its folder, which with `disk` identifies it however it's spelled
+  cataloged: Moment? = none,  // only if it's away
 }
+  // The numbers that a drive had may be another's by now.
+  where (disk is none) == (cataloged is not none), (inode is none) == (disk is none)
+
+pub fn Drive.away(name: Str, place: Str, cataloged: Moment) -> Drive {
+  Drive { folder: "[{name}]", place, disk: none, inode: none, cataloged }
+}
+
+pub fn Drive.is_away(self) -> Bool { @cataloged is not none }
 
 // Returns each truck or tent once, in the order that the leader first named them.
 pub fn places_of(drives: [Drive]) -> List<Text> {

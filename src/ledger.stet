@@ -10,7 +10,7 @@ pub type BlockSize = Size where it > 0
 // What a drive has free. `files` is none if its file system has no limit on their number.
 pub data Space { bytes: Size, files: Int?, block_size: BlockSize }
 
-pub type Room = free(Space) | read_only | unknown
+pub type Room = free(Space) | read_only | unknown | away
 
 // A drive, as a place for new copies. `names` are those at the top of its folder.
 pub data Target { drive: Drive, room: Room, names: List<Text> = [] }
@@ -26,7 +26,7 @@ data NewFolder { to: Size, from: Size, path: Text }
 pub type Ledger {
   pub readonly targets: List<Target>,
   pub readonly proposals: List<Proposal> = [],
-  usage: Map<Int, Usage> = Map(),  // by disk, since drives that share one share its free space
+  usage: Map<Int?, Usage> = Map(),  // by disk, since drives that share one share its free space
   new_folders: Set<NewFolder> = Set(),
 }
   // No drive is overfilled, even when all the copies are made.
@@ -41,16 +41,18 @@ pub type Ledger {
     if target.room is :free(space) { fits(@proposals, @targets, target.drive.disk, space) }
   }
 
-  // Each copy goes to a drive that can be written, in another place than its source.
+  // Each copy goes to a drive that can be written, in another place than its source, which is
+  // plugged in.
   claim every proposal in @proposals {
     proposal.to < @targets.size
       and proposal.file.drive < @targets.size
       and @targets[proposal.to].room is :free(_)
+      and @targets[proposal.file.drive].room is not :away
       and @targets[proposal.to].drive.place != @targets[proposal.file.drive].drive.place
   }
 
   // The running totals are exact.
-  claim every disk: Int {
+  claim every disk: Int? {
     bytes_sent(@proposals, @targets, disk) <= (@usage.get(disk)?.bytes else 0)
       and bytes_charged(@proposals, @targets, disk) == (@usage.get(disk)?.bytes else 0)
       and inodes_charged(@proposals, @targets, disk) == (@usage.get(disk)?.files else 0)
@@ -61,7 +63,7 @@ pub type Ledger {
   }
 
 // The bytes that the proposed files fill on a disk, counting whole blocks.
-pub spec fn bytes_sent(proposals: [Proposal], targets: [Target], disk: Int) -> Int {
+pub spec fn bytes_sent(proposals: [Proposal], targets: [Target], disk: Int?) -> Int {
   proposals.sum(proposal => {
     if targets.get(proposal.to) is some(target)
         and target.drive.disk == disk
@@ -99,14 +101,14 @@ pub spec fn folders_made(earlier: [Proposal], proposal: Proposal) -> Int {
 }
 
 // The space of the drive that a copy goes to, if that's on this disk.
-pub spec fn space_on(disk: Int, proposal: Proposal, targets: [Target]) -> Space? {
+pub spec fn space_on(disk: Int?, proposal: Proposal, targets: [Target]) -> Space? {
   target = targets.get(proposal.to) else return none
   if target.drive.disk == disk and target.room is :free(space) { space } else { none }
 }
 
 // Each copy takes whole blocks, one for every 128 of those as their index, one for its name, and
 // two for each folder that it makes.
-pub spec fn bytes_charged(proposals: [Proposal], targets: [Target], disk: Int) -> Int {
+pub spec fn bytes_charged(proposals: [Proposal], targets: [Target], disk: Int?) -> Int {
   last = proposals.last() else return 0
   earlier = proposals[..proposals.size - 1]
   before = bytes_charged(earlier, targets, disk)
@@ -116,7 +118,7 @@ pub spec fn bytes_charged(proposals: [Proposal], targets: [Target], disk: Int) -
 }
 
 // Each copy takes an inode, and so does each folder that it makes.
-pub spec fn inodes_charged(proposals: [Proposal], targets: [Target], disk: Int) -> Int {
+pub spec fn inodes_charged(proposals: [Proposal], targets: [Target], disk: Int?) -> Int {
   last = proposals.last() else return 0
   earlier = proposals[..proposals.size - 1]
   before = inodes_charged(earlier, targets, disk)
@@ -128,16 +130,18 @@ pub spec fn inodes_charged(proposals: [Proposal], targets: [Target], disk: Int) 
 }
 
 // A disk that reports fewer than no free inodes has none.
-pub spec fn fits(proposals: [Proposal], targets: [Target], disk: Int, space: Space) -> Bool {
+pub spec fn fits(proposals: [Proposal], targets: [Target], disk: Int?, space: Space) -> Bool {
   bytes_charged(proposals, targets, disk) <= space.bytes
     and if space.files is some(most) { inodes_charged(proposals, targets, disk) <= max(most, 0) }
 }
 
-// Whether one more copy would go to a writable drive in another place, and fit its disk.
+// Whether one more copy would go from a plugged-in drive to a writable one in another place, and
+// fit its disk.
 pub spec fn can_take(earlier: [Proposal], targets: [Target], proposal: Proposal) -> Bool {
   targets.get(proposal.to) is some(to)
     and targets.get(proposal.file.drive) is some(from)
     and to.room is :free(_)
+    and from.room is not :away
     and to.drive.place != from.drive.place
     and every target in targets {
       if target.drive.disk == to.drive.disk and target.room is :free(space) {
@@ -193,7 +197,8 @@ fn Ledger.usage_after(self, proposal: Proposal) -> Usage? {
 
   target = @targets[proposal.to]
   :free(space) = target.room else return none
-  if target.drive.place == @targets[proposal.file.drive].drive.place { return none }
+  source = @targets[proposal.file.drive]
+  if source.room is :away or target.drive.place == source.drive.place { return none }
 
   folders = @missing_folders(proposal).size
   before = @usage.get(target.drive.disk) else Usage {}

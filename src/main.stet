@@ -97,8 +97,8 @@ fn survey_drives(options: Options) -> Survey {
 
 // Free space is measured after the survey, which may have taken hours.
 fn plan_copies(found: Survey, options: Options) -> Plan {
-  claim plan.is_plan_for(result, found.at_risk(), result.ledger.targets)
-  claim plan.is_only_for(result, found.at_risk())
+  claim plan.is_plan_for(result, found.to_copy(), result.ledger.targets)
+  claim plan.is_only_for(result, found.to_copy())
   claim every record in result.no_room { plan.has_no_room(record, result.ledger) }
 
   // The ledger numbers the drives as the survey does, and each was measured at its own folder.
@@ -122,7 +122,7 @@ fn plan_copies(found: Survey, options: Options) -> Plan {
     disks.measure(found.drives[at], options.drives[at].0.path())
   })
 
-  plan.propose(found.at_risk(), targets)
+  plan.propose(found.to_copy(), targets)
 }
 
 fn real_paths_of(options: Options) -> List<Text> {

@@ -33,6 +33,12 @@ test "with one place, or no records, nothing is proposed" {
   expect propose([], targets).ledger.proposals.is_empty()
 }
 
+test "nothing is copied to or from a drive that's away" {
+  var targets = [target_in("truck", 1000), target_in("tent", 1000)]
+  targets[each(0, 1)].room = :away
+  expect propose(in_truck([5]), targets).ledger.proposals.is_empty()
+}
+
 type Place = truck | tent | jeep
 type FileSize = Int where 1 <= it <= 60
 

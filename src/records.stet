@@ -61,6 +61,12 @@ pub fn Record.is_on(self, drive: Int) -> Bool {
   @files.any(file => file.drive == drive)
 }
 
+pub fn Record.is_only_away(self, drives: [Drive]) -> Bool {
+  claim result == every file in @files { drives.get(file.drive) is some(drive) and drive.is_away() }
+
+  @files.all(file => drives[file.drive].is_away())
+}
+
 // Whether it has only the other's files, and is on all the same drives.
 pub spec fn Record.stands_for(self, other: Record) -> Bool {
   @contents == other.contents

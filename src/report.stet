@@ -1,4 +1,6 @@
 // Words the survey for the expedition's leader.
+import printf
+import time
 import ./batches { Batch, batches_of }
 import ./drives { Drive, places_of }
 import ./ledger { Room }
@@ -24,15 +26,17 @@ pub fn describe(survey: Survey, specimens: [Specimen], plan: Plan, lists_all: Bo
     under("Proposed copies", batch_tables(batches_of(plan.ledger), survey.drives))
   )
 
+  waiting = survey.waiting()
   sections: List<Text> = [
-    verdict(survey) + plan_summary(plan),
+    verdict(survey) + away_lines(survey.drives) + plan_summary(plan, waiting.size),
     drives_section(survey, plan),
     losses_section(survey, specimens),
     specimens_section(survey, specimens),
     records_section(survey, specimens, lists_all),
     uncounted_section(survey),
     under("Proposed copies", batch_tables(batches_of(plan.ledger), survey.drives)),
-    no_room_section(survey, plan),
+    first_files_section("No room on any drive in another place", plan.no_room, survey.drives),
+    first_files_section("Plug in to copy", waiting, survey.drives),
   ]
 
   sections.filter(text => not text.is_empty()).join("\n")
@@ -74,14 +78,27 @@ fn verdict(survey: Survey) -> Text {
     text.add("Unaccounted for: {disks_were_not} surveyed.\n")
   }
 
-  if Set.of(survey.drives.map(drive => drive.disk)).size < survey.drives.size {
+  disks = survey.drives.filter_map(drive => drive.disk)
+  if Set.of(disks).size < disks.size {
     text.add("Only a trial: some of these folders are really on one disk.\n")
   }
 
   text
 }
 
-fn plan_summary(plan: Plan) -> Text {
+fn away_lines(drives: [Drive]) -> Text {
+  var text = ""
+  for drive in drives {
+    made = drive.cataloged else continue
+    clock = time.time_of_day(made)
+    when = "{time.date(made)} {clock.hour.zero_pad(2)}:{clock.minute.zero_pad(2)} UTC"
+    text.add("Away: {printf.replace_control_chars(drive.folder)}, cataloged {when}.\n")
+  }
+
+  text
+}
+
+fn plan_summary(plan: Plan, waiting: Int) -> Text {
   var text = ""
   proposals = plan.ledger.proposals
   if not proposals.is_empty() {
@@ -92,6 +109,11 @@ fn plan_summary(plan: Plan) -> Text {
   if not plan.no_room.is_empty() {
     records = "{plan.no_room.size.with_noun("record")}, {total_size(plan.no_room)} in all"
     text.add("No room: {records}, would still be at risk.\n")
+  }
+
+  if waiting > 0 {
+    records_are = waiting.with_noun("record is", "records are")
+    text.add("Waiting: {records_are} only on drives that are away.\n")
   }
 
   text
@@ -114,6 +136,7 @@ fn room_text(room: Room) -> Text {
     :free(space) => size_text(space.bytes)
     :read_only => "read-only"
     :unknown => "unknown"
+    :away => "away"
   }
 }
 
@@ -241,13 +264,13 @@ fn batch_tables(batches: [Batch], drives: [Drive]) -> Text {
   text
 }
 
-fn no_room_section(survey: Survey, plan: Plan) -> Text {
-  rows = plan.no_room.map(record => {
+fn first_files_section(title: Str, records: [Record], drives: [Drive]) -> Text {
+  rows = records.map(record => {
     file = record.files[0]
-    sized_row(survey.drives[file.drive].path_of(file.path), file.contents.size)
+    sized_row(drives[file.drive].path_of(file.path), file.contents.size)
   })
 
-  section("No room on any drive in another place", rows.sorted(), [:left, :right])
+  section(title, rows.sorted(), [:left, :right])
 }
 
 fn sized_row(path: Str, size: Size) -> List<Text> { [path, size_text(size)] }

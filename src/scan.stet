@@ -68,14 +68,14 @@ spec fn is_kept(path: [u8], found: [Found], links: [Link], uncounted: [Uncounted
 }
 
 // The system's answer is about the name itself, so a link isn't a regular file.
-spec fn is_regular(found: Found, drive: Int, disk: Int) -> Bool {
+spec fn is_regular(found: Found, drive: Int, disk: Int?) -> Bool {
   found.file.drive == drive and any file_details.metadata_in(_, path) returned answer {
     path == found.file.path
       and answer is some(metadata)
       and metadata.kind == :file
       and metadata.device == disk
       and if metadata.links > 1 {
-        found.identity == (disk, metadata.inode)
+        found.identity == (metadata.device, metadata.inode)
       } else {
         found.identity is none
       }
@@ -147,9 +147,10 @@ pub fn scan_drive(at: Size, drive: Drive, folder: Path) -> Scan {
 
   // It may have been unplugged while it waited for its turn, leaving an empty mount point.
   top = io.Folder.open_to_read(folder)
-  if file_details.metadata_of(top).device != drive.disk { fail Unplugged { folder: drive.folder } }
+  disk = file_details.metadata_of(top).device
+  if disk != drive.disk { fail Unplugged { folder: drive.folder } }
 
-  var walk = Walk { drive: at, disk: drive.disk, real_top: io.real_path(folder) }
+  var walk = Walk { drive: at, disk, real_top: io.real_path(folder) }
   walk.visit_folder(top, "")
   while walk.folders_to_visit.pop() is some(path) {
     invariant walk.has_every_name()

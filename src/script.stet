@@ -68,8 +68,8 @@ fn comments_for(report: Str) -> Text {
 spec fn batch_commands(batch: Batch, drives: [Drive], real_paths: [Text]) -> [u8] {
   from = real_paths.get(batch.from) else return []
   to = real_paths.get(batch.to) else return []
-  drive = drives.get(batch.to) else return []
-  "\nbegin {quote(from)} {quote(to)} {drive.disk} {batch.folder}\n".bytes
+  disk = drives.get(batch.to)?.disk else return []
+  "\nbegin {quote(from)} {quote(to)} {disk} {batch.folder}\n".bytes
     + batch.files.flat_map(file => "copy {quote(file.path)} {file.contents.size}\n".bytes)
     + "finish\n"
 }
@@ -83,7 +83,8 @@ fn commands_for(batches: [Batch], drives: [Drive], real_paths: [Text]) -> Text {
       == batches[..done].flat_map(each => batch_commands(each, drives, real_paths))
 
     (from, to) = (quote(real_paths[batch.from]), quote(real_paths[batch.to]))
-    commands.add("\nbegin {from} {to} {drives[batch.to].disk} {batch.folder}\n")
+    disk = drives[batch.to].disk else panic("copies only go to drives that are plugged in")
+    commands.add("\nbegin {from} {to} {disk} {batch.folder}\n")
     spec begun = commands.bytes
     for at, file in batch.files {
       invariant commands.bytes

@@ -245,6 +245,24 @@ pub fn Survey.at_risk(self) -> List<Record> {
   @records.filter(record => record.is_at_risk(@drives))
 }
 
+// The records at risk that a plugged-in drive holds.
+pub fn Survey.to_copy(self) -> List<Record> {
+  claim every record: Record {
+    result.has(record) == (@at_risk().has(record) and not record.is_only_away(@drives))
+  }
+
+  @records.filter(record => record.is_at_risk(@drives) and not record.is_only_away(@drives))
+}
+
+// The other records at risk.
+pub fn Survey.waiting(self) -> List<Record> {
+  claim every record: Record {
+    result.has(record) == (@at_risk().has(record) and record.is_only_away(@drives))
+  }
+
+  @records.filter(record => record.is_only_away(@drives) and record.is_at_risk(@drives))
+}
+
 // What couldn't be read, or is on a disk that wasn't surveyed, may be the only copy of something.
 // A stray link or an empty file may stand for something that has none. So each rules out an
 // all-clear. So does finding nothing, which usually means that the folders are the wrong ones.
@@ -266,7 +284,7 @@ pub fn Survey.is_safe(self) -> Bool {
   }
 
   claim if result {
-    every each in @uncounted { not is_missed_disk(each.reason, @drives) }
+    every each in @uncounted { not is_missed_disk(each, @drives) }
   }
 
   // Nothing else spoils it, such as a link to something that was surveyed.
@@ -275,7 +293,7 @@ pub fn Survey.is_safe(self) -> Bool {
       or (any record in @records { record.is_at_risk(@drives) })
       or (any each in @uncounted { each.reason is :unreadable(_) | :stray_link(_) })
       or (any each in @uncounted { each.reason is :empty and not is_marker(each.path) })
-      or any each in @uncounted { is_missed_disk(each.reason, @drives) }
+      or any each in @uncounted { is_missed_disk(each, @drives) }
   }
 
   not @records.is_empty()
@@ -299,15 +317,18 @@ pub fn Survey.empty_file_count(self) -> Int {
   @uncounted.count(each => each.reason is :empty and not each.has_hidden_name())
 }
 
-// Whether it's a mounted disk whose folder isn't that of any drive.
-spec fn is_missed_disk(reason: Reason, drives: [Drive]) -> Bool {
-  reason is :other_disk(disk, inode)
-    and every drive in drives { (drive.disk, drive.inode) != (disk, inode) }
+// Whether it's a mounted disk whose folder isn't that of any drive. One inside a drive that's away
+// had its numbers at another time, so they can't show that it is.
+spec fn is_missed_disk(listed: Uncounted, drives: [Drive]) -> Bool {
+  listed.reason is :other_disk(disk, inode)
+    and ((drives.get(listed.drive) is some(outer) and outer.is_away())
+      or every drive in drives { drive.disk != disk or drive.inode != inode })
 }
 
 pub fn Survey.missed_disk_count(self) -> Int {
   @uncounted.count(each => {
     each.reason is :other_disk(disk, inode)
-      and not @drives.any(drive => drive.disk == disk and drive.inode == inode)
+      and (@drives[each.drive].is_away()
+        or not @drives.any(drive => drive.disk == disk and drive.inode == inode))
   })
 }

@@ -2,7 +2,7 @@ import file_details
 import io
 import system { FakeDisk }
 import ./disks
-import ./samples { drives_in }
+import ./samples { drives_in, file_on }
 
 fn two_drives() -> FakeDisk {
   var disk = FakeDisk.new()
@@ -92,4 +92,13 @@ test "a drive that's unplugged before its turn isn't taken for an empty one"
   // Its mount point is left, as an empty folder on another disk.
   Fs.mount("drive-2")
   expect take_survey(drives, folders) fails scan.Unplugged { folder: "drive-2" }
+}
+
+test "a record at risk waits only if no plugged-in drive holds it" {
+  drives = drives_in(["truck"]) + ["truck", "tent"].map(at => Drive.away(at, at, Moment.epoch()))
+  held = [(0, "skull"), (1, "skull"), (1, "horn"), (1, "tooth"), (2, "tooth")]
+  files = held.map(((drive, photo)) => file_on(drive, photo, photo))
+  found = Survey { drives, records: records.match_by_contents(files), uncounted: [] }
+  expect found.to_copy().map(record => record.files[0].path) == ["skull"]
+  expect found.waiting().map(record => record.files[0].path) == ["horn"]
 }

@@ -20,7 +20,7 @@ proof fn charge_only_grows(
   targets: [Target],
   added: Proposal,
   other: Proposal,
-  disk: Int,
+  disk: Int?,
 ) {
   claim bytes_charged(earlier + [other], targets, disk)
     <= bytes_charged(earlier + [added] + [other], targets, disk)
@@ -42,7 +42,7 @@ proof fn charge_only_grows(
   charge_of_one_more(later, targets, other, disk)
 }
 
-proof fn charge_of_one_more(earlier: [Proposal], targets: [Target], added: Proposal, disk: Int) {
+proof fn charge_of_one_more(earlier: [Proposal], targets: [Target], added: Proposal, disk: Int?) {
   claim if space_on(disk, added, targets) is some(space) {
     blocks = added.file.contents.size.ceil_div(space.block_size)
     bytes_charged(earlier + [added], targets, disk)
