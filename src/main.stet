@@ -1,4 +1,4 @@
-// real-copies --drive FOLDER PLACE --drive FOLDER PLACE ...
+// real-copies --drive FOLDER PLACE ... --catalog FILE PLACE ...
 // real-copies --make-catalog FOLDER
 import cli
 import io
@@ -6,8 +6,11 @@ import unicode
 import ./batches { batches_of, carry_out, have_new_folders }
 import ./catalogs
 import ./disks
+import ./drives { Drive, first_spelling }
+import ./ledger { Target }
 import ./names
 import ./plan { Plan }
+import ./recall { PlacedCatalog, Recalled, recall }
 import ./records
 import ./report
 import ./script { write_script }
@@ -17,22 +20,25 @@ import ./survey { Survey }
 // Counts the independent copies of each record on an expedition's drives, shows what the loss of
 // one truck or tent would take with it, and proposes copies that fit. It only reads the drives.
 data Options {
-  drives: List<(cli.File, Text)>,  // a drive's folder, and the truck or tent that it travels in
-  specimens: Text = "*",           // what specimens' folders are called, such as 'MOR-*'
-  all: Bool,                       // list the safe records too
-  script: Bool,                    // print a shell script that makes the proposed copies
-  pretend_separate: Bool,          // treat folders on one disk as separate drives, for a trial
-  make_catalog: cli.File?,         // print one drive's catalog, with no other option
+  drives: List<(cli.File, Text)>,    // a drive's folder, and the truck or tent that it travels in
+  catalogs: List<(cli.File, Text)>,  // a drive's catalog, and where the drive is if it's away
+  specimens: Text = "*",             // what specimens' folders are called, such as 'MOR-*'
+  all: Bool,                         // list the safe records too
+  script: Bool,                      // print a shell script that makes the proposed copies
+  pretend_separate: Bool,            // treat folders on one disk as separate drives, for a trial
+  make_catalog: cli.File?,           // print one drive's catalog, with no other option
 }
-  where not (drives.is_empty() and make_catalog is none),
+  where not (drives.is_empty() and catalogs.is_empty() and make_catalog is none),
     "name each drive, as in --drive /media/red truck",
-    drives.all(((_, place)) => not unicode.trim(place).is_empty()), "a place can't be blank",
+    (drives + catalogs).all(((_, place)) => not unicode.trim(place).is_empty()),
+    "a place can't be blank",
     // If a place is forgotten, cli takes the next option for it.
-    drives.all(((_, place)) => not place.starts_with("-")),
+    (drives + catalogs).all(((_, place)) => not place.starts_with("-")),
     "each drive needs a place after its folder, and a place can't begin with a dash"
 
 Options is cli.Cli {
   drives as "-d --drive FOLDER PLACE",
+  catalogs as "--catalog FILE PLACE",
   specimens as "--specimens PATTERN",
   make_catalog as "--make-catalog FOLDER"
 }
@@ -50,49 +56,52 @@ fn read_options() -> Options {
   options
 }
 
-// "Truck" and "truck" are one place, or a slip in typing would pass for an independent copy.
-fn first_spelling(place: Str, options: Options) -> Text {
-  key = unicode.name_key(place)
-  first = options.drives.first_where(((_, other)) => unicode.name_key(other) == key)
-    else panic("the place is one of the options")
-  unicode.trim(first.1)
-}
+// Drives only need names if a catalog is given.
+fn recall_drives(options: Options, drives: [Drive], folders: [Path]) -> Recalled {
+  if options.catalogs.is_empty() { return Recalled {} }
+  plugged_in = names.read_names(drives, folders)
+  names.check_distinct(plugged_in, drives.map(drive => drive.folder))
+  given = options.catalogs.map(((file, place)) => {
+    PlacedCatalog { catalog: catalogs.load(file.path(), file.text()), place }
+  })
 
-pub proof fn one_spelling_for_each_place(a: Str, b: Str, options: Options) {
-  claim if first_spelling(a, options) returns first and first_spelling(b, options) returns second {
-    unicode.name_key(a) != unicode.name_key(b) or first == second
-  }
+  files = options.catalogs.map(((file, _)) => "{file.text()}")
+  names.check_distinct(given.map(each => each.catalog.name), files)
+  recall(drives, plugged_in, given)
 }
 
 fn survey_drives(options: Options) -> Survey {
   claim if succeeds {
-    any survey.take_survey(_, _) returned found { found == result }
+    any survey.take_survey(_, _, _) returned found { found == result }
   }
 
   claim if succeeds {
-    options.pretend_separate or disks.are_on_separate_disks(result.drives)
+    options.pretend_separate
+      or disks.are_on_separate_disks(result.drives.first_items(options.drives.size))
   }
 
   // No drive is read until something has been seen on each, so none is a bare mount point.
-  claim before survey.take_survey(_, folders) {
+  claim before survey.take_survey(_, folders, _) {
     options.pretend_separate or every folder in folders { disks.has_shown_a_name(folder) }
   }
 
   // Each drive is read at the folder that the leader gave, and is in the place that went with it.
-  claim before survey.take_survey(drives, folders) {
+  claim before survey.take_survey(drives, folders, _) {
     drives.size == options.drives.size and every at, (folder, place) in options.drives {
-      folders.get(at) == folder.path() and drives[at].place == first_spelling(place, options)
+      folders.get(at) == folder.path()
+        and drives[at].place == first_spelling(place, options.drives.map(each => each.1))
     }
   }
 
   folders = options.drives.map(((folder, _)) => folder.path())
+  places = options.drives.map(((_, place)) => place)
   drives = options.drives.map(((folder, place)) => {
-    disks.examine(folder.path(), folder.text(), first_spelling(place, options))
+    disks.examine(folder.path(), folder.text(), first_spelling(place, places))
   })
 
   disks.check_separate(drives, folders, options.pretend_separate)
   if not options.pretend_separate { disks.check_plugged_in(drives, folders) }
-  survey.take_survey(drives, folders)
+  survey.take_survey(drives, folders, recall_drives(options, drives, folders))
 }
 
 // Free space is measured after the survey, which may have taken hours.
@@ -101,11 +110,16 @@ fn plan_copies(found: Survey, options: Options) -> Plan {
   claim plan.is_only_for(result, found.to_copy())
   claim every record in result.no_room { plan.has_no_room(record, result.ledger) }
 
-  // The ledger numbers the drives as the survey does, and each was measured at its own folder.
+  // The ledger numbers the drives as the survey does, and each that's plugged in was measured at
+  // its own folder.
   claim result.ledger.targets.map(target => target.drive) == found.drives
   claim every at, target in result.ledger.targets {
-    any disks.measure(_, folder) returned measured {
-      measured == target and folder == options.drives[at].0.path()
+    if target.drive.is_away() {
+      target.room is :away
+    } else {
+      any disks.measure(_, folder) returned measured {
+        measured == target and folder == options.drives[at].0.path()
+      }
     }
   }
 
@@ -119,7 +133,9 @@ fn plan_copies(found: Survey, options: Options) -> Plan {
   }
 
   targets = List.filled_by(found.drives.size, at => {
-    disks.measure(found.drives[at], options.drives[at].0.path())
+    drive = found.drives[at]
+    if drive.is_away() { return Target { drive, room: :away } }
+    disks.measure(drive, options.drives[at].0.path())
   })
 
   plan.propose(found.to_copy(), targets)

@@ -2,12 +2,16 @@
 import file_details
 import sim
 import system
+import tasks
+import time
 import unix { FileControl }
 import server/scenarios { CommandResult, main_host, run_command, start_command }
 import ./link_model { Drawn, links_of }
 import ./report_model { Camp, Color, Place, copies_in, rows_under }
 
 const both = "-d red truck -d blue tent"
+const blue_away = "--drive red truck --catalog blue.cat tent"
+const both_away = "--catalog red.cat truck --catalog blue.cat tent"
 const none_at_risk = "At risk: 0 of 1 record could be lost with one truck or tent.\n"
 
 // Runs a scene on a machine that has these files, and a disk for each of red, green and blue.
@@ -954,10 +958,15 @@ test "lost output is reported" with scenarios {
   })
 }
 
-// Like `with_safe_skull`, with a name on each of the three drives.
+// The simulated clock starts in March 2027.
+const blue_is_away = "Away: [blue], cataloged 2028-01-07 18:05 UTC."
+
+// Like `with_safe_skull`, with a name on each of the three drives, at the time in `blue_is_away`.
 fn with_named_drives(others: [(Str, [u8])], scene: fn()) {
   with_safe_skull(others, () => {
     for color in Color.all { io.save("./{color}/.drive-{color}", "") }
+    evening = time.parse("2028-01-07T18:05:40Z") else panic("it's a time")
+    expect tasks.sleep(evening - Clock.now()) == :woke
     scene()
   })
 }
@@ -1005,7 +1014,9 @@ fn misname_red(how: Misnaming) {
 
 test "a drive needs one name, but only for catalogs" with scenarios {
   with_named_drives([], () => {
+    save_catalog("blue")
     misname_red(each(Misnaming.all))
+    expect is_refused(each(blue_away, "{blue_away} --script"), "red needs one name")
     expect is_refused("--make-catalog red", "red needs one name")
     expect is_all_clear(run_command(both), "1 record")
   })
@@ -1038,5 +1049,171 @@ test "no catalog is made of a folder that's missing or empty" with scenarios {
     io.remove_tree("green/photos")
     expect is_refused("--make-catalog green", "green {is_empty_message}")
     expect is_refused("--make-catalog pink", "no such file or folder")
+  })
+}
+
+// Saves the catalogs of red and blue, and leaves nothing at blue's folder.
+fn send_blue_away() {
+  save_catalog("red")
+  save_catalog("blue")
+  for name in io.list_names("blue") { io.remove_tree("blue/{name}") }
+}
+
+test "a drive that's away counts, in the place that's given now" with scenarios {
+  with_named_drives([], () => {
+    send_blue_away()
+    expect tasks.sleep(50h) == :woke
+    safe = "Safe: 1 record found, and none would be lost with any one truck or tent."
+    result = run_command(each(blue_away, "--catalog blue.cat tent --drive red truck"))
+    expect result.exit_code == 0 and result.stdout.starts_with("""
+      {safe}
+      {blue_is_away}
+
+      Drives
+        folder  travels in  records  only here    free
+        red     truck             1          0  1.0 GB
+        [blue]  tent              1          0    away
+
+      """)
+
+    neither = run_command(both_away)
+    expect neither.exit_code == 0
+      and neither.stdout.starts_with(
+        "{safe}\nAway: [red], cataloged 2028-01-07 18:05 UTC.\n{blue_is_away}\n\n"
+      )
+
+    for red in ["--drive red", "--catalog red.cat"] {
+      together = run_command("{red} truck --catalog blue.cat Truck")
+      expect together.exit_code == 1 and together.stdout.starts_with("At risk: 1 of 1 record ")
+    }
+  })
+}
+
+test "a plugged-in drive doesn't count again by its catalog" with scenarios {
+  with_named_drives([("media/usb/rex/skull.jpg", "skull\n")], () => {
+    save_catalog("red")
+    io.remove("red/.drive-red")
+    folder = each("red", "media/usb")
+    io.save(system.any_path("{folder}/{each(".drive-red", ".drive-RED")}"), "")
+    result = run_command("--drive {folder} truck --catalog red.cat jeep")
+    expect result.exit_code == 1 and result.stdout.starts_with("At risk: 1 of 1 record ")
+    expect result == run_command("--drive {folder} truck")
+  })
+}
+
+test "the place with a plugged-in drive's catalog doesn't even lend its spelling" with scenarios {
+  with_named_drives([], () => {
+    send_blue_away()
+    expect run_command("--catalog red.cat TENT {blue_away}") == run_command(blue_away)
+  })
+}
+
+test "copies are only proposed between plugged-in drives, and the rest wait" with scenarios {
+  with_named_drives([("red/rex/tooth.jpg", "tooth\n"), ("blue/trike/horn.jpg", "horns\n")], () => {
+    send_blue_away()
+    options = "--drive red truck --drive green jeep --catalog blue.cat tent"
+    waiting = "\nPlug in to copy\n  [blue]/trike/horn.jpg  6 B\n"
+    result = run_command(options)
+    expect result.exit_code == 1 and result.stdout.ends_with(waiting)
+    expect result.stdout.starts_with("""
+      At risk: 2 of 3 records could be lost with one truck or tent.
+      {blue_is_away}
+      Proposed: 1 new copy, 6 B in all.
+      Waiting: 1 record is only on drives that are away.
+
+      Drives
+      """)
+
+    copies = copies_in(run_command("{options} --script").stdout)
+    expect copies.map(each => (each.from, each.to, each.path)) == [(:red, :green, "rex/tooth.jpg")]
+
+    alone = run_command(blue_away).stdout
+    no_room = "No room on any drive in another place\n  red/rex/tooth.jpg  6 B\n"
+    expect not alone.contains("Proposed") and alone.ends_with("{no_room}{waiting}")
+
+    // With blue in the truck too, red can still supply the skull.
+    together = run_command("--catalog blue.cat truck --drive red truck --drive green jeep")
+    expect has_line(together, "Proposed: 2 new copies, 12 B in all.")
+    expect together.stdout.ends_with(waiting)
+
+    neither = run_command("--catalog red.cat truck --catalog blue.cat truck")
+    expect has_line(neither, "Waiting: 3 records are only on drives that are away.")
+    expect rows_under("Plug in to copy", neither.stdout).map(row => row.1)
+      == ["[blue]/trike/horn.jpg", "[red]/rex/skull.jpg", "[red]/rex/tooth.jpg"]
+  })
+}
+
+test "what ruled out an all-clear when a drive was cataloged still does" with scenarios {
+  with_named_drives([("blue/locked.jpg", "horns\n")], () => {
+    file_details.chmod("blue/locked.jpg", 0)
+    mount_skull_at("blue/stick")
+    io.save("blue/stick/.drive-stick", "")
+    save_catalog("blue")
+
+    // The stick has the numbers that it had, but any other disk might have them by now.
+    result = run_command("{blue_away} --drive blue/stick jeep")
+    expect result.exit_code == 1 and result.stdout.starts_with("""
+      At risk: 0 of 1 record could be lost with one truck or tent.
+      Incomplete: 1 file or folder couldn't be read, and may hold other records.
+      Unaccounted for: 1 mounted disk wasn't surveyed.
+      {blue_is_away}
+
+      """)
+    expect has_line(result, "[blue]/locked.jpg unreadable: access is denied")
+  })
+}
+
+test "two drives or two catalogs can't have one name" with scenarios {
+  with_named_drives([], () => {
+    save_catalog("blue")
+    io.copy_file("blue.cat", "copy.cat")
+    io.rename("green/.drive-green", "green/.drive-RED")
+    (other, pair) = each(
+      ("--catalog blue.cat tent", "blue.cat and blue.cat"),
+      ("--catalog copy.cat jeep", "blue.cat and copy.cat"),
+      ("--catalog copy.cat jeep --drive blue tent", "blue.cat and copy.cat"),
+      ("--drive green jeep", "red and green"),
+    )
+
+    expect is_refused("{blue_away} {other} {each("", "--script")}", "{pair} have the same name")
+    expect is_all_clear(run_command("{both} --drive green jeep"), "1 record")
+  })
+}
+
+test "a damaged catalog is refused, even if its drive is plugged in" with scenarios {
+  with_named_drives([], () => {
+    saved = run_command("--make-catalog blue").stdout
+    lines = saved.lines().map(line => "{line}\n")
+    options = each(blue_away, "{blue_away} --script", "{blue_away} --drive blue tent")
+    cut = List.filled_by(lines.size, at => (lines[..at] + lines[at + 1..]).join(""))
+    for damaged in cut + ["", saved.replace("skull", "skulk")] {
+      io.save("blue.cat", damaged)
+      expect is_refused(options, "blue.cat isn't a whole catalog")
+    }
+  })
+}
+
+test "the other refusals come before those of names and catalogs" with scenarios {
+  with_safe_skull([("bad.cat", "")], () => {
+    io.remove_tree("green/photos")
+    file_details.chmod("blue", each(0, 0o111))
+    (others, message) = each(
+      ("-d pink tent", "no such file or folder"),
+      ("-d red/ tent", "are the same folder"),
+      ("-d green tent", is_empty_message),
+      ("-d blue tent --pretend-separate", "access is denied"),
+      ("--catalog bad.cat ' '", "a place can't be blank"),
+      ("--catalog bad.cat --all", "a place can't begin with a dash"),
+    )
+
+    expect is_refused("--catalog bad.cat jeep -d red truck {others}", message)
+  })
+}
+
+test "a drive's name can't add lines to the report" with scenarios {
+  with_named_drives([], () => {
+    io.rename("blue/.drive-blue", "blue/.drive-a\nb")
+    send_blue_away()
+    expect has_line(run_command(blue_away), blue_is_away.replace("blue", "a\u{fffd}b"))
   })
 }

@@ -7,13 +7,14 @@ import ./drives { Drive }
 
 const prefix = ".drive-"
 
-pub type BadName = not_one(folder: Text)
+pub type BadName = not_one(folder: Text) | same(Text, Text)
 
 pub BadName is Shown {
   fn text(self) -> LogLine {
     match self {
       :not_one(folder) =>
         "{unquoted_line(folder)} needs one name: an empty file at its top, such as .drive-blue"
+      :same(a, b) => "{unquoted_line(a)} and {unquoted_line(b)} have the same name"
     }
   }
 }
@@ -53,6 +54,19 @@ pub fn read_names(drives: [Drive], folders: [Path]) -> List<Text> {
   }
 
   names
+}
+
+// `owners` has the folder or the catalog that each name came from.
+pub fn check_distinct(names: [Text], owners: [Text]) {
+  claim succeeds == are_distinct(names)
+
+  for at, name in names {
+    if names[..at].find(name) is some(earlier) { fail BadName.same(owners[earlier], owners[at]) }
+  }
+}
+
+pub spec fn are_distinct(names: [Text]) -> Bool {
+  every at, name in names { not names[..at].has(name) }
 }
 
 expect name_from(".drive-blue") == "blue"

@@ -3,6 +3,7 @@ import cores
 import ./catalogs { Catalog, Counted, LeftOut }
 import ./drives { Drive }
 import ./links { Link }
+import ./recall { Recalled }
 import ./records { File, Record }
 import ./scan { Found, Identity, Scan }
 import ./shortened { Marks }
@@ -15,16 +16,16 @@ pub data Survey {
   marks: Marks = Map(),
 }
 
-// `folders` has the folder of each of `drives`.
-pub fn take_survey(drives: [Drive], folders: [Path]) -> Survey {
+// `drives` are those that are plugged in, and `folders` has the folder of each.
+pub fn take_survey(drives: [Drive], folders: [Path], recalled: Recalled = Recalled {}) -> Survey {
   require folders.size == drives.size
-  claim if succeeds { result.drives == drives }
+  claim if succeeds { result.drives == drives + recalled.away }
   claim if succeeds {
-    any put_together(_, _, _) returned survey { survey == result }
+    any put_together(_, _, _, known) returned survey { known == recalled and survey == result }
   }
 
   // It's made from a scan of each drive.
-  claim before put_together(scans, of_drives, in_folders) {
+  claim before put_together(scans, of_drives, in_folders, _) {
     of_drives == drives
       and in_folders == folders
       and scans.size == drives.size
@@ -41,11 +42,16 @@ pub fn take_survey(drives: [Drive], folders: [Path]) -> Survey {
   // Each drive has one reader, since more would only make a spinning disk seek.
   positions = List.filled_by(drives.size, at => at)
   scans = cores.map(positions, at => scan.scan_drive(at, drives[at], folders[at]))
-  put_together(scans, drives, folders)
+  put_together(scans, drives, folders, recalled)
 }
 
-fn put_together(take scans: List<Scan>, drives: [Drive], folders: [Path]) -> Survey {
-  claim result.drives == drives
+fn put_together(
+  take scans: List<Scan>,
+  drives: [Drive],
+  folders: [Path],
+  recalled: Recalled,
+) -> Survey {
+  claim result.drives == drives + recalled.away
 
   // Every link that a scan met is listed, and so is all that it left out.
   claim lists_links(result.uncounted, old scans)
@@ -120,11 +126,17 @@ fn put_together(take scans: List<Scan>, drives: [Drive], folders: [Path]) -> Sur
   files = without_shared_links(found, drives, edit uncounted)
   whole = shortened.keep_whole(files, marks, drives, folders, edit uncounted)
   prove every each in found { whole.has(each.file) or lists_file(uncounted, each.file) }
-  kept = shortened.without_stumps(whole, marks, drives, folders, edit uncounted)
+  kept = shortened.without_stumps(whole + recalled.files, marks, drives, folders, edit uncounted)
   prove every each in found { kept.has(each.file) or lists_file(uncounted, each.file) }
+  uncounted.extend(recalled.uncounted)
   uncounted.sort_by(each => (each.drive, each.path[..]))
   prove every listed in links { uncounted.has(listed) }
-  Survey { drives, records: records.match_by_contents(kept), uncounted, marks }
+  Survey {
+    drives: drives + recalled.away,
+    records: records.match_by_contents(kept),
+    uncounted,
+    marks,
+  }
 }
 
 // Returns the catalog of a drive that was surveyed alone.
