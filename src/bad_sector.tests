@@ -4,6 +4,7 @@ import io
 import system { FakeDisk, OpenFile }
 import unix { FileInfo }
 import ./disks
+import ./recall { PlacedCatalog, recall }
 import ./survey { Survey, take_survey }
 import ./uncounted { Reason, Uncounted }
 
@@ -33,7 +34,7 @@ const photo: List<u8> = List.filled_by(200_000, at => u8(at % 251))
 
 // The card holds the photograph, which can only be read up to `bad_at`. The other two drives both
 // hold each of `others`, named by its position.
-fn survey_with_bad_sector(bad_at: Int, others: [List<u8>]) -> Survey {
+fn survey_with_bad_sector(bad_at: Int, others: [List<u8>], given: [PlacedCatalog] = []) -> Survey {
   Fs.write_file("card/skull.jpg", photo)
   for name in ["red", "blue"] {
     io.make_folders("./{name}")
@@ -43,7 +44,8 @@ fn survey_with_bad_sector(bad_at: Int, others: [List<u8>]) -> Survey {
   folders: List<Path> = ["card", "red", "blue"]
   drives = folders.map(folder => disks.examine(folder, "{folder}", "{folder}"))
   inode = (file_details.metadata("card/skull.jpg", false) else panic("it was made")).inode
-  with Disk = BadSector { inode, at: bad_at } { take_survey(drives, folders) }
+  recalled = recall(drives, drives.map(drive => drive.folder), given)
+  with Disk = BadSector { inode, at: bad_at } { take_survey(drives, folders, recalled) }
 }
 
 test "copies that stopped at a bad sector aren't a record with a backup" {
@@ -55,6 +57,16 @@ test "copies that stopped at a bad sector aren't a record with a backup" {
     Uncounted { drive: 1, path: "0", reason },
     Uncounted { drive: 2, path: "0", reason },
   ]
+}
+
+test "nor is one that's away" {
+  Fs.write_file("green/cut", photo[..81_920])
+  alone = take_survey([disks.examine("green", "green", "")], ["green"])
+  green = PlacedCatalog { catalog: alone.catalog("green", Moment.epoch()), place: "jeep" }
+  found = survey_with_bad_sector(81_920, [], [green])
+  reason: Reason = :shortened(81_920, 200_000, "card/skull.jpg")
+  expect found.records.is_empty()
+  expect found.uncounted[1..] == [Uncounted { drive: 3, path: "cut", reason }]
 }
 
 // These are around the powers of two, where files are marked, and the photograph's end.

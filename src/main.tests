@@ -1217,3 +1217,57 @@ test "a drive's name can't add lines to the report" with scenarios {
     expect has_line(run_command(blue_away), blue_is_away.replace("blue", "a\u{fffd}b"))
   })
 }
+
+test "a file that's away is shortened if it begins one that's plugged in" with scenarios {
+  others: List<(Str, [u8])> = [
+    ("red/rex/femur.jpg", "femur\n"),
+    ("blue/rex/femur.jpg", "fem"),
+    ("blue/rex/jaw.jpg", ""),
+  ]
+
+  with_named_drives(others, () => {
+    file_details.make_symlink("../../red/rex/skull.jpg", "blue/rex/link.jpg")
+    save_catalog("red")
+    save_catalog("blue")
+    result = run_command(blue_away)
+    expect result.exit_code == 1 and result.stdout.starts_with("""
+      At risk: 1 of 2 records could be lost with one truck or tent.
+      Unaccounted for: 1 link leads to nothing that was surveyed.
+      Unaccounted for: 1 file is empty.
+      {blue_is_away}
+      No room: 1 record, 6 B in all, would still be at risk.
+
+      """)
+    expect has_line(result, "[blue]/rex/femur.jpg shortened: 3 of the 6 bytes of red/rex/femur.jpg")
+
+    // With the whole file away, the stump is a record of its own.
+    for options in [both_away, "--catalog red.cat truck --drive blue tent"] {
+      expect run_command(options).stdout.starts_with("At risk: 2 of 3 records ")
+    }
+  })
+}
+
+test "a file that's away is shortened wherever it's cut, but not if its last byte differs"
+    with scenarios {
+  whole = List.filled_by(70_000, at => u8(at % 251))
+  size = each(1, 2, 3, 4095, 4096, 65_537, 69_999)
+  var other = copy whole[..size]
+  other[size - 1] ^= 1
+  with_named_drives([("red/a", whole), ("blue/cut", whole[..size]), ("blue/b", other)], () => {
+    send_blue_away()
+    result = run_command(blue_away)
+    expect result.stdout.starts_with("At risk: 2 of 3 records ")
+    expect has_line(
+      result,
+      "[blue]/cut shortened: {size.with_commas()} of the 70,000 bytes of red/a",
+    )
+  })
+}
+
+test "a file that was shortened when it was cataloged still is" with scenarios {
+  with_named_drives([("blue/rex/cut.jpg", "sku")], () => {
+    send_blue_away()
+    line = "[blue]/rex/cut.jpg shortened: 3 of the 6 bytes of [blue]/rex/skull.jpg"
+    expect has_line(run_command(both_away), line)
+  })
+}

@@ -2,6 +2,7 @@
 import ./catalogs { Catalog, LeftOut }
 import ./drives { Drive, first_spelling }
 import ./records { File }
+import ./shortened { Marks }
 import ./uncounted { Uncounted }
 
 // `place` is as the leader typed it.
@@ -11,6 +12,7 @@ pub data Recalled {
   away: List<Drive> = [],           // numbered after the drives that are plugged in
   files: List<File> = [],           // what was counted on them
   uncounted: List<Uncounted> = [],  // and what wasn't
+  marks: Marks = Map(),             // of the files here
 }
 
 // `names` has the name of each of the drives that are plugged in.
@@ -24,6 +26,10 @@ pub fn recall(plugged_in: [Drive], names: [Text], given: [PlacedCatalog]) -> Rec
     recalled.files.append(files_in(catalog, number))
     recalled.uncounted.append(catalog.left_out.map(each => list_again(each, number, drive)))
     recalled.away.push(drive)
+  }
+
+  for PlacedCatalog { catalog, .. } in given {
+    for each in catalog.counted { recalled.marks[each.contents] = [each.mark] }
   }
 
   recalled

@@ -6,8 +6,13 @@ import ./reading { Reading }
 import ./records { Contents, File, match_by_contents }
 import ./uncounted { Reason, Uncounted, lists_file }
 
-// The marks of each file's contents, as in a `reading.Reading`.
+// The marks of each file's contents, as in a `reading.Reading`. A catalog only gives the last.
 pub type Marks = Map<Contents, List<u64>>
+
+// The file `of` is longer than these contents, and begins with them.
+pub data Beginning { contents: Contents, of: File }
+
+pub data Whole { files: List<File>, beginnings: List<Beginning> }
 
 // Whether the marks leave it open that `short` is the beginning of `long`.
 pub spec fn may_begin(short: Contents, long: Contents, marks: Marks) -> Bool {
@@ -35,20 +40,22 @@ spec fn was_a_beginning(short: Contents) -> Bool {
 }
 
 // Returns the files that are whole, and adds the rest to `uncounted`. A file is read a second time
-// only if the marks say that another may be its beginning.
+// only if the marks say that another may be its beginning. It also returns each of the `sought`
+// contents that a whole file begins with, once for each such record, the longest first.
 pub fn keep_whole(
   files: [File],
   marks: Marks,
   drives: [Drive],
   folders: [Path],
   edit uncounted: List<Uncounted>,
-) -> List<File> {
+  sought: Marks = Map(),
+) -> Whole {
   claim (old uncounted).is_prefix_of(uncounted)
-  claim every file in result { files.has(file) and file.contents.size > 0 }
+  claim every file in result.files { files.has(file) and file.contents.size > 0 }
 
   // No file that's kept is the beginning of another.
-  claim every short in result {
-    every long in result {
+  claim every short in result.files {
+    every long in result.files {
       if may_begin(short.contents, long.contents, marks) {
         was_told_apart(short.contents, long.contents)
       }
@@ -56,11 +63,11 @@ pub fn keep_whole(
   }
 
   // The rest are listed, and none is left out without cause.
-  claim every file in files { result.has(file) or lists_file(uncounted, file) }
-  claim every file in files { result.has(file) or has_fault(file) }
+  claim every file in files { result.files.has(file) or lists_file(uncounted, file) }
+  claim every file in files { result.files.has(file) or has_fault(file) }
 
   sizes = sizes_by_last_mark(marks)
-  var whole = List<File>(), shortened = Map<Contents, Reason>()
+  var whole = List<File>(), shortened = Map<Contents, Reason>(), found = List<Beginning>()
 
   // The longest come first, so a file's beginnings are known by the time that they come up.
   records = match_by_contents(files).sorted_by(each => -each.contents.size)
@@ -96,9 +103,12 @@ pub fn keep_whole(
     name = drives[record.files[first].drive].path_of(record.files[first].path)
     note_beginnings(beginnings, size, name, marks, edit shortened)
     whole.extend(record.files[first..])
+    for contents in beginnings {
+      if sought.has(contents) { found.push(Beginning { contents, of: record.files[first] }) }
+    }
   }
 
-  whole.sorted_by(file => (file.drive, file.path[..]))
+  Whole { files: whole.sorted_by(file => (file.drive, file.path[..])), beginnings: found }
 }
 
 spec fn has_fault(file: File) -> Bool {
@@ -189,11 +199,52 @@ pub fn without_stumps(
     note_beginnings(damaged.beginnings, damaged.size, name, marks, edit stumps)
   }
 
+  without_known(files, stumps, edit uncounted)
+}
+
+// The files on drives that are away can't be read. Returns those that no plugged-in file was seen
+// to begin with, and adds the rest to `uncounted`.
+pub fn without_beginnings(
+  files: [File],
+  beginnings: [Beginning],
+  drives: [Drive],
+  edit uncounted: List<Uncounted>,
+) -> List<File> {
+  claim (old uncounted).is_prefix_of(uncounted)
+  claim every file: File {
+    result.has(file)
+      == (files.has(file) and every each in beginnings { each.contents != file.contents })
+  }
+
+  claim every file in files { result.has(file) or lists_file(uncounted, file) }
+
+  var shortened = Map<Contents, Reason>()
+  for Beginning { contents, of } in beginnings {
+    if shortened.has(contents) { continue }
+    name = drives[of.drive].path_of(of.path)
+    shortened[contents] = :shortened(contents.size, of.contents.size, name)
+  }
+
+  without_known(files, shortened, edit uncounted)
+}
+
+fn without_known(
+  files: [File],
+  shortened: Map<Contents, Reason>,
+  edit uncounted: List<Uncounted>,
+) -> List<File> {
+  claim (old uncounted).is_prefix_of(uncounted)
+  claim every file: File {
+    result.has(file) == (files.has(file) and not shortened.has(file.contents))
+  }
+
+  claim every file in files { result.has(file) or lists_file(uncounted, file) }
+
   var kept = List<File>()
   for file in files {
-    invariant every earlier in kept { not stumps.has(earlier.contents) }
+    invariant every earlier in kept { not shortened.has(earlier.contents) }
 
-    if stumps.get(file.contents) is some(reason) {
+    if shortened.get(file.contents) is some(reason) {
       uncounted.push(leave_out(file, reason))
     } else {
       kept.push(file)

@@ -20,7 +20,7 @@ test "a file that's replaced between its two reads doesn't let its beginnings pa
   var uncounted = List<Uncounted>()
   whole =
     keep_whole(files, marks, drives_in(["truck", "tent"]), ["drive-0", "drive-1"], edit uncounted)
-  expect whole == [files[1]]
+  expect whole.files == [files[1]]
   reason: Reason = :shortened(cut.size, photo.size, "drive-1/a")
   expect uncounted == [
     Uncounted { drive: 0, path: "a", reason: :unreadable("{system.FsError.changed}") },

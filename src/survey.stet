@@ -60,33 +60,54 @@ fn put_together(
     every listed in each.uncounted { result.uncounted.has(listed) }
   }
 
-  // What's counted is just what `keep_whole` keeps, going by the marks that the scans took, less
-  // the stumps of what's unreadable.
+  // What's counted is just what `keep_whole` keeps, going by the marks that the scans took, and the
+  // files that are away and don't begin one of those, less the stumps of what's unreadable.
   claim any shortened.without_stumps(_, _, _, _, _) returned kept {
     every file: File { is_counted(file, result.records) == kept.has(file) }
   }
 
-  claim before shortened.without_stumps(whole, marks, _, _, listed) {
-    shortened.keep_whole(marks: marks) returned whole and every each in old scans {
-      every left_out in each.uncounted { listed.has(left_out) }
-    }
+  claim before shortened.without_stumps(files, marks, _, _, listed) {
+    (any shortened.keep_whole(_, by_marks, _, _, _, _) returned whole {
+      by_marks == marks and every file: File {
+        files.has(file)
+          == (whole.files.has(file)
+            or (recalled.files.has(file)
+              and every each in whole.beginnings { each.contents != file.contents }))
+      }
+    })
+      and every each in old scans {
+        every left_out in each.uncounted { listed.has(left_out) }
+      }
   }
 
-  claim before shortened.keep_whole(_, marks, _, _, _) {
-    (every contents, own in marks {
-      any each in old scans { each.marks.get(contents) == own }
-    })
+  claim before shortened.keep_whole(_, marks, _, _, _, sought) {
+    sought == recalled.marks
+      and (every contents, own in marks {
+        (any each in old scans { each.marks.get(contents) == own })
+          or (sought.get(contents) == own
+            and every each in old scans { not each.marks.has(contents) })
+      })
+      and (every contents, _ in sought { marks.has(contents) })
       and every each in old scans {
         every contents, _ in each.marks { marks.has(contents) }
       }
   }
 
-  // It was found by a scan, and isn't empty, or a hard link to a file on an earlier drive.
+  // Unless it's away, it was found by a scan, and isn't empty, or a hard link to a file on an
+  // earlier drive.
   spec all_found = (old scans).flat_map(each => each.found)
   claim every record in result.records {
-    record.contents.size > 0 and every file in record.files {
-      any at, each in all_found { each.file == file and is_first(all_found, at) }
+    every file in record.files {
+      recalled.files.has(file)
+        or (record.contents.size > 0
+          and any at, each in all_found { each.file == file and is_first(all_found, at) })
     }
+  }
+
+  // Nothing is dropped of the drives that are away.
+  claim every listed in recalled.uncounted { result.uncounted.has(listed) }
+  claim every file in recalled.files {
+    is_counted(file, result.records) or lists_file(result.uncounted, file)
   }
 
   // Whatever was found is counted or listed.
@@ -123,10 +144,16 @@ fn put_together(
     for contents, own in each.marks { marks[contents] = own }
   }
 
+  for contents, last in recalled.marks { _ = marks.get_or_insert(contents, last) }
+
   files = without_shared_links(found, drives, edit uncounted)
-  whole = shortened.keep_whole(files, marks, drives, folders, edit uncounted)
-  prove every each in found { whole.has(each.file) or lists_file(uncounted, each.file) }
-  kept = shortened.without_stumps(whole + recalled.files, marks, drives, folders, edit uncounted)
+  whole = shortened.keep_whole(files, marks, drives, folders, edit uncounted, recalled.marks)
+  prove every each in found {
+    whole.files.has(each.file) or lists_file(uncounted, each.file)
+  }
+
+  away = shortened.without_beginnings(recalled.files, whole.beginnings, drives, edit uncounted)
+  kept = shortened.without_stumps(whole.files + away, marks, drives, folders, edit uncounted)
   prove every each in found { kept.has(each.file) or lists_file(uncounted, each.file) }
   uncounted.extend(recalled.uncounted)
   uncounted.sort_by(each => (each.drive, each.path[..]))
