@@ -59,14 +59,23 @@ test "copies that stopped at a bad sector aren't a record with a backup" {
   ]
 }
 
+// The catalog of a drive that held this much of the photograph.
+fn catalog_with_cut(name: Str, size: Size) -> PlacedCatalog {
+  Fs.write_file("then/cut", photo[..size])
+  alone = take_survey([disks.examine("then", "then", "")], ["then"])
+  PlacedCatalog { catalog: alone.catalog(name, Moment.epoch()), place: "jeep" }
+}
+
 test "nor is one that's away" {
-  Fs.write_file("green/cut", photo[..81_920])
-  alone = take_survey([disks.examine("green", "green", "")], ["green"])
-  green = PlacedCatalog { catalog: alone.catalog("green", Moment.epoch()), place: "jeep" }
-  found = survey_with_bad_sector(81_920, [], [green])
+  found = survey_with_bad_sector(81_920, [], [catalog_with_cut("green", 81_920)])
   reason: Reason = :shortened(81_920, 200_000, "card/skull.jpg")
   expect found.records.is_empty()
   expect found.uncounted[1..] == [Uncounted { drive: 3, path: "cut", reason }]
+}
+
+test "a record is gone if all that begins with it is unreadable or a stump" {
+  found = survey_with_bad_sector(81_920, [photo[..81_920]], [catalog_with_cut("red", 5000)])
+  expect found.gone.map(record => record.contents.size) == [5000]
 }
 
 // These are around the powers of two, where files are marked, and the photograph's end.

@@ -12,7 +12,8 @@ pub data Recalled {
   away: List<Drive> = [],           // numbered after the drives that are plugged in
   files: List<File> = [],           // what was counted on them
   uncounted: List<Uncounted> = [],  // and what wasn't
-  marks: Marks = Map(),             // of the files here
+  old_files: List<File> = [],       // what the plugged-in drives had when they were cataloged
+  marks: Marks = Map(),             // of both kinds of file
 }
 
 // `names` has the name of each of the drives that are plugged in.
@@ -26,6 +27,11 @@ pub fn recall(plugged_in: [Drive], names: [Text], given: [PlacedCatalog]) -> Rec
     recalled.files.append(files_in(catalog, number))
     recalled.uncounted.append(catalog.left_out.map(each => list_again(each, number, drive)))
     recalled.away.push(drive)
+  }
+
+  for number, name in names {
+    own = given.first_where(each => each.catalog.name == name) else continue
+    recalled.old_files.append(files_in(own.catalog, number))
   }
 
   for PlacedCatalog { catalog, .. } in given {

@@ -33,6 +33,7 @@ pub fn describe(survey: Survey, specimens: [Specimen], plan: Plan, lists_all: Bo
     losses_section(survey, specimens),
     specimens_section(survey, specimens),
     records_section(survey, specimens, lists_all),
+    first_files_section("Gone since it was cataloged", survey.gone, survey.drives),
     uncounted_section(survey),
     under("Proposed copies", batch_tables(batches_of(plan.ledger), survey.drives)),
     first_files_section("No room on any drive in another place", plan.no_room, survey.drives),
@@ -76,6 +77,10 @@ fn verdict(survey: Survey) -> Text {
   if missed > 0 {
     disks_were_not = missed.with_noun("mounted disk wasn't", "mounted disks weren't")
     text.add("Unaccounted for: {disks_were_not} surveyed.\n")
+  }
+
+  if not survey.gone.is_empty() {
+    text.add("Unaccounted for: {survey.gone.size.with_noun("record is", "records are")} gone.\n")
   }
 
   disks = survey.drives.filter_map(drive => drive.disk)

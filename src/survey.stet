@@ -2,6 +2,7 @@
 import cores
 import ./catalogs { Catalog, Counted, LeftOut }
 import ./drives { Drive }
+import ./gone { find_gone }
 import ./links { Link }
 import ./recall { Recalled }
 import ./records { File, Record }
@@ -13,6 +14,7 @@ pub data Survey {
   drives: List<Drive>,
   records: List<Record>,
   uncounted: List<Uncounted>,
+  gone: List<Record> = [],  // with the files that they had when they were cataloged
   marks: Marks = Map(),
 }
 
@@ -110,6 +112,16 @@ fn put_together(
     is_counted(file, result.records) or lists_file(result.uncounted, file)
   }
 
+  // What's gone is judged by what's counted, and by the beginnings that were seen.
+  claim any find_gone(old_files, counted, beginnings) returned gone {
+    gone == result.gone
+      and old_files == recalled.old_files
+      and (every file: File { is_counted(file, result.records) == counted.has(file) })
+      and any shortened.keep_whole(_, _, _, _, _, _) returned whole {
+        whole.beginnings == beginnings
+      }
+  }
+
   // Whatever was found is counted or listed.
   claim every each in all_found {
     is_counted(each.file, result.records) or lists_file(result.uncounted, each.file)
@@ -162,6 +174,7 @@ fn put_together(
     drives: drives + recalled.away,
     records: records.match_by_contents(kept),
     uncounted,
+    gone: find_gone(recalled.old_files, kept, whole.beginnings),
     marks,
   }
 }
@@ -304,7 +317,8 @@ pub fn Survey.waiting(self) -> List<Record> {
 
 // What couldn't be read, or is on a disk that wasn't surveyed, may be the only copy of something.
 // A stray link or an empty file may stand for something that has none. So each rules out an
-// all-clear. So does finding nothing, which usually means that the folders are the wrong ones.
+// all-clear. So does a record that's gone, and so does finding nothing, which usually means that
+// the folders are the wrong ones.
 pub fn Survey.is_safe(self) -> Bool {
   claim if result {
     every record in @records {
@@ -326,9 +340,12 @@ pub fn Survey.is_safe(self) -> Bool {
     every each in @uncounted { not is_missed_disk(each, @drives) }
   }
 
+  claim if result { @gone.is_empty() }
+
   // Nothing else spoils it, such as a link to something that was surveyed.
   claim if not result {
     @records.is_empty()
+      or not @gone.is_empty()
       or (any record in @records { record.is_at_risk(@drives) })
       or (any each in @uncounted { each.reason is :unreadable(_) | :stray_link(_) })
       or (any each in @uncounted { each.reason is :empty and not is_marker(each.path) })
@@ -341,6 +358,7 @@ pub fn Survey.is_safe(self) -> Bool {
     and @stray_link_count() == 0
     and @empty_file_count() == 0
     and @missed_disk_count() == 0
+    and @gone.is_empty()
 }
 
 pub fn Survey.unreadable_count(self) -> Int {
