@@ -6,6 +6,7 @@ import tasks
 import time
 import unix { FileControl }
 import server/scenarios { CommandResult, main_host, run_command, start_command }
+import ./catalog_model { Season, slot_name }
 import ./link_model { Drawn, links_of }
 import ./report_model { Camp, Color, Place, copies_in, rows_under }
 
@@ -1345,5 +1346,50 @@ test "records are gone from a drive that has none left" with scenarios {
       """)
     expect rows_under("Gone since it was cataloged", result.stdout).map(row => row.1)
       == ["./red/a/jaw 2.jpg", "./red/rex/skull.jpg"]
+  })
+}
+
+test "a survey with catalogs agrees with the model" (season: Season) with scenarios {
+  with_drives([], () => {
+    for color in Color.all {
+      io.save("./{color}/.drive-{color}", "")
+      io.make_folders("./{color}/rex")
+    }
+
+    paths = List.filled_by(season.slots.size, at => {
+      system.any_path("{season.slots[at].drive}/{slot_name(at)}")
+    })
+
+    for at, slot in season.slots {
+      if slot.then is some(words) { io.save(paths[at], words.name) }
+    }
+
+    for color in Color.all { save_catalog(color.name) }
+    for at, slot in season.slots {
+      if slot.now is some(words) { io.save(paths[at], words.name) } else { io.remove(paths[at]) }
+    }
+
+    result = run_command(season.options())
+    (at_risk, total, gone) = (season.at_risk().size, season.records().size, season.gone_paths())
+    is_safe = total > 0 and at_risk == 0 and gone.is_empty()
+    expect result.exit_code == if is_safe { 0 } else { 1 }
+    report = result.stdout
+    expect report.starts_with("Safe: {total} record") == is_safe
+    expect report.starts_with("At risk: {at_risk} of {total} record") == (total > 0 and not is_safe)
+    expect rows_under("Gone since it was cataloged", report).map(row => row.1) == gone
+    expect rows_under("Plug in to copy", report).map(row => row.1) == season.waiting_paths()
+    expect rows_under("Proposed copies", report).size
+      == at_risk
+        - season.waiting_paths().size
+        - rows_under("No room on any drive in another place", report).size
+
+    // There's room on every drive, so it only takes two places with a plugged-in one.
+    plugged_in = Color.all.filter(color => season.presences[Int(color)].is_plugged_in)
+    can_copy = Set.of(plugged_in.map(color => season.places[Int(color)])).size > 1
+    expect not report.contains(if can_copy { "No room" } else { "Proposed" })
+
+    listed = rows_under("Not counted as copies", report).map(row => row.1)
+    expect listed.filter(path => not path.contains("/.drive-"))
+      == season.shortened().map(file => file.path)
   })
 }

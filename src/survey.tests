@@ -2,6 +2,7 @@ import file_details
 import io
 import system { FakeDisk }
 import ./disks
+import ./recall { PlacedCatalog, recall }
 import ./samples { drives_in, file_on }
 
 fn two_drives() -> FakeDisk {
@@ -80,6 +81,25 @@ test "whichever call of the disk fails, a stray link rules out an all-clear"
   if failing == 99 {
     expect Fs.failing_calls.size == 1 and found.stray_link_count() == 1
   }
+}
+
+test "whichever call of the disk fails, a gone record rules out an all-clear"
+    with Fs, Disk, FileInfo, FileControl = two_drives() {
+  disk = (io.stat("drive-0") else panic("it was made")).device
+  drives = drives_in(["truck", "tent"]).map(drive => Drive { ..drive, disk })
+
+  // Only a second read can show that the skull doesn't begin with this.
+  Fs.write_file("drive-0/rex/b", "the whole jaw")
+  catalog = take_survey(drives[..1], ["drive-0"]).catalog("red", Moment.epoch())
+  io.remove("drive-0/rex/b")
+  recalled = recall(drives, ["red", "blue"], [PlacedCatalog { catalog, place: "truck" }])
+  failing = each(0..100)
+  Fs.failing_calls = [failing]
+  found = take_survey(drives, ["drive-0", "drive-1"], recalled) catch io.Error(_) { return }
+  expect not found.is_safe() and found.gone.any(record => record.files[0].path == "rex/b")
+
+  // The last run gets through with no failure, so every call has been tried.
+  if failing == 99 { expect Fs.failing_calls.size == 1 and found.gone.size == 1 }
 }
 
 // With more drives than cores, a drive may wait hours for its turn.
