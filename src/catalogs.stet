@@ -29,12 +29,19 @@ pub NotWhole is Shown {
 
 fn seal_for(body: [u8]) -> Text { "sha256 {codec.hex(sha256.sha256(body))}\n" }
 
+spec fn is_sealed(saved: [u8]) -> Bool {
+  end = saved.size - seal_size
+  end >= 0 and saved[end..] == seal_for(saved[..end]).bytes
+}
+
 pub fn encode(catalog: Catalog) -> List<u8> {
   body = concat([heading, json.pretty(json.encode(catalog)), "\n"])
   concat([body, seal_for(body)])
 }
 
 fn decode(saved: [u8]) -> Catalog? {
+  claim if result is not none { is_sealed(saved) and saved.starts_with(heading) }
+
   end = try Size.of(saved.size - seal_size)
   if saved[end..] != seal_for(saved[..end]).bytes { return none }
   text = try saved[..end].strip_prefix(heading)
@@ -43,6 +50,12 @@ fn decode(saved: [u8]) -> Catalog? {
 
 // `file` is the path as the leader typed it.
 pub fn load(path: Path, file: Str) -> Catalog {
+  claim if succeeds {
+    any io.Reader.read_all(_, _) returned saved {
+      any decode(text) returned catalog { text == saved and catalog == result }
+    }
+  }
+
   // The heading is read first, since something else may be far too large to read whole.
   var reader = io.reader(path)
   _ = reader.fill(heading.size) catch io.Error { reason: :is_folder, .. } { fail NotWhole { file } }

@@ -29,6 +29,19 @@ pub fn find_gone(old_files: [File], counted: [File], beginnings: [Beginning]) ->
   if old_files.is_empty() { return [] }
   held = Set.of(counted.map(file => file.contents))
   grown = Set.of(beginnings.filter(each => held.has(each.of.contents)).map(each => each.contents))
+  prove every contents: Contents {
+    held.has(contents) == any file in counted { file.contents == contents }
+  }
+
+  prove every contents: Contents {
+    grown.has(contents)
+      == any each in beginnings { each.contents == contents and held.has(each.of.contents) }
+  }
+
+  prove every contents: Contents {
+    is_left(contents, counted, beginnings) == (held.has(contents) or grown.has(contents))
+  }
+
   match_by_contents(
     old_files.filter(file => not (held.has(file.contents) or grown.has(file.contents)))
   )

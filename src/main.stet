@@ -58,6 +58,32 @@ fn read_options() -> Options {
 
 // Drives only need names if a catalog is given.
 fn recall_drives(options: Options, drives: [Drive], folders: [Path]) -> Recalled {
+  claim if options.catalogs.is_empty() { succeeds and result == Recalled {} }
+  claim if succeeds and not options.catalogs.is_empty() {
+    any recall(_, _, _) returned recalled { recalled == result }
+  }
+
+  claim if succeeds {
+    every drive in result.away { drive.is_away() }
+  }
+
+  // No two plugged-in drives have one name, and no two catalogs do.
+  claim before recall(surveyed, their_names, given) {
+    surveyed == drives
+      and names.read_names(drives, folders) returned their_names
+      and names.are_distinct(their_names)
+      and names.are_distinct(given.map(each => each.catalog.name))
+  }
+
+  // Each catalog was whole, and is in the place that went with it.
+  claim before recall(_, _, given) {
+    given.size == options.catalogs.size and every at, (file, place) in options.catalogs {
+      given[at].place == place and any catalogs.load(path, _) returned catalog {
+        path == file.path() and catalog == given[at].catalog
+      }
+    }
+  }
+
   if options.catalogs.is_empty() { return Recalled {} }
   plugged_in = names.read_names(drives, folders)
   names.check_distinct(plugged_in, drives.map(drive => drive.folder))
@@ -78,6 +104,14 @@ fn survey_drives(options: Options) -> Survey {
   claim if succeeds {
     options.pretend_separate
       or disks.are_on_separate_disks(result.drives.first_items(options.drives.size))
+  }
+
+  claim if succeeds {
+    every at, drive in result.drives { drive.is_away() == (at >= options.drives.size) }
+  }
+
+  claim before survey.take_survey(drives, folders, recalled) {
+    recall_drives(options, drives, folders) returned recalled
   }
 
   // No drive is read until something has been seen on each, so none is a bare mount point.
@@ -118,7 +152,7 @@ fn plan_copies(found: Survey, options: Options) -> Plan {
       target.room is :away
     } else {
       any disks.measure(_, folder) returned measured {
-        measured == target and folder == options.drives[at].0.path()
+        measured == target and at < options.drives.size and folder == options.drives[at].0.path()
       }
     }
   }
@@ -215,6 +249,9 @@ fn make_report(options: Options) -> Outcome {
 
 fn make_catalog(folder: cli.File) -> Outcome {
   claim if succeeds { result.exit_code == 0 }
+  claim before survey.take_survey(_, folders, _) {
+    every each in folders { disks.has_shown_a_name(each) }
+  }
 
   // A drive is only given its place when its catalog is used.
   drives = [disks.examine(folder.path(), folder.text(), place: "")]

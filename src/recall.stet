@@ -1,6 +1,7 @@
 // Says what the leader's catalogs add to a survey of the drives that are plugged in.
 import ./catalogs { Catalog, LeftOut }
 import ./drives { Drive, first_spelling }
+import ./names { are_distinct }
 import ./records { File }
 import ./shortened { Marks }
 import ./uncounted { Uncounted }
@@ -16,32 +17,124 @@ pub data Recalled {
   marks: Marks = Map(),             // of both kinds of file
 }
 
+spec fn is_cataloged(file: File, catalog: Catalog) -> Bool {
+  any each in catalog.counted { each.path == file.path and each.contents == file.contents }
+}
+
+// The drives that are away are numbered from `first`.
+spec fn has_files_of(files: [File], away: [PlacedCatalog], first: Int) -> Bool {
+  every file: File {
+    files.has(file)
+      == (away.get(file.drive - first) is some(each) and is_cataloged(file, each.catalog))
+  }
+}
+
+spec fn lists_left_out(uncounted: [Uncounted], away: [PlacedCatalog], first: Int) -> Bool {
+  every at, each in away {
+    every left_out in each.catalog.left_out {
+      any listed in uncounted { listed.drive == first + at and repeats(listed, left_out) }
+    }
+  }
+}
+
+// Only a shortened file's reason is reworded, since it names a folder.
+pub spec fn repeats(listed: Uncounted, left_out: LeftOut) -> Bool {
+  listed.path == left_out.path
+    and (listed.reason == left_out.reason
+      or (listed.reason is :shortened(_, _, _) and left_out.reason is :shortened(_, _, _)))
+}
+
+spec fn has_old_files(files: [File], names: [Text], given: [PlacedCatalog]) -> Bool {
+  every file: File {
+    files.has(file) == any each in given {
+      names.get(file.drive) == each.catalog.name and is_cataloged(file, each.catalog)
+    }
+  }
+}
+
+spec fn marks_all(marks: Marks, given: [PlacedCatalog]) -> Bool {
+  every each in given {
+    every file in each.catalog.counted { marks.has(file.contents) }
+  }
+}
+
 // `names` has the name of each of the drives that are plugged in.
 pub fn recall(plugged_in: [Drive], names: [Text], given: [PlacedCatalog]) -> Recalled {
+  // There's one drive away for each catalog whose name no plugged-in drive has, in the place that's
+  // given now. It has just what was counted then, and lists all that wasn't.
+  spec unplugged = given.filter(each => not names.has(each.catalog.name))
+  spec spellings = plugged_in.map(drive => drive.place) + unplugged.map(each => each.place)
+  claim result.away.size == unplugged.size
+  claim every at, each in unplugged {
+    result.away[at].cataloged == each.catalog.made
+      and result.away[at].place == first_spelling(each.place, spellings)
+  }
+
+  claim has_files_of(result.files, unplugged, plugged_in.size)
+  claim lists_left_out(result.uncounted, unplugged, plugged_in.size)
+
+  // The old files are those in the other catalogs.
+  claim if are_distinct(given.map(each => each.catalog.name)) {
+    has_old_files(result.old_files, names, given)
+  }
+
+  claim marks_all(result.marks, given)
+
   absent = given.filter(each => not names.has(each.catalog.name))
   places = plugged_in.map(drive => drive.place) + absent.map(each => each.place)
-  var recalled = Recalled {}
-  for at, PlacedCatalog { catalog, place } in absent {
+  away = absent.map(each => {
+    Drive.away(each.catalog.name, first_spelling(each.place, places), each.catalog.made)
+  })
+
+  var files = List<File>(), uncounted = List<Uncounted>()
+  for at, PlacedCatalog { catalog, .. } in absent {
+    invariant has_files_of(files, absent[..at], plugged_in.size)
+    invariant lists_left_out(uncounted, absent[..at], plugged_in.size)
+
     number = plugged_in.size + at
-    drive = Drive.away(catalog.name, first_spelling(place, places), catalog.made)
-    recalled.files.append(files_in(catalog, number))
-    recalled.uncounted.append(catalog.left_out.map(each => list_again(each, number, drive)))
-    recalled.away.push(drive)
+    files.append(files_in(catalog, number))
+    uncounted.append(catalog.left_out.map(each => list_again(each, number, away[at])))
   }
 
+  Recalled { away, files, uncounted, old_files: old_files_of(names, given), marks: marks_in(given) }
+}
+
+fn old_files_of(names: [Text], given: [PlacedCatalog]) -> List<File> {
+  claim if are_distinct(given.map(each => each.catalog.name)) {
+    has_old_files(result, names, given)
+  }
+
+  var files = List<File>()
   for number, name in names {
+    invariant if are_distinct(given.map(each => each.catalog.name)) {
+      has_old_files(files, names[..number], given)
+    }
+
     own = given.first_where(each => each.catalog.name == name) else continue
-    recalled.old_files.append(files_in(own.catalog, number))
+    files.append(files_in(own.catalog, number))
   }
 
-  for PlacedCatalog { catalog, .. } in given {
-    for each in catalog.counted { recalled.marks[each.contents] = [each.mark] }
+  files
+}
+
+fn marks_in(given: [PlacedCatalog]) -> Marks {
+  claim marks_all(result, given)
+
+  var marks: Marks = Map()
+  for done, PlacedCatalog { catalog, .. } in given {
+    invariant marks_all(marks, given[..done])
+
+    for each in catalog.counted { marks[each.contents] = [each.mark] }
   }
 
-  recalled
+  marks
 }
 
 fn files_in(catalog: Catalog, drive: Size) -> List<File> {
+  claim every file: File {
+    result.has(file) == (file.drive == drive and is_cataloged(file, catalog))
+  }
+
   catalog.counted.map(each => File { drive, path: each.path, contents: each.contents })
 }
 

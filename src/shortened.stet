@@ -66,6 +66,12 @@ pub fn keep_whole(
   claim every file in files { result.files.has(file) or lists_file(uncounted, file) }
   claim every file in files { result.files.has(file) or has_fault(file) }
 
+  // Each beginning was seen in a whole file, and none that's sought is missed.
+  claim every each in result.beginnings { result.files.has(each.of) and was_seen(each) }
+  claim every long in result.files {
+    was_searched(long.contents, sought, marks, result.beginnings)
+  }
+
   sizes = sizes_by_last_mark(marks)
   var whole = List<File>(), shortened = Map<Contents, Reason>(), found = List<Beginning>()
 
@@ -80,6 +86,8 @@ pub fn keep_whole(
 
     invariant every file in whole { not shortened.has(file.contents) }
     invariant every contents, _ in shortened { was_a_beginning(contents) }
+    invariant every each in found { whole.has(each.of) and was_seen(each) }
+    invariant every long in whole { was_searched(long.contents, sought, marks, found) }
     invariant every long in whole { has_been_compared(long.contents, marks, shortened) }
     invariant every earlier in records[..done] {
       every file in earlier.files { whole.has(file) or lists_file(uncounted, file) }
@@ -100,15 +108,37 @@ pub fn keep_whole(
     cuts = possible_cuts(marks[record.contents], size, sizes)
     (first, beginnings) =
       read_one_again(record.files, cuts, marks, folders, edit uncounted) else continue
+    prove every short, _ in marks {
+      if may_begin(short, record.contents, marks) {
+        beginnings.has(short) or was_told_apart(short, record.contents)
+      }
+    }
+
     name = drives[record.files[first].drive].path_of(record.files[first].path)
     note_beginnings(beginnings, size, name, marks, edit shortened)
     whole.extend(record.files[first..])
-    for contents in beginnings {
-      if sought.has(contents) { found.push(Beginning { contents, of: record.files[first] }) }
-    }
+    note_sought(beginnings, record.files[first], sought, edit found)
+    prove was_searched(record.contents, sought, marks, found)
   }
 
   Whole { files: whole.sorted_by(file => (file.drive, file.path[..])), beginnings: found }
+}
+
+spec fn was_seen(beginning: Beginning) -> Bool {
+  any read_again(file, _, _, _) returned beginnings {
+    file == beginning.of
+      and beginning.contents.size < file.contents.size
+      and beginnings.has(beginning.contents)
+  }
+}
+
+spec fn was_searched(long: Contents, sought: Marks, marks: Marks, found: [Beginning]) -> Bool {
+  every short, _ in sought {
+    if may_begin(short, long, marks) {
+      was_told_apart(short, long)
+        or any each in found { each.contents == short and each.of.contents == long }
+    }
+  }
 }
 
 spec fn has_fault(file: File) -> Bool {
@@ -219,7 +249,11 @@ pub fn without_beginnings(
   claim every file in files { result.has(file) or lists_file(uncounted, file) }
 
   var shortened = Map<Contents, Reason>()
-  for Beginning { contents, of } in beginnings {
+  for done, Beginning { contents, of } in beginnings {
+    invariant every key: Contents {
+      shortened.has(key) == any each in beginnings[..done] { each.contents == key }
+    }
+
     if shortened.has(contents) { continue }
     name = drives[of.drive].path_of(of.path)
     shortened[contents] = :shortened(contents.size, of.contents.size, name)
@@ -285,6 +319,22 @@ fn note_beginnings(
     if marks.has(beginning) and not shortened.has(beginning) {
       shortened[beginning] = :shortened(beginning.size, whole_size, whole_name)
     }
+  }
+}
+
+fn note_sought(beginnings: [Contents], of: File, sought: Marks, edit found: List<Beginning>) {
+  claim every each: Beginning {
+    found.has(each)
+      == ((old found).has(each)
+        or (each.of == of and beginnings.has(each.contents) and sought.has(each.contents)))
+  }
+
+  claim every contents in beginnings {
+    if sought.has(contents) { found.has(Beginning { contents, of }) }
+  }
+
+  for contents in beginnings {
+    if sought.has(contents) { found.push(Beginning { contents, of }) }
   }
 }
 

@@ -182,6 +182,11 @@ fn put_together(
 // Returns the catalog of a drive that was surveyed alone.
 pub fn Survey.catalog(self, name: Str, made: Moment) -> Catalog {
   require @drives.size == 1
+  claim result.name == name and result.made == made
+  claim result.counted.map(each => (each.path, each.contents))
+    == @records.flat_map(record => record.files).map(file => (file.path, file.contents))
+  claim result.left_out.size == @uncounted.size
+  claim every at, listed in @uncounted { recall.repeats(listed, result.left_out[at]) }
 
   counted = @records.flat_map(record => record.files).map(file => {
     mark = @marks[file.contents].last() else panic("a counted file isn't empty")
@@ -299,8 +304,9 @@ pub fn Survey.at_risk(self) -> List<Record> {
 
 // The records at risk that a plugged-in drive holds.
 pub fn Survey.to_copy(self) -> List<Record> {
-  claim every record: Record {
-    result.has(record) == (@at_risk().has(record) and not record.is_only_away(@drives))
+  claim every record in result { result.count_of(record) == @records.count_of(record) }
+  claim every record in @records {
+    result.has(record) == (record.is_at_risk(@drives) and not record.is_only_away(@drives))
   }
 
   @records.filter(record => record.is_at_risk(@drives) and not record.is_only_away(@drives))
@@ -308,8 +314,9 @@ pub fn Survey.to_copy(self) -> List<Record> {
 
 // The other records at risk.
 pub fn Survey.waiting(self) -> List<Record> {
-  claim every record: Record {
-    result.has(record) == (@at_risk().has(record) and record.is_only_away(@drives))
+  claim every record in result { result.count_of(record) == @records.count_of(record) }
+  claim every record in @records {
+    result.has(record) == (record.is_only_away(@drives) and record.is_at_risk(@drives))
   }
 
   @records.filter(record => record.is_only_away(@drives) and record.is_at_risk(@drives))
