@@ -13,6 +13,7 @@ pub fn examine(folder: Path, name: Str, place: Str) -> Drive {
   claim if succeeds {
     result.folder == name
       and result.place == place
+      and not result.is_away()
       and any file_details.metadata_of(_) returned metadata {
         result.disk == metadata.device and result.inode == metadata.inode
       }

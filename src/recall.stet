@@ -121,9 +121,7 @@ fn marks_in(given: [PlacedCatalog]) -> Marks {
   claim marks_all(result, given)
 
   var marks: Marks = Map()
-  for done, PlacedCatalog { catalog, .. } in given {
-    invariant marks_all(marks, given[..done])
-
+  for PlacedCatalog { catalog, .. } in given {
     for each in catalog.counted { marks[each.contents] = [each.mark] }
   }
 

@@ -197,6 +197,7 @@ fn Walk.visit_folder(edit self, top: io.Folder, folder: Str) {
 
   names = top.list_names(folder)
   for done, name in names {
+    // The prover can find the first of these by itself, but slowly.
     invariant @adds_only_real_files(old self)
     invariant every met in names[..done] { @has_met(path_in(folder, met)) }
 

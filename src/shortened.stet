@@ -276,8 +276,6 @@ fn without_known(
 
   var kept = List<File>()
   for file in files {
-    invariant every earlier in kept { not shortened.has(earlier.contents) }
-
     if shortened.get(file.contents) is some(reason) {
       uncounted.push(leave_out(file, reason))
     } else {

@@ -128,10 +128,6 @@ fn put_together(
   }
 
   var uncounted = scans.flat_map(each => each.links.map(link => account_for(link, scans)))
-  prove every each in scans {
-    every link in each.links { uncounted.has(account_for(link, scans)) }
-  }
-
   prove lists_links(uncounted, scans)
   spec all_scans = scans
   spec links = uncounted
@@ -139,9 +135,6 @@ fn put_together(
   for done, each in take scans {
     invariant links.is_prefix_of(uncounted)
     invariant found == all_scans[..done].flat_map(scanned => scanned.found)
-    invariant every contents, own in marks {
-      any scanned in all_scans { scanned.marks.get(contents) == own }
-    }
 
     invariant every scanned in all_scans[..done] {
       every contents, _ in scanned.marks { marks.has(contents) }
@@ -160,10 +153,6 @@ fn put_together(
 
   files = without_shared_links(found, drives, edit uncounted)
   whole = shortened.keep_whole(files, marks, drives, folders, edit uncounted, recalled.marks)
-  prove every each in found {
-    whole.files.has(each.file) or lists_file(uncounted, each.file)
-  }
-
   away = shortened.without_beginnings(recalled.files, whole.beginnings, drives, edit uncounted)
   kept = shortened.without_stumps(whole.files + away, marks, drives, folders, edit uncounted)
   prove every each in found { kept.has(each.file) or lists_file(uncounted, each.file) }
