@@ -48,6 +48,8 @@ the copy that it was making.
 
 | Option | What it does |
 |-|-|
+| `--make-catalog FOLDER` | Prints one drive's catalog, and takes no other option. |
+| `--catalog FILE PLACE` | Counts a drive that's away, or shows what a plugged-in one has lost. It may be repeated. |
 | `--specimens 'MOR-*'` | A file's specimen is the first folder on its path that matches, with `*` and `?` as wildcards. By default it's the first folder. |
 | `--all` | Lists the safe records too. |
 | `--script` | Prints a shell script that makes and checks the copies, with the report as its comments. |
@@ -61,11 +63,50 @@ their reads counts on both.
 
 It exits with 0 if every record is safe, with 1 if any is at risk, something was unreadable or is
 unaccounted for, or no record was found, with 2 if the drives can't be surveyed as given, and with 3
-if output was lost.
+if output was lost. A catalog that's printed exits with 0, whatever is in it.
 
 Every byte is read, on several drives at once. On a fast disk that's about 1 GB a second for each
 drive, and 370,000 small files took 5 s and 250 MB. Files of thousands of different sizes that all
 begin with the same long header are slower: 16,000 with one of 8 kB took 12 s.
+
+## Drives that are away
+Name each drive by an empty file at its top, in capitals or not, and catalog it before it leaves:
+
+    touch red/.drive-red blue/.drive-blue
+    real-copies --make-catalog red > red.cat
+    real-copies --make-catalog blue > blue.cat
+    real-copies --drive red truck --catalog red.cat truck --catalog blue.cat tent
+
+Don't write a catalog straight onto its own drive, where it would list itself as an empty file.
+
+**Only its name identifies a cataloged drive.** So give each disk one name, and keep it. A drive
+that's renamed counts again by its old catalog, and so does a named folder inside it that has a
+catalog of its own. When catalogs are made or used, each plugged-in drive needs exactly one name.
+Two drives or two catalogs with one name are refused, and so is a catalog that isn't whole. Its last
+line is a digest of the rest, which shows damage, but not forgery.
+
+A drive is *away* if its catalog is given and no `--drive` has its name. It's shown as `[blue]`, and
+counts as it was when cataloged, in the place that's given now. Whatever wasn't counted then is
+listed, and rules out "Safe" just as it did then, so a link to another drive stays stray.
+
+    Away: [blue], cataloged 2027-01-07 18:05 UTC.
+
+Copies are only proposed between plugged-in drives. A record at risk that's only on drives that are
+away is listed under "Plug in to copy".
+
+A file that's away is also shortened if it's the beginning of one that's plugged in. But **a catalog
+can't show that another drive's file is the beginning of one of its own.** So while the whole file
+is away, that short file is a record of its own, and two of them can be "Safe".
+
+A plugged-in drive counts only for what's on it now, in the place that's given with `--drive`. A
+record in its catalog is *gone* if no drive, plugged in or away, has a counted file with its
+contents, and no counted plugged-in file begins with them, as a log that has grown does. It's listed
+under "Gone since it was cataloged", and rules out "Safe". The cure is to put it back, or to make a
+new catalog, which forgets it.
+
+    Unaccounted for: 1 record is gone.
+
+A catalog takes about 200 bytes a file. Two with 300,000 files in all were used in 1.4 s and 240 MB.
 
 ## Stray links
 A symbolic link is *stray* unless, followed to its end, it reaches a file or folder that the survey
@@ -102,7 +143,7 @@ No copy is proposed for either, and both are listed under "Not counted as copies
 ## What's proved
 The proofs are about runs that don't crash, and take the system's answers as true.
 
-**Which files count**
+**Which files count on the plugged-in drives**
 - Without `--pretend-separate`, no drive is read until a name has been seen in each one's folder.
 - A scan starts at the top of its drive, which is still on the disk that it was on at the start.
   It misses no name in a folder that it lists. Each is counted, listed under "Not counted as
@@ -122,17 +163,32 @@ The proofs are about runs that don't crash, and take the system's answers as tru
 - Every link that a scan meets is listed, as a link or as unreadable. It's stray exactly when its
   end isn't a file that was read or a folder that was listed. Finding its end is only tested.
 
+**Catalogs**
+- If any catalog is given, no drive is read until each plugged-in one has shown exactly one name, no
+  two of them or of the catalogs have the same, and each catalog has ended with the digest of its
+  other lines. Which files are names, and which spellings are one name, are only tested.
+- There's one drive away for each catalog whose name no plugged-in drive has, in the place that went
+  with it. Each of its cataloged files is counted or listed, and all that it left out is listed for
+  the same reason. No other file counts by a catalog.
+- Wherever a cataloged file shares its short hash with a longer, counted, plugged-in file, that was
+  read again at its size. If it began so, the file isn't counted on a drive that's away.
+- A record in a plugged-in drive's catalog is gone, once, exactly when no counted file has its
+  contents or was seen to begin with them.
+- A new catalog has just the files that its survey counted, and all that it listed. That it's saved
+  and read back unchanged, with the right short hashes, is only tested.
+
 **What's at risk**
 - Of the files that are counted, those with the same size and digest form one record, and none is
   dropped. Each record is filed under a specimen, or under none. Choosing which is only tested.
 - A drive counts as one copy however many times it holds a record, and a place as one independent
-  copy however many of its drives do. Without `--pretend-separate`, no two drives have one device
-  number.
+  copy however many of its drives do. Without `--pretend-separate`, no two plugged-in drives have
+  one device number.
 - A record is at risk exactly when all its counted files are in one place. The survey is only safe
-  if no record is at risk and nothing is listed as unreadable, as a stray link, as empty (other than
-  a marker), or as a mounted disk whose device and inode aren't those of a drive's folder. If it
-  found any records, nothing else keeps it from being safe. That empty files and mounted disks are
-  listed as such, with the right numbers, is only tested.
+  if no record is at risk or gone, and nothing is listed as unreadable, as a stray link, as empty
+  (other than a marker), or as a mounted disk that's in a drive that's away, or whose device and
+  inode aren't those of a plugged-in drive's folder. If it found any records, nothing else keeps it
+  from being safe. That empty files and mounted disks are listed as such, with the right numbers, is
+  only tested.
 - The report begins with "Safe" exactly when the survey is safe, and so do the script's comments.
   Otherwise the report's first line gives the number at risk, or says that there are no records.
 - After a survey, the exit code is 0 if it's safe and 1 if it isn't, or 3 if the output was lost.
@@ -140,10 +196,13 @@ The proofs are about runs that don't crash, and take the system's answers as tru
 **The proposed copies**
 - All together they fit the bytes and the inodes that the system said were available on each disk,
   counting whole blocks, their index, the names and the new folders as NOTES.md gives them.
-- Each goes to a drive that was found writable, in a place that has no counted file of its record.
-- Each record at risk gets one proposed copy, or is listed as having no room, and nothing else does.
-  It only goes without if no drive elsewhere, as it was measured, could take its first file beside
-  the other copies. That a drive is measured whenever it can be is only tested.
+- Each goes from a plugged-in drive to one that was found writable, in a place that has no counted
+  file of its record.
+- Each record at risk that a plugged-in drive holds gets one proposed copy, or is listed as having
+  no room, and nothing else does. The other records at risk are those that wait. One only has no
+  room if no drive elsewhere, as it was measured, could take its first file beside the other copies.
+  That this file is a plugged-in one, and that a drive is measured whenever it can be, are only
+  tested.
 - Each proposal is in just one batch, which goes to the drive that was charged for it. A batch's
   folder has a name that wasn't at the top of that drive, in ASCII capitals or not, and that no
   other batch has there.
@@ -159,6 +218,9 @@ The proofs are about runs that don't crash, and take the system's answers as tru
   generated drives, with subfolders and files of up to 70 kB, and tried with bad sectors, with each
   call of the disk failing, and with a drive unplugged before each call. The built program is run on
   20,000 records, a file of over 4 GiB, and 5,000 specimens that share a file.
+- That the parts about catalogs add up. What's at risk, shortened, waiting and gone is compared with
+  a slow model, on generated drives that change after they're cataloged. A catalog is tried with a
+  cut and with damage at each byte, and the built program with odd names and 20,000 records.
 - Where links end. That's compared with a slow model on generated links, and tried on a real file
   system.
 - Which folders are trash, on generated paths in any capitals. Which mounted disks were given as
