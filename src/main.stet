@@ -133,6 +133,9 @@ fn survey_drives(options: Options) -> Survey {
     disks.examine(folder.path(), folder.text(), first_spelling(place, places))
   })
 
+  // The prover can find this by itself, but slowly.
+  prove every drive in drives { not drive.is_away() }
+
   disks.check_separate(drives, folders, options.pretend_separate)
   if not options.pretend_separate { disks.check_plugged_in(drives, folders) }
   survey.take_survey(drives, folders, recall_drives(options, drives, folders))
@@ -264,6 +267,7 @@ fn make_catalog(folder: cli.File) -> Outcome {
 }
 
 fn run(options: Options) -> Outcome {
+  claim make_report.calls.size + make_catalog.calls.size <= 1
   claim if succeeds {
     if options.make_catalog is some(folder) {
       make_catalog(folder) returned result

@@ -52,10 +52,15 @@ spec fn has_old_files(files: [File], names: [Text], given: [PlacedCatalog]) -> B
   }
 }
 
-spec fn marks_all(marks: Marks, given: [PlacedCatalog]) -> Bool {
-  every each in given {
+spec fn has_marks_of(marks: Marks, given: [PlacedCatalog]) -> Bool {
+  (every each in given {
     every file in each.catalog.counted { marks.has(file.contents) }
-  }
+  })
+    and every contents, own in marks {
+      any each in given {
+        any file in each.catalog.counted { file.contents == contents and own == [file.mark] }
+      }
+    }
 }
 
 // `names` has the name of each of the drives that are plugged in.
@@ -78,7 +83,7 @@ pub fn recall(plugged_in: [Drive], names: [Text], given: [PlacedCatalog]) -> Rec
     has_old_files(result.old_files, names, given)
   }
 
-  claim marks_all(result.marks, given)
+  claim has_marks_of(result.marks, given)
 
   absent = given.filter(each => not names.has(each.catalog.name))
   places = plugged_in.map(drive => drive.place) + absent.map(each => each.place)
@@ -118,7 +123,7 @@ fn old_files_of(names: [Text], given: [PlacedCatalog]) -> List<File> {
 }
 
 fn marks_in(given: [PlacedCatalog]) -> Marks {
-  claim marks_all(result, given)
+  claim has_marks_of(result, given)
 
   var marks: Marks = Map()
   for PlacedCatalog { catalog, .. } in given {
