@@ -10,8 +10,8 @@
 1. Links and duplicates on one drive count as one copy, and a link never passes for a backup.
 2. Drives that travel together share one fate: a record is only called safe if, whichever truck or
    tent is lost, a copy is left somewhere else.
-3. An unreadable or shortened file is never counted as a backup, and I'm told about it. The one limit
-   is that a catalog can't show that another drive's file is the beginning of one of its own.
+3. An unreadable or shortened file is never counted as a backup, and I'm told about it. The one
+   limit is that a catalog can't show that another drive's file is the beginning of one of its own.
 4. No proposed copy overfills its drive, even when all of them are made.
 5. A proposed copy really protects its record: it goes to another truck or tent, and replaces
    nothing.
