@@ -1,10 +1,10 @@
 # Notes
 
 ## Open questions about the spec
-- **Should a catalog be refused if its drive may be counted under another name?** Only its name
-  identifies a cataloged drive, since device numbers change. So a drive that's been renamed counts
-  again by its old catalog, and two named folders on one disk pass for two drives once either is
-  given only by its catalog. Telling them apart would take something like the disk's serial number.
+- **With `--same-paths`, where should a copy go if its own path can't be used?** The path may hold
+  another photograph or a shortened copy, or lead through a link, another disk or the trash. Rules 5
+  and 10 forbid a copy there, and the same records have to be copied. So just those copies go into a
+  new real-copies-N, under a heading of their own. Another name in the same folder would also do.
 
 ## Rules that must always hold
 1. Links and duplicates on one drive count as one copy, and a link never passes for a backup.
@@ -26,6 +26,9 @@
 12. No drive counts twice, and its catalog never stands in for a drive that's plugged in.
 13. I never get an all-clear from a damaged catalog, or while a record is gone.
 14. Copies are only proposed between drives that are plugged in.
+15. The report tells me where each copy will land.
+16. `--same-paths` only changes where on a drive a copy lands. The same records go to the same
+    drives, and the rest of the report and the exit code are as without it.
 
 ## Other rules
 - A file's specimen is its first folder below the drive's, or with `--specimens`, the first that
@@ -79,6 +82,17 @@
   same. One that's gone is reported as "not copied".
 - A copy that the target's file system refuses, as FAT does one of 4 GiB or with `:` in its name, is
   still proposed. The script reports it, removes what it wrote and goes on.
+- With `--same-paths`, a copy keeps its path if nothing is there, and each folder on the way is
+  missing, or is a real folder on the drive's disk that can be listed. None may be one that a survey
+  skips, and the last that's there has to be writable. A path that can't be looked up isn't used.
+- The target's file system says whether a name that's there in other capitals is the same name.
+- If copies from two drives want one path, in capitals or not, or one wants a file where the other
+  wants a folder, the drive that was given first has it. Two from one drive both keep their paths.
+- A copy is charged the same with `--same-paths`, which pays for each folder once. So if a missing
+  folder has to be made in real-copies-N, that drive's other copies for it go there too.
+- For each pair of drives, the copies that keep their paths are listed before those that don't.
+- If a path has been taken since the survey, or now leads through a link or another disk, the script
+  reports that copy and goes on. It doesn't pick another path. So a second run of it exits with 1.
 - A drive is plugged in if it's given with `--drive`. The program doesn't look for others.
 - Only an empty regular file names a drive, and only with more than spaces after `.drive-`, which
   may be in capitals too. Names are compared as places are, and shown in lower case. So `.drive-red`
