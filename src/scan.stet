@@ -220,8 +220,7 @@ fn Walk.visit(edit self, top: io.Folder, path: Str) {
   match metadata.kind {
     :folder if metadata.device != @disk =>
       @leave_out("{path}/", :other_disk(metadata.device, metadata.inode))
-    :folder if is_trash(@real_top, path) or is_system_folder(path) =>
-      @leave_out("{path}/", :housekeeping)
+    :folder if is_housekeeping(@real_top, path) => @leave_out("{path}/", :housekeeping)
     :folder => @folders_to_visit.push(path)
     :file if metadata.device != @disk =>
       @leave_out(path, :other_disk(metadata.device, metadata.inode))
@@ -247,6 +246,11 @@ fn Walk.visit_file(edit self, top: io.Folder, path: Str, metadata: Metadata) {
 }
 
 fn read_file(top: io.Folder, path: Str) -> Reading { reading.read_whole(top.open(path)) }
+
+// Whether a survey skips a folder at this path, below the drive whose real path is `real_top`.
+pub fn is_housekeeping(real_top: Str, path: Str) -> Bool {
+  is_trash(real_top, path) or is_system_folder(path)
+}
 
 // What's in the trash may be emptied at any time. This goes by the folder's real path, since the
 // drive's own folder may be .local or .local/share.

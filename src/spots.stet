@@ -1,0 +1,82 @@
+// Asks the system what's on a drive at the paths that copies would like to keep. Each is looked up
+// by its name, since only the drive's own file system knows which spellings are one name.
+import file_details
+import io
+import unix { FileInfo }
+import ./drives { Drive }
+import ./scan
+
+// What's at a path. A folder is a real one that a survey goes through, and a name is only vacant if
+// a survey would look at what's put there. Anything else is blocked.
+pub type Spot = vacant | writable_folder | read_only_folder | blocked
+
+// By their paths below one drive's folder. A path that isn't here can't be used.
+pub type Spots = Map<Text, Spot>
+
+// Returns the folders that a path leads through, outermost first, as a and a/b for a/b/c.
+pub fn folders_of(path: Str) -> List<Text> {
+  var folders = List<Text>()
+  for end, byte in path.bytes {
+    if byte == '/' { folders.push(path[..end]) }
+  }
+
+  folders
+}
+
+// Looks at each file's path, and at the folders on its way.
+pub fn look_along(paths: [Text], drive: Drive, folder: Path) -> Spots {
+  var spots: Spots = Map()
+  top = io.Folder.open_to_read(folder)
+
+  // The drive may have been unplugged since it was measured.
+  if file_details.metadata_of(top).device != drive.disk { return spots }
+  real_top = io.real_path(folder)
+  for path in paths {
+    for above in folders_of(path) {
+      if spots.has(above) { continue }
+      spots[above] = if scan.is_housekeeping(real_top, above) {
+        :blocked
+      } else {
+        look_at(above, top, drive, folder) catch _ { :blocked }
+      }
+    }
+  }
+
+  for path in paths {
+    if not spots.has(path) {
+      spots[path] = look_at(path, top, drive, folder) catch _ { :blocked }
+    }
+  }
+
+  spots
+}
+
+// `top` is the drive's `folder`, opened.
+fn look_at(path: Str, top: io.Folder, drive: Drive, folder: Path) -> Spot {
+  metadata = file_details.metadata_in(top, path) else return :vacant
+  if metadata.kind != :folder or metadata.device != drive.disk { return :blocked }
+
+  // No survey would find a copy in a folder that can't be listed.
+  _ = top.list_names(path)
+  inner = folder.inside(path) else panic("the path came from a listing")
+  if FileInfo.check_access(inner, :write) is :done { :writable_folder } else { :read_only_folder }
+}
+
+// Whether a new file can be made at this path, on a drive whose own folder can be written.
+pub fn is_open(path: Str, spots: Spots) -> Bool {
+  if spots.get(path) != :vacant { return false }
+  var can_write = true
+  for folder in folders_of(path) {
+    match spots.get(folder) else return false {
+      :vacant => {}
+      :writable_folder => can_write = true
+      :read_only_folder => can_write = false
+      :blocked => return false
+    }
+  }
+
+  can_write
+}
+
+expect folders_of("trike/june/horn.jpg") == ["trike", "trike/june"]
+expect folders_of("map.jpg").is_empty()
