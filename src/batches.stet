@@ -1,12 +1,14 @@
-// Says where the proposed copies go. Those from one drive to another keep their paths, below a new
-// folder, so they can't replace a file, or pass through a link to some other drive.
+// Says where the proposed copies go. Unless its own path was found open, each goes below a new
+// folder, so that it can't replace a file, or pass through a link to some other drive.
+import ./arrivals { Arrivals, Split }
 import ./ledger { Ledger, Proposal }
 import ./records { File }
+import ./spots { Spots }
 
 const folder_prefix = "real-copies-"
 
-// `folder` is to be made at the top of the drive `to`.
-pub data Batch { from: Size, to: Size, folder: Text, files: List<File> }
+// `folder` is to be made at the top of the drive `to`. With none, the files keep their paths.
+pub data Batch { from: Size, to: Size, folder: Text?, files: List<File> }
 
 // How many times the batches copy this file from its own drive to the proposal's.
 pub spec fn times_sent(batches: [Batch], proposal: Proposal) -> Int {
@@ -32,12 +34,15 @@ pub spec fn have_new_folders(batches: [Batch], ledger: Ledger) -> Bool {
     ledger.targets.get(batch.to) is some(target)
       and (every name in target.names { name.lower_ascii() != batch.folder })
       and every other in batches[..i] {
-        other.to != batch.to or (other.from != batch.from and other.folder != batch.folder)
+        if other.to == batch.to and other.folder is not none and batch.folder is not none {
+          other.from != batch.from and other.folder != batch.folder
+        }
       }
   }
 }
 
-pub fn batches_of(ledger: Ledger) -> List<Batch> {
+// `spots` has what was seen on each drive.
+pub fn batches_of(ledger: Ledger, spots: [Spots]) -> List<Batch> {
   claim carry_out(result, ledger)
   claim have_new_folders(result, ledger)
 
@@ -45,9 +50,13 @@ pub fn batches_of(ledger: Ledger) -> List<Batch> {
   for to, target in ledger.targets {
     // Many portable drives ignore case.
     var taken = Set.of(target.names.map(name => name.lower_ascii()))
+    var arrivals = Arrivals()
     for from in 0..ledger.targets.size {
       invariant every batch in batches {
-        batch.to < to or (batch.to == to and batch.from < from and taken.has(batch.folder))
+        batch.to < to
+          or (batch.to == to
+            and batch.from < from
+            and if batch.folder is some(folder) { taken.has(folder) })
       }
 
       invariant every name in target.names { taken.has(name.lower_ascii()) }
@@ -62,11 +71,16 @@ pub fn batches_of(ledger: Ledger) -> List<Batch> {
           == if is_done { ledger.proposals.count_of(proposal) } else { 0 }
       }
 
-      files = files_sent(ledger.proposals, from, to)
-      if files.is_empty() { continue }
+      Split { in_place, set_aside } =
+        arrivals.admit(files_sent(ledger.proposals, from, to), spots[to])
+      if not in_place.is_empty() {
+        batches.push(Batch { from, to, folder: none, files: in_place })
+      }
+
+      if set_aside.is_empty() { continue }
       folder = unused_folder(taken)
       taken.add(folder)
-      batches.push(Batch { from, to, folder, files })
+      batches.push(Batch { from, to, folder, files: set_aside })
     }
   }
 

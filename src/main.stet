@@ -7,7 +7,7 @@ import ./batches { batches_of, carry_out, have_new_folders }
 import ./catalogs
 import ./disks
 import ./drives { Drive, first_spelling }
-import ./ledger { Target }
+import ./ledger { Ledger, Target }
 import ./names
 import ./plan { Plan }
 import ./recall { PlacedCatalog, Recalled, recall }
@@ -15,6 +15,7 @@ import ./records
 import ./report
 import ./script { write_script }
 import ./specimens { sort_by_specimen }
+import ./spots { Spots, look_along }
 import ./survey { Survey }
 
 // Counts the independent copies of each record on an expedition's drives, shows what the loss of
@@ -25,6 +26,7 @@ data Options {
   specimens: Text = "*",             // what specimens' folders are called, such as 'MOR-*'
   all: Bool,                         // list the safe records too
   script: Bool,                      // print a shell script that makes the proposed copies
+  same_paths: Bool,                  // give each copy its file's own path, unless that's taken
   pretend_separate: Bool,            // treat folders on one disk as separate drives, for a trial
   make_catalog: cli.File?,           // print one drive's catalog, with no other option
 }
@@ -178,6 +180,17 @@ fn plan_copies(found: Survey, options: Options) -> Plan {
   plan.propose(found.to_copy(), targets)
 }
 
+// Looks at the paths that the copies would keep on each drive. Where nothing is seen, they go into
+// a new folder.
+fn look_for_spots(ledger: Ledger, options: Options) -> List<Spots> {
+  List.filled_by(ledger.targets.size, to => {
+    target = ledger.targets[to]
+    if not options.same_paths or target.room is not :free(_) { return Spots() }
+    paths = ledger.proposals.filter(each => each.to == to).map(each => each.file.path)
+    look_along(paths, target.drive, options.drives[to].0.path()) catch _ { Spots() }
+  })
+}
+
 fn real_paths_of(options: Options) -> List<Text> {
   claim if succeeds {
     result.size == options.drives.size and every at, real_path in result {
@@ -211,16 +224,16 @@ fn make_report(options: Options) -> Outcome {
 
   // One plan is made for that survey, and it's the one in the report and in the script.
   claim plan_copies.calls.size <= 1 and report.describe.calls.size <= 1
-  claim before report.describe(described, _, proposed, _) {
+  claim before report.describe(described, _, proposed, _, _) {
     survey_drives returned described and plan_copies(described, options) returned proposed
   }
 
-  claim before report.describe(described, specimens, _, _) {
+  claim before report.describe(described, specimens, _, _, _) {
     sort_by_specimen(described, options.specimens) returned specimens
   }
 
   claim before write_script(text, batches, drives, real_paths) {
-    report.describe returned text
+    report.describe(batches: batches) returned text
       and (any plan_copies(found, _) returned proposed {
         carry_out(batches, proposed.ledger)
           and have_new_folders(batches, proposed.ledger)
@@ -233,16 +246,23 @@ fn make_report(options: Options) -> Outcome {
     if options.script {
       any write_script(_, _, _, _) returned script { result.output == script }
     } else {
-      any report.describe(_, _, _, _) returned text { result.output == text.bytes }
+      any report.describe(_, _, _, _, _) returned text { result.output == text.bytes }
     }
   }
 
   real_paths = real_paths_of(options)
   found = survey_drives(options)
   proposed = plan_copies(found, options)
-  text = report.describe(found, sort_by_specimen(found, options.specimens), proposed, options.all)
+  batches = batches_of(proposed.ledger, look_for_spots(proposed.ledger, options))
+  text = report.describe(
+    found,
+    sort_by_specimen(found, options.specimens),
+    proposed,
+    batches,
+    options.all,
+  )
   output = if options.script {
-    write_script(text, batches_of(proposed.ledger), found.drives, real_paths)
+    write_script(text, batches, found.drives, real_paths)
   } else {
     text.into_bytes()
   }

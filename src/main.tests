@@ -839,9 +839,10 @@ test "the script makes the report's copies, and then only what had no room is at
     expect script.starts_with("#!/bin/sh\n# {report.lines()[0]}\n")
 
     copies = copies_in(script)
+    expect copies.all(each => each.folder is not none)
     expect rows_under("Proposed copies", report) == copies.map(each => {
       (from, to) = (camp.places[Int(each.from)], camp.places[Int(each.to)])
-      ("from {each.from} ({from}) into {each.to}/{each.folder} ({to})", each.path)
+      ("from {each.from} ({from}) into {each.into()} ({to})", each.path)
     })
 
     copied = copies.map(each => camp.photo_at("{each.from}/{each.path}"))
@@ -855,7 +856,7 @@ test "the script makes the report's copies, and then only what had no room is at
     main_host().edit_disk(disk => { disk.free_bytes = 1_000_000_000 })
     for each in copies {
       expect each.disk == "{(io.stat("./{each.to}") else panic("it's a drive")).device}"
-      target = "{each.to}/{each.folder}/{each.path}"
+      target = "{each.into()}/{each.path}"
       io.make_folders(system.any_path(target.cut_last('/').0))
       io.save_new(system.any_path(target), io.read(system.any_path("{each.from}/{each.path}")))
     }
@@ -1032,6 +1033,7 @@ test "a catalog is made with no other option" with scenarios {
     other = each(
       "--script",
       "--all",
+      "--same-paths",
       "--pretend-separate",
       "--specimens *",
       "-d blue tent",
@@ -1391,5 +1393,94 @@ test "a survey with catalogs agrees with the model" (season: Season) with scenar
     listed = rows_under("Not counted as copies", report).map(row => row.1)
     expect listed.filter(path => not path.contains("/.drive-"))
       == season.shortened().map(file => file.path)
+  })
+}
+
+const same_paths = "--drive red truck --drive blue tent --same-paths"
+
+// Makes the copies that the script for these options would, and returns where they landed. It fails
+// if one would replace something.
+fn make_copies(options: Str) -> List<Text> {
+  copies_in(run_command("{options} --script").stdout).map(each => {
+    target = "{each.into()}/{each.path}"
+    io.make_folders(system.any_path(target.cut_last('/').0))
+    io.save_new(system.any_path(target), io.read(system.any_path("{each.from}/{each.path}")))
+    target
+  })
+}
+
+test "with --same-paths, a copy goes into its specimen's own folder" with scenarios {
+  with_named_drives([("red/rex/tooth.jpg", "tooth\n")], () => {
+    result = run_command(same_paths)
+    expect result.exit_code == 1 and result.stdout.starts_with("""
+      At risk: 1 of 2 records could be lost with one truck or tent.
+      Proposed: 1 new copy, 6 B in all.
+
+      """)
+    expect result.stdout.ends_with("""
+      Proposed copies
+        from red (truck) into blue (tent)
+          rex/tooth.jpg  6 B
+
+      """)
+
+    expect run_command(both).stdout == result.stdout.replace("into blue", "into blue/real-copies-1")
+    expect not run_command("{both} --script").stdout.contains("in_place")
+    expect make_copies(same_paths) == ["blue/rex/tooth.jpg"]
+    expect is_all_clear(run_command(same_paths), "2 records") and make_copies(same_paths).is_empty()
+  })
+}
+
+test "copies keep their paths in both directions, at any depth" with scenarios {
+  files: List<(Str, [u8])> = [
+    ("red/map.jpg", "chart\n"),
+    ("red/trike/june/day2/horn.jpg", "horns\n"),
+    ("blue/rex/femur.jpg", "femur\n"),
+  ]
+
+  with_named_drives(files, () => {
+    report = run_command(same_paths).stdout
+    expect report.starts_with("At risk: 3 of 4 records") and report.ends_with("""
+      Proposed copies
+        from blue (tent) into red (truck)
+          rex/femur.jpg  6 B
+        from red (truck) into blue (tent)
+          map.jpg                   6 B
+          trike/june/day2/horn.jpg  6 B
+
+      """)
+
+    expect make_copies(same_paths)
+      == ["red/rex/femur.jpg", "blue/map.jpg", "blue/trike/june/day2/horn.jpg"]
+    expect is_all_clear(run_command(same_paths), "4 records")
+  })
+}
+
+test "a path is kept whole, even if it begins with an old real-copies-N" with scenarios {
+  with_named_drives([("red/real-copies-1/rex/claw.jpg", "claws\n")], () => {
+    expect rows_under("Proposed copies", run_command(same_paths).stdout)
+      == [("from red (truck) into blue (tent)", "real-copies-1/rex/claw.jpg")]
+    expect make_copies(same_paths) == ["blue/real-copies-1/rex/claw.jpg"]
+  })
+}
+
+test "copies keep their paths while a drive is away" with scenarios {
+  with_named_drives([("red/rex/tooth.jpg", "tooth\n"), ("blue/trike/horn.jpg", "horns\n")], () => {
+    send_blue_away()
+    options = "--drive red truck --drive green jeep --catalog blue.cat tent --same-paths"
+    report = run_command(options).stdout
+    expect rows_under("Proposed copies", report)
+      == [("from red (truck) into green (jeep)", "rex/tooth.jpg")]
+    expect report.ends_with("\nPlug in to copy\n  [blue]/trike/horn.jpg  6 B\n")
+    expect make_copies(options) == ["green/rex/tooth.jpg"]
+  })
+}
+
+test "with no room, --same-paths changes nothing" with scenarios {
+  with_named_drives([("red/rex/tooth.jpg", "tooth\n")], () => {
+    main_host().edit_disk(disk => { disk.free_bytes = 0 })
+    result = run_command(same_paths)
+    expect has_line(result, "No room: 1 record, 6 B in all, would still be at risk.")
+    expect result == run_command(both) and make_copies(same_paths).is_empty()
   })
 }

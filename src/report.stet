@@ -1,7 +1,7 @@
 // Words the survey for the expedition's leader.
 import printf
 import time
-import ./batches { Batch, batches_of }
+import ./batches { Batch }
 import ./drives { Drive, places_of }
 import ./ledger { Room }
 import ./plan { Plan }
@@ -20,11 +20,15 @@ pub spec fn opens_with_verdict(report: [u8], survey: Survey) -> Bool {
       or report.starts_with("At risk: " + decimal_with_commas(survey.at_risk().size) + " of "))
 }
 
-pub fn describe(survey: Survey, specimens: [Specimen], plan: Plan, lists_all: Bool) -> Text {
+pub fn describe(
+  survey: Survey,
+  specimens: [Specimen],
+  plan: Plan,
+  batches: [Batch],
+  lists_all: Bool,
+) -> Text {
   claim opens_with_verdict(result, survey)
-  claim result.contains(
-    under("Proposed copies", batch_tables(batches_of(plan.ledger), survey.drives))
-  )
+  claim result.contains(under("Proposed copies", batch_tables(batches, survey.drives)))
 
   waiting = survey.waiting()
   sections: List<Text> = [
@@ -35,7 +39,7 @@ pub fn describe(survey: Survey, specimens: [Specimen], plan: Plan, lists_all: Bo
     records_section(survey, specimens, lists_all),
     first_files_section("Gone since it was cataloged", survey.gone, survey.drives),
     uncounted_section(survey),
-    under("Proposed copies", batch_tables(batches_of(plan.ledger), survey.drives)),
+    under("Proposed copies", batch_tables(batches, survey.drives)),
     first_files_section("No room on any drive in another place", plan.no_room, survey.drives),
     first_files_section("Plug in to copy", waiting, survey.drives),
   ]
@@ -242,12 +246,16 @@ fn explain(reason: Reason) -> Text {
   }
 }
 
+fn destination(batch: Batch, to: Drive) -> Text {
+  if batch.folder is some(folder) { to.path_of(folder) } else { to.folder }
+}
+
 // A batch's table names its two drives and its folder, and has one row for each of its files.
 spec fn batch_table(batch: Batch, drives: [Drive]) -> [u8] {
   from = drives.get(batch.from) else return []
   to = drives.get(batch.to) else return []
   section(
-    "from {from.folder} ({from.place}) into {to.path_of(batch.folder)} ({to.place})",
+    "from {from.folder} ({from.place}) into {destination(batch, to)} ({to.place})",
     batch.files.map(file => sized_row(file.path, file.contents.size)),
     [:left, :right],
   )
@@ -261,7 +269,7 @@ fn batch_tables(batches: [Batch], drives: [Drive]) -> Text {
     invariant text.bytes == batches[..done].flat_map(each => batch_table(each, drives))
 
     (from, to) = (drives[batch.from], drives[batch.to])
-    title = "from {from.folder} ({from.place}) into {to.path_of(batch.folder)} ({to.place})"
+    title = "from {from.folder} ({from.place}) into {destination(batch, to)} ({to.place})"
     rows = batch.files.map(file => sized_row(file.path, file.contents.size))
     text.add(section(title, rows, [:left, :right]))
   }

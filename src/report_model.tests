@@ -95,21 +95,32 @@ pub fn rows_under(title: Str, report: Str) -> List<(Text, Text)> {
   rows
 }
 
-// One copy that a script makes, with the words that the shell would give `begin` and `copy`.
-pub data Copying { from: Color, to: Color, disk: Text, folder: Text, path: Text, size: Text }
+// One copy that a script makes, with the words that the shell would give `begin` and `copy`. It has
+// no folder if it's made in place.
+pub data Copying { from: Color, to: Color, disk: Text, folder: Text?, path: Text, size: Text }
+
+// The folder that the copy's path starts from.
+pub fn Copying.into(self) -> Text {
+  if @folder is some(name) { "{@to}/{name}" } else { "{@to}" }
+}
 
 pub fn copies_in(script: Str) -> List<Copying> {
   var copies = List<Copying>(), begun = List<Text>()
   for line in script.lines() {
-    if not (line.starts_with("begin ") or line.starts_with("copy ")) { continue }
+    if line.cut(' ').0 is not "begin" | "copy" | "begin_in_place" | "copy_in_place" { continue }
     words = shlex.split(line) else panic("a quote is left open")
-    if words[0] == "begin" {
+    if words[0].starts_with("begin") {
       begun = words
       continue
     }
 
-    ([_, from, to, disk, folder], [_, path, size]) =
-      (begun, words) else panic("a command is misquoted")
+    folder: Text? = match (begun, words[0]) {
+      (["begin", _, _, _, name], "copy") => name
+      (["begin_in_place", _, _, _], "copy_in_place") => none
+      else => panic("a copy follows the wrong beginning")
+    }
+
+    ([_, from, to, disk, ..], [_, path, size]) = (begun, words) else panic("a command is misquoted")
     copies.push(Copying { from: drive_at(from), to: drive_at(to), disk, folder, path, size })
   }
 

@@ -5,6 +5,7 @@ import ./batches { Batch }
 import ./drives { Drive }
 
 const helpers: [u8] = embed "helpers.sh"
+const in_place_helpers: [u8] = embed "in_place.sh"
 
 // The report goes at the top, as comments, so that one survey gives both. `real_paths` has the
 // absolute path of each drive's folder.
@@ -14,12 +15,27 @@ pub fn write_script(
   drives: [Drive],
   real_paths: [Text],
 ) -> List<u8> {
-  claim result == script_of(comments_for(report), commands_for(batches, drives, real_paths))
+  claim result == script_of(
+    comments_for(report),
+    more_helpers_for(batches),
+    commands_for(batches, drives, real_paths),
+  )
 
   claim agrees_on_safety(result, report)
 
   commands = system.raw_name_bytes(commands_for(batches, drives, real_paths))
-  concat([comments_for(report), "\n", helpers, commands, "\nexit \"$status\"\n"])
+  concat([
+    comments_for(report),
+    "\n",
+    helpers,
+    more_helpers_for(batches),
+    commands,
+    "\nexit \"$status\"\n",
+  ])
+}
+
+fn more_helpers_for(batches: [Batch]) -> [u8] {
+  if batches.any(batch => batch.folder is none) { in_place_helpers } else { [] }
 }
 
 // The script says "Safe" at its top exactly when the report does. `lines` would drop a byte order
@@ -30,8 +46,13 @@ spec fn agrees_on_safety(script: [u8], report: [u8]) -> Bool {
     or script.starts_with("#!/bin/sh\n# Safe: ") == report.starts_with("Safe: ")
 }
 
-spec fn script_of(comments: Str, commands: Str) -> [u8] {
-  comments.bytes + "\n" + helpers + system.raw_name_bytes(commands) + "\nexit \"$status\"\n"
+spec fn script_of(comments: Str, more_helpers: [u8], commands: Str) -> [u8] {
+  comments.bytes
+    + "\n"
+    + helpers
+    + more_helpers
+    + system.raw_name_bytes(commands)
+    + "\nexit \"$status\"\n"
 }
 
 spec fn commented(line: [u8]) -> [u8] {
@@ -63,14 +84,26 @@ fn comments_for(report: Str) -> Text {
   comments
 }
 
+fn copier(batch: Batch) -> Str {
+  if batch.folder is none { "copy_in_place" } else { "copy" }
+}
+
 // A batch begins on its own drive's disk, and has one `copy` for each of its files, with the size
 // that it was charged for.
 spec fn batch_commands(batch: Batch, drives: [Drive], real_paths: [Text]) -> [u8] {
   from = real_paths.get(batch.from) else return []
   to = real_paths.get(batch.to) else return []
   disk = drives.get(batch.to)?.disk else return []
-  "\nbegin {quote(from)} {quote(to)} {disk} {batch.folder}\n".bytes
-    + batch.files.flat_map(file => "copy {quote(file.path)} {file.contents.size}\n".bytes)
+  begin = if batch.folder is some(folder) {
+    "\nbegin {quote(from)} {quote(to)} {disk} {folder}\n"
+  } else {
+    "\nbegin_in_place {quote(from)} {quote(to)} {disk}\n"
+  }
+
+  begin.bytes
+    + batch.files.flat_map(
+      file => "{copier(batch)} {quote(file.path)} {file.contents.size}\n".bytes
+    )
     + "finish\n"
 }
 
@@ -84,15 +117,20 @@ fn commands_for(batches: [Batch], drives: [Drive], real_paths: [Text]) -> Text {
 
     (from, to) = (quote(real_paths[batch.from]), quote(real_paths[batch.to]))
     disk = drives[batch.to].disk else panic("copies only go to drives that are plugged in")
-    commands.add("\nbegin {from} {to} {disk} {batch.folder}\n")
+    if batch.folder is some(folder) {
+      commands.add("\nbegin {from} {to} {disk} {folder}\n")
+    } else {
+      commands.add("\nbegin_in_place {from} {to} {disk}\n")
+    }
+
     spec begun = commands.bytes
     for at, file in batch.files {
       invariant commands.bytes
         == begun + batch.files[..at].flat_map(
-          each => "copy {quote(each.path)} {each.contents.size}\n".bytes
+          each => "{copier(batch)} {quote(each.path)} {each.contents.size}\n".bytes
         )
 
-      commands.add("copy {quote(file.path)} {file.contents.size}\n")
+      commands.add("{copier(batch)} {quote(file.path)} {file.contents.size}\n")
     }
 
     commands.add("finish\n")

@@ -1,0 +1,62 @@
+
+# begin_in_place FROM TO DISK, for copies that go among the files that are already on a drive.
+begin_in_place() {
+  from=$1
+  into=$2
+  disk=$3
+  if [ "$(stat -L -c %d "$into")" != "$disk" ]; then
+    printf '%s is not on the disk that was surveyed\n' "$into" >&2
+    exit 1
+  fi
+}
+
+is_taken() { [ -e "$1" ] || [ -L "$1" ]; }
+
+# stays_on_drive PATH. Those of its folders that are there have to be real, and on the drive's disk.
+stays_on_drive() {
+  folder=$into
+  rest=$1
+  while [ "$rest" != "${rest#*/}" ] && is_taken "$folder/${rest%%/*}"; do
+    folder=$folder/${rest%%/*}
+    rest=${rest#*/}
+    if [ -L "$folder" ]; then return 1; fi
+  done
+
+  [ "$(stat -L -c %d "$folder")" = "$disk" ]
+}
+
+give_up() {
+  printf '%s: %s\n' "$1" "$2" >&2
+  status=1
+}
+
+# copy_in_place PATH SIZE. It checks what `copy` does. But others may be using this folder, so the
+# copy only gets its name once it's checked, by a move that replaces nothing.
+copy_in_place() {
+  original=$from/$1
+  target=$into/$1
+  part=${target%/*}/real-copies-$$.part
+  if ! stays_on_drive "$1"; then
+    give_up 'not copied, since a link or another disk is in its way' "$target"
+    return
+  fi
+
+  if ! { ! is_taken "$target" && ! is_taken "$part" && unchecked=$part &&
+    [ "$(stat -L -c %s "$original")" = "$2" ] &&
+    { [ -d "${target%/*}" ] || mkdir -p "${target%/*}"; } &&
+    cp --preserve=timestamps "$original" "$part" &&
+    cmp "$original" "$part" &&
+    [ "$(stat -c %s "$part")" = "$2" ] &&
+    mv -nT "$part" "$target" && [ ! -e "$part" ]; }; then
+    rm -f "$unchecked" || true
+    if is_taken "$target"; then
+      give_up 'not copied, since its name is taken' "$target"
+    elif [ -e "$original" ] && size=$(stat -L -c %s "$original") && [ "$size" != "$2" ]; then
+      give_up 'not copied, since its size has changed' "$original"
+    else
+      give_up 'not copied' "$original"
+    fi
+  fi
+
+  unchecked=
+}
