@@ -48,3 +48,8 @@ grep -q '^Unaccounted for: 200 files are empty' report
 [ "$(grep -c ' only a link to ' report)" = 2000 ]
 grep -q 'shortened: 1,000,000 of the 4,294,967,300 bytes' report
 [ "$(grep -c ' shortened: ' report)" = 1001 ]
+
+# With --same-paths, just the copies whose paths hold shortened files go into a new folder.
+code=0
+"$PROGRAM" --pretend-separate -d red truck -d blue tent --same-paths --script > copy.sh || code=$?
+[ "$code $(grep -c '^copy_in_place ' copy.sh) $(grep -c '^copy ' copy.sh)" = '1 9000 1001' ]

@@ -58,3 +58,97 @@ rm -r blue
 ln -s /proc blue
 expect_exit 1
 [ "$(cat errors)" = "$here/blue is not on the disk that was surveyed" ]
+
+# A copy whose path holds another photograph goes into a new folder.
+prepare red/rex/jaw.jpg red/rex/tooth.jpg blue/rex/tooth.jpg
+expect_exit 0
+[ "$(cat blue/rex/jaw.jpg red/rex/tooth.jpg blue/rex/tooth.jpg | xargs)" = 'pic 1 pic 2 pic 3' ]
+cmp red/rex/tooth.jpg blue/real-copies-1/rex/tooth.jpg
+cmp blue/rex/tooth.jpg red/real-copies-1/rex/tooth.jpg
+survey | grep -q '^Safe: 4 records'
+
+# Whatever has taken a path since the survey is left alone, and the other copies are made.
+for take in 'cp red/rex/skull.jpg' touch mkdir mkfifo 'ln -s nowhere' 'ln -s skull.jpg'; do
+  prepare red/rex/jaw.jpg red/trike/horn.jpg
+  $take blue/rex/jaw.jpg
+  before=$(ls -lR --full-time blue/rex)
+  expect_exit 1
+  [ "$(cat errors)" = "not copied, since its name is taken: $here/blue/rex/jaw.jpg" ]
+  [ "$before" = "$(ls -lR --full-time blue/rex)" ]
+  cmp red/trike/horn.jpg blue/trike/horn.jpg
+done
+
+# Nothing is copied through a link that's been made since.
+for link in blue/ana blue/ana/june; do
+  prepare red/ana/june/jaw.jpg red/rex/tooth.jpg
+  mkdir -p red/elsewhere "${link%/*}"
+  ln -s "$here/red/elsewhere" "$link"
+  expect_exit 1
+  grep -q 'a link or another disk is in its way: .*/blue/ana/june/jaw.jpg' errors
+  rmdir red/elsewhere
+  cmp red/rex/tooth.jpg blue/rex/tooth.jpg
+done
+
+# Each program that the script runs is wrapped, so that $ACTION is run just before the call numbered
+# $MOMENT. A test can't mount a disk, so `stat` is made to put any folder named stick on another.
+mkdir wrapped
+for program in stat mkdir cp cmp mv; do
+  cat > "wrapped/$program" <<END
+#!/bin/sh
+PATH='$PATH'
+echo >> calls
+if [ "\$(wc -l < calls)" = "\$MOMENT" ]; then eval "\$ACTION"; fi
+case \$* in *%d*/stick) exec stat -c %d /proc ;; esac
+exec $program "\$@"
+END
+  chmod +x "wrapped/$program"
+done
+
+# A test that runs in the background may have been told to ignore signals.
+run_with() {
+  rm -f calls
+  code=0
+  MOMENT=$1 ACTION=$2 PATH=$PWD/wrapped:$PATH env --default-signal sh copy.sh 2> errors || code=$?
+}
+
+prepare red/stick/june/jaw.jpg
+mkdir blue/stick
+run_with 0 :
+[ "$code" = 1 ]
+rmdir blue/stick
+
+prepare red/trike/horn.jpg
+run_with 0 :
+[ "$code" = 0 ]
+for moment in $(seq 1 "$(wc -l < calls)"); do
+  # Whenever another photograph takes the path, it's neither replaced nor removed.
+  prepare red/trike/horn.jpg
+  run_with "$moment" 'mkdir -p blue/trike; echo other > blue/trike/horn.jpg'
+  [ "$code $(ls -A blue/trike) $(cat blue/trike/horn.jpg)" = '1 horn.jpg other' ]
+  grep -q 'not copied, since its name is taken' errors
+
+  # Whenever the file changes size, it's either copied as it was surveyed, or reported and left out.
+  for size in 0 5 7; do
+    prepare red/trike/horn.jpg
+    run_with "$moment" "truncate -s $size red/trike/horn.jpg"
+    if [ "$code" = 0 ]; then
+      echo 'pic 1' | cmp - blue/trike/horn.jpg
+    else
+      [ "$code $(files)" = '1 red/trike/horn.jpg' ]
+      grep -q 'not copied, since its size has changed' errors
+    fi
+  done
+
+  # Whenever the script is stopped, it leaves a whole copy or nothing.
+  prepare red/trike/horn.jpg
+  run_with "$moment" 'kill -s TERM $PPID'
+  if cmp -s red/trike/horn.jpg blue/trike/horn.jpg; then rm blue/trike/horn.jpg; fi
+  [ "$code $(files)" = '143 red/trike/horn.jpg' ]
+done
+
+# Of three runs at once, just one makes each copy.
+prepare $(seq -f red/trike/%g.jpg 1 40)
+for run in 1 2 3; do sh copy.sh 2> "errors$run" & done
+wait
+diff -r red blue
+[ "$(cat errors1 errors2 errors3 | grep -c 'since its name is taken')" = 80 ]
