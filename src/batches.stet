@@ -50,6 +50,12 @@ pub fn batches_of(ledger: Ledger, spots: [Spots]) -> List<Batch> {
   for to, target in ledger.targets {
     // Many portable drives ignore case.
     var taken = Set.of(target.names.map(name => name.lower_ascii()))
+
+    // A copy that keeps its path may bring an old real-copies-N with it.
+    for path, _ in spots[to] {
+      if not path.has('/') { taken.add(path.lower_ascii()) }
+    }
+
     var arrivals = Arrivals()
     for from in 0..ledger.targets.size {
       invariant every batch in batches {

@@ -8,6 +8,7 @@ import unix { FileControl }
 import server/scenarios { CommandResult, main_host, run_command, start_command }
 import ./catalog_model { Season, slot_name }
 import ./link_model { Drawn, links_of }
+import ./paths_model { Left, kept_paths, without_clashes }
 import ./report_model { Camp, Color, Place, copies_in, rows_under }
 
 const both = "-d red truck -d blue tent"
@@ -1483,4 +1484,94 @@ test "with no room, --same-paths changes nothing" with scenarios {
     expect has_line(result, "No room: 1 record, 6 B in all, would still be at risk.")
     expect result == run_command(both) and make_copies(same_paths).is_empty()
   })
+}
+
+test "a copy whose path is taken goes into a new folder, and the report says so" with scenarios {
+  // That's a shortened copy, an empty one, and a photograph that's safe under another name.
+  files: List<(Str, [u8])> = [
+    ("red/rex/jaw.jpg", "jaws!\n"),
+    ("red/rex/tooth.jpg", "tooth\n"),
+    ("blue/rex/jaw.jpg", each("jaw", "", "skull\n")),
+  ]
+
+  with_named_drives(files, () => {
+    expect run_command(same_paths).stdout.ends_with("""
+      Proposed copies
+        from red (truck) into blue (tent)
+          rex/tooth.jpg  6 B
+        from red (truck) into blue/real-copies-1 (tent)
+          rex/jaw.jpg  6 B
+
+      """)
+    expect make_copies(same_paths) == ["blue/rex/tooth.jpg", "blue/real-copies-1/rex/jaw.jpg"]
+  })
+}
+
+test "a copy doesn't follow a link or a mount off its drive" with scenarios {
+  with_named_drives([("red/trike/horn.jpg", "horns\n")], () => {
+    if each(true, false) {
+      make_link("blue/trike", "../red/photos")
+    } else {
+      mount_skull_at("blue/trike")
+    }
+
+    expect make_copies(same_paths) == ["blue/real-copies-1/trike/horn.jpg"]
+  })
+}
+
+test "a new folder doesn't take a name that a copy brings with it" with scenarios {
+  brought = each("real-copies-1/rex/jaw.jpg", "Real-Copies-1/a", "real-copies-1")
+  source = "{each("red", "green")}/{brought}"
+  files: List<(Str, [u8])> = [
+    ("red/rex/jaw.jpg", "jaws!\n"),
+    ("blue/rex/jaw.jpg", "jaw"),
+    (source, "claws\n"),
+  ]
+
+  with_named_drives(files, () => {
+    expect make_copies("{same_paths} --drive green truck").sorted()
+      == ["blue/{brought}", "blue/real-copies-2/rex/jaw.jpg"]
+  })
+}
+
+test "--same-paths only changes where copies land, and agrees with the model on that" (
+  places: [Place; 3],
+  drawn: List<Left>,
+  free_blocks: u8,
+) with scenarios {
+  with_drives([], () => {
+    made = without_clashes(drawn)
+    for at, each in made {
+      match each.thing {
+        :photo => scenarios.write_file(each.path(), "photo {at}\n")
+        :empty_file => scenarios.write_file(each.path(), "")
+        :link => make_link(each.path(), "/here/red/photos")
+      }
+    }
+
+    main_host().edit_disk(disk => { disk.free_bytes = Int(free_blocks) % 32 * 4096 })
+    options = Color.all.map(color => "-d {color} {places[Int(color)]}").join(" ")
+    (plain, same) = (run_command(options), run_command("{options} --same-paths"))
+    expect same.exit_code == plain.exit_code and other_sections(same) == other_sections(plain)
+
+    plain_copies = copies_in(run_command("{options} --script").stdout)
+    copies = copies_in(run_command("{options} --same-paths --script").stdout)
+    expect copies.map(each => "{each.from} {each.to} {each.path}").sorted()
+      == plain_copies.map(each => "{each.from} {each.to} {each.path}").sorted()
+    expect rows_under("Proposed copies", same.stdout) == copies.map(each => {
+      (from, to) = (places[Int(each.from)], places[Int(each.to)])
+      ("from {each.from} ({from}) into {each.into()} ({to})", each.path)
+    })
+
+    landed = make_copies("{options} --same-paths")
+    expect landed.filter(path => not path.contains("real-copies")) == kept_paths(plain_copies, made)
+    expect rows_under("Records at risk", run_command(options).stdout).map(row => row.1).sorted()
+      == rows_under("No room on any drive in another place", same.stdout).map(row => row.1)
+  })
+}
+
+fn other_sections(result: CommandResult) -> List<Text> {
+  result.stdout.split_text("\n\n")
+    .filter(section => not section.starts_with("Proposed copies"))
+    .map(section => "{section}")
 }
