@@ -1,7 +1,7 @@
 // Decides which of the copies that are bound for one drive keep their paths.
 import unicode { name_key }
 import ./records { File }
-import ./spots { Spots, folders_of, is_open }
+import ./spots { Spots, folders_of, is_above, is_clear, is_open }
 
 // The copies from one drive. Those that are set aside go into a new folder.
 pub data Split { in_place: List<File>, set_aside: List<File> }
@@ -16,19 +16,53 @@ pub type Arrivals {
 
 pub fn Arrivals.new() -> Arrivals { Arrivals {} }
 
+// Whether two files would have one path, or one would be where the other needs a folder.
+pub spec fn collide(a: [u8], b: [u8]) -> Bool { a == b or is_above(a, b) or is_above(b, a) }
+
+pub spec fn Arrivals.expects(self, path: Str) -> Bool {
+  (if name_key(path) returns key { @file_keys.has(key) }) and every folder: Text {
+    if is_above(folder, path) and name_key(folder) returns key { @folder_keys.has(key) }
+  }
+}
+
 // `files` are all those that come from one drive, and `spots` are those of the drive they go to.
 pub fn Arrivals.admit(edit self, files: [File], spots: Spots) -> Split {
-  // The ledger charged for each of their folders once, so none may be made in both places.
-  var made_aside = Set<Text>()
-  for file in files {
-    if @has_way_for(file.path, spots) { continue }
-    for folder in folders_of(file.path) {
-      if @is_missing(folder, spots) { made_aside.add(folder) }
+  claim every file: File {
+    result.in_place.count_of(file) + result.set_aside.count_of(file) == files.count_of(file)
+  }
+
+  // A copy replaces nothing that's on the drive, and nothing that's on its way there.
+  claim every file in result.in_place { is_clear(file.path, spots) and @expects(file.path) }
+  claim every path: Text {
+    if (old self).expects(path) {
+      @expects(path) and every file in result.in_place { not collide(file.path, path) }
     }
   }
 
+  // One is only set aside if its way is barred, or it shares a missing folder with one whose is.
+  claim every file in result.set_aside {
+    any other in files {
+      not (old self).has_way_for(other.path, spots)
+        and (other == file or (old self).share_a_missing_folder(file.path, other.path, spots))
+    }
+  }
+
+  // The ledger charged for each of their folders once, so none may be made in both places.
+  claim every file in result.in_place {
+    every other in result.set_aside {
+      (old self).has_way_for(other.path, spots)
+        or not (old self).share_a_missing_folder(file.path, other.path, spots)
+    }
+  }
+
+  made_aside = @folders_made_aside(files, spots)
   var split = Split { in_place: [], set_aside: [] }
   for file in files {
+    invariant every other in split.set_aside { files.has(other) }
+    invariant every kept in split.in_place {
+      every folder in made_aside { not is_above(folder, kept.path) }
+    }
+
     if @has_way_for(file.path, spots)
         and not folders_of(file.path).any(folder => made_aside.has(folder)) {
       split.in_place.push(file)
@@ -37,12 +71,55 @@ pub fn Arrivals.admit(edit self, files: [File], spots: Spots) -> Split {
     }
   }
 
-  for file in split.in_place { @add(file.path) }
+  for done, file in split.in_place {
+    invariant every added in split.in_place[..done] { @expects(added.path) }
+    invariant every path: Text {
+      if (old self).expects(path) { @expects(path) }
+    }
+
+    @add(file.path)
+  }
 
   split
 }
 
+// Returns the missing folders of the files whose way is barred.
+fn Arrivals.folders_made_aside(self, files: [File], spots: Spots) -> Set<Text> {
+  claim every folder: Text {
+    result.has(folder)
+      == (@is_missing(folder, spots) and any file in files {
+        not @has_way_for(file.path, spots) and is_above(folder, file.path)
+      })
+  }
+
+  var folders = Set<Text>()
+  for done, file in files {
+    invariant every folder: Text {
+      folders.has(folder)
+        == (@is_missing(folder, spots) and any each in files[..done] {
+          not @has_way_for(each.path, spots) and is_above(folder, each.path)
+        })
+    }
+
+    if @has_way_for(file.path, spots) { continue }
+    folders.extend(folders_of(file.path).filter(folder => @is_missing(folder, spots)))
+  }
+
+  folders
+}
+
+spec fn Arrivals.share_a_missing_folder(self, a: Str, b: Str, spots: Spots) -> Bool {
+  any folder: Text {
+    is_above(folder, a) and is_above(folder, b) and @is_missing(folder, spots)
+  }
+}
+
 fn Arrivals.has_way_for(self, path: Str, spots: Spots) -> Bool {
+  claim if result { is_clear(path, spots) }
+  claim every other: Text {
+    if result and @expects(other) { not collide(path, other) }
+  }
+
   is_open(path, spots)
     and not @file_keys.has(name_key(path))
     and not @folder_keys.has(name_key(path))
@@ -54,6 +131,11 @@ fn Arrivals.is_missing(self, folder: Str, spots: Spots) -> Bool {
 }
 
 fn Arrivals.add(edit self, path: Str) {
+  claim @expects(path)
+  claim every other: Text {
+    if (old self).expects(other) { @expects(other) }
+  }
+
   @file_keys.add(name_key(path))
   for folder in folders_of(path) {
     @folders.add(folder)

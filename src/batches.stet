@@ -1,9 +1,9 @@
 // Says where the proposed copies go. Unless its own path was found open, each goes below a new
 // folder, so that it can't replace a file, or pass through a link to some other drive.
-import ./arrivals { Arrivals, Split }
+import ./arrivals { Arrivals, Split, collide }
 import ./ledger { Ledger, Proposal }
 import ./records { File }
-import ./spots { Spots }
+import ./spots { Spots, is_clear }
 
 const folder_prefix = "real-copies-"
 
@@ -41,10 +41,41 @@ pub spec fn have_new_folders(batches: [Batch], ledger: Ledger) -> Bool {
   }
 }
 
+// Each copy that keeps its path was seen to have a clear one, and no new folder has the name that
+// such a path begins with.
+pub spec fn replace_nothing(batches: [Batch], spots: [Spots]) -> Bool {
+  every batch in batches {
+    spots.get(batch.to) is some(seen)
+      and if batch.folder is some(folder) {
+        every path, _ in seen { path.has('/') or path.lower_ascii() != folder }
+      } else {
+        every file in batch.files { is_clear(file.path, seen) }
+      }
+  }
+}
+
+// Copies from two drives never keep paths that collide.
+spec fn keep_apart(batches: [Batch]) -> Bool {
+  every i, batch in batches {
+    every other in batches[..i] {
+      if other.to == batch.to and other.folder is none and batch.folder is none {
+        every file in batch.files {
+          every earlier in other.files { not collide(file.path, earlier.path) }
+        }
+      }
+    }
+  }
+}
+
 // `spots` has what was seen on each drive.
 pub fn batches_of(ledger: Ledger, spots: [Spots]) -> List<Batch> {
   claim carry_out(result, ledger)
   claim have_new_folders(result, ledger)
+  claim replace_nothing(result, spots)
+  claim keep_apart(result)
+  claim if every seen in spots { seen.is_empty() } {
+    every batch in result { batch.folder is not none }
+  }
 
   var batches = List<Batch>()
   for to, target in ledger.targets {
@@ -66,7 +97,16 @@ pub fn batches_of(ledger: Ledger, spots: [Spots]) -> List<Batch> {
       }
 
       invariant every name in target.names { taken.has(name.lower_ascii()) }
+      invariant every path, _ in spots[to] { path.has('/') or taken.has(path.lower_ascii()) }
       invariant have_new_folders(batches, ledger)
+      invariant replace_nothing(batches, spots)
+      invariant keep_apart(batches)
+      invariant every batch in batches {
+        if batch.to == to and batch.folder is none {
+          every file in batch.files { arrivals.expects(file.path) }
+        }
+      }
+
       invariant every batch in batches {
         not batch.files.is_empty() and every file in batch.files { file.drive == batch.from }
       }

@@ -21,6 +21,7 @@ pub data Proposal { file: File, to: Size }
 data Usage { bytes: Size = 0, files: Size = 0 }
 
 // The copies from one drive to another keep their paths, below a new folder, which is "" here.
+// They're charged the same if they land among the drive's own folders.
 data NewFolder { to: Size, from: Size, path: Text }
 
 pub type Ledger {

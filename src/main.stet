@@ -183,6 +183,17 @@ fn plan_copies(found: Survey, options: Options) -> Plan {
 // Looks at the paths that the copies would keep on each drive. Where nothing is seen, they go into
 // a new folder.
 fn look_for_spots(ledger: Ledger, options: Options) -> List<Spots> {
+  claim options.same_paths or every seen in result { seen.is_empty() }
+  claim every to, seen in result {
+    seen.is_empty()
+      or (any look_along(_, drive, folder) returned spots {
+        spots == seen
+          and drive == ledger.targets[to].drive
+          and to < options.drives.size
+          and folder == options.drives[to].0.path()
+      })
+  }
+
   List.filled_by(ledger.targets.size, to => {
     target = ledger.targets[to]
     if not options.same_paths or target.room is not :free(_) { return Spots() }
@@ -230,6 +241,17 @@ fn make_report(options: Options) -> Outcome {
 
   claim before report.describe(described, specimens, _, _, _) {
     sort_by_specimen(described, options.specimens) returned specimens
+  }
+
+  // Its copies are placed by what was seen on the drives, and only keep their paths if I ask.
+  claim before report.describe(_, _, proposed, batches, _) {
+    any look_for_spots(ledger, _) returned seen {
+      ledger == proposed.ledger and batches_of(ledger, seen) returned batches
+    }
+  }
+
+  claim before report.describe(_, _, _, batches, _) {
+    options.same_paths or every batch in batches { batch.folder is not none }
   }
 
   claim before write_script(text, batches, drives, real_paths) {

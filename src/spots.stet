@@ -13,18 +13,44 @@ pub type Spot = vacant | writable_folder | read_only_folder | blocked
 // By their paths below one drive's folder. A path that isn't here can't be used.
 pub type Spots = Map<Text, Spot>
 
+pub spec fn is_above(folder: [u8], path: [u8]) -> Bool {
+  folder.size < path.size and path[..folder.size] == folder and path[folder.size] == '/'
+}
+
 // Returns the folders that a path leads through, outermost first, as a and a/b for a/b/c.
 pub fn folders_of(path: Str) -> List<Text> {
+  claim every folder: Text { result.has(folder) == is_above(folder, path) }
+
   var folders = List<Text>()
   for end, byte in path.bytes {
+    invariant every folder: Text {
+      folders.has(folder) == (folder.size < end and is_above(folder, path))
+    }
+
     if byte == '/' { folders.push(path[..end]) }
   }
 
   folders
 }
 
+// The system's answer is about the name itself, so a link is neither vacant nor a folder.
+spec fn was_seen(path: Str, spot: Spot, drive: Drive) -> Bool {
+  spot == :blocked or any file_details.metadata_in(_, asked) returned answer {
+    asked == path
+      and if answer is some(metadata) {
+        spot != :vacant and metadata.kind == :folder and metadata.device == drive.disk
+      } else {
+        spot == :vacant
+      }
+  }
+}
+
 // Looks at each file's path, and at the folders on its way.
 pub fn look_along(paths: [Text], drive: Drive, folder: Path) -> Spots {
+  claim if succeeds {
+    every path, spot in result { was_seen(path, spot, drive) }
+  }
+
   var spots: Spots = Map()
   top = io.Folder.open_to_read(folder)
 
@@ -53,6 +79,8 @@ pub fn look_along(paths: [Text], drive: Drive, folder: Path) -> Spots {
 
 // `top` is the drive's `folder`, opened.
 fn look_at(path: Str, top: io.Folder, drive: Drive, folder: Path) -> Spot {
+  claim if succeeds { was_seen(path, result, drive) }
+
   metadata = file_details.metadata_in(top, path) else return :vacant
   if metadata.kind != :folder or metadata.device != drive.disk { return :blocked }
 
@@ -62,8 +90,20 @@ fn look_at(path: Str, top: io.Folder, drive: Drive, folder: Path) -> Spot {
   if FileInfo.check_access(inner, :write) is :done { :writable_folder } else { :read_only_folder }
 }
 
+// Nothing is at the path, and nothing but the drive's own folders is on its way.
+pub spec fn is_clear(path: Str, spots: Spots) -> Bool {
+  spots.get(path) == :vacant and every folder: Text {
+    if is_above(folder, path) { spots.get(folder) is some(spot) and spot != :blocked }
+  }
+}
+
 // Whether a new file can be made at this path, on a drive whose own folder can be written.
 pub fn is_open(path: Str, spots: Spots) -> Bool {
+  claim if result { is_clear(path, spots) }
+  claim if is_clear(path, spots) and not result {
+    any folder, spot in spots { is_above(folder, path) and spot == :read_only_folder }
+  }
+
   if spots.get(path) != :vacant { return false }
   var can_write = true
   for folder in folders_of(path) {
