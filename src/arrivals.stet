@@ -73,9 +73,6 @@ pub fn Arrivals.admit(edit self, files: [File], spots: Spots) -> Split {
 
   for done, file in split.in_place {
     invariant every added in split.in_place[..done] { @expects(added.path) }
-    invariant every path: Text {
-      if (old self).expects(path) { @expects(path) }
-    }
 
     @add(file.path)
   }

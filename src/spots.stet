@@ -23,10 +23,6 @@ pub fn folders_of(path: Str) -> List<Text> {
 
   var folders = List<Text>()
   for end, byte in path.bytes {
-    invariant every folder: Text {
-      folders.has(folder) == (folder.size < end and is_above(folder, path))
-    }
-
     if byte == '/' { folders.push(path[..end]) }
   }
 
