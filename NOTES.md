@@ -90,8 +90,8 @@
   wants a folder, the drive that was given first has it. Two from one drive both keep their paths.
 - A copy is charged the same with `--same-paths`, which pays for each folder once. So if a missing
   folder has to be made in real-copies-N, that drive's other copies for it go there too.
-- A new real-copies-N skips any number that a copy's own path begins with, on its way to that drive,
-  but only with `--same-paths`.
+- With `--same-paths`, a new real-copies-N skips any name that begins the path of a copy for that
+  drive.
 - For each pair of drives, the copies that keep their paths are listed before those that don't.
 - If a path has been taken since the survey, or now leads through a link or another disk, the script
   reports that copy and goes on. It doesn't pick another path. So a second run of it exits with 1.

@@ -53,6 +53,7 @@ the copy that it was making.
 | `--specimens 'MOR-*'` | A file's specimen is the first folder on its path that matches, with `*` and `?` as wildcards. By default it's the first folder. |
 | `--all` | Lists the safe records too. |
 | `--script` | Prints a shell script that makes and checks the copies, with the report as its comments. |
+| `--same-paths` | Gives each copy the path that its file has, in place of a new real-copies-N, unless that's taken. |
 | `--pretend-separate` | Allows empty folders, and folders on one disk. They're otherwise refused, since that's how unplugged drives look. |
 
 A drive whose folder has nothing in it is refused, so make a folder on a new drive first. Still
@@ -68,6 +69,31 @@ if output was lost. A catalog that's printed exits with 0, whatever is in it.
 Every byte is read, on several drives at once. On a fast disk that's about 1 GB a second for each
 drive, and 370,000 small files took 5 s and 250 MB. Files of thousands of different sizes that all
 begin with the same long header are slower: 16,000 with one of 8 kB took 12 s.
+
+## Copies in their specimen's own folder
+With `--same-paths`, red/rex/tooth.jpg is copied to blue/rex/tooth.jpg. The script uses the folders
+that are there, and makes any that are missing. The path is kept whole, even if it begins with an
+old real-copies-N. The same records go to the same drives as without the option, and the rest of the
+report and the exit code are the same too.
+
+**A copy replaces nothing, so one whose path can't be used still goes into a new real-copies-N.**
+The report shows which:
+
+    Proposed copies
+      from red (truck) into blue (tent)
+        rex/tooth.jpg  6 B
+      from red (truck) into blue/real-copies-1 (tent)
+        rex/jaw.jpg  6 B
+
+That happens if anything is at the path, even a shortened copy or a link, or if a copy from another
+drive is going there. It also happens if the path leads through a file, a link, a mounted disk or
+the trash, or into a folder that can't be listed or written.
+
+The script looks again before each copy. If the path has been taken since, or leads through a link
+or another disk, it says so, goes on with the rest, and exits with 1. A copy is called
+real-copies-N.part until it's been checked. If a power cut leaves such a file, delete it.
+
+Looking up the paths of 310,000 copies added 0.7 s to a survey of 4.4 s.
 
 ## Drives that are away
 Name each drive by an empty file at its top, in capitals or not, and catalog it before it leaves:
@@ -195,7 +221,8 @@ The proofs are about runs that don't crash, and take the system's answers as tru
 
 **The proposed copies**
 - All together they fit the bytes and the inodes that the system said were available on each disk,
-  counting whole blocks, their index, the names and the new folders as NOTES.md gives them.
+  counting whole blocks, their index, the names and the new folders as NOTES.md gives them. That
+  they make no more folders than that with `--same-paths` is only tested.
 - Each goes from a plugged-in drive to one that was found writable, in a place that has no counted
   file of its record.
 - Each record at risk that a plugged-in drive holds gets one proposed copy, or is listed as having
@@ -203,9 +230,13 @@ The proofs are about runs that don't crash, and take the system's answers as tru
   room if no drive elsewhere, as it was measured, could take its first file beside the other copies.
   That this file is a plugged-in one, and that a drive is measured whenever it can be, are only
   tested.
-- Each proposal is in just one batch, which goes to the drive that was charged for it. A batch's
-  folder has a name that wasn't at the top of that drive, in ASCII capitals or not, and that no
-  other batch has there.
+- Each proposal is in just one batch, which goes to the drive that was charged for it. A batch's new
+  folder has a name that wasn't at the top of that drive, in ASCII capitals or not, that no other
+  batch has there, and that no kept path begins with. Without `--same-paths`, each batch has one.
+- A copy only keeps its path if the system said that nothing was there, and that each folder on its
+  way was missing or a real folder on that drive's disk. Copies from two drives never keep one path,
+  or paths of which one leads through the other. That a path is kept whenever it can be, and isn't
+  kept in the trash or in a folder that can't be listed or written, is only tested.
 - The report has a table for each batch, made from one row for each file. The script has one `begin`
   for each, with its drive's real path and disk, and one `copy` for each file, with the size that
   the survey found. No line of the report can run as a command. Laying out the tables and quoting
@@ -231,6 +262,9 @@ The proofs are about runs that don't crash, and take the system's answers as tru
 - What the script's `begin` and `copy` do, on a real file system, with a file changing size before
   each step. On generated drives, its copies are carried out, and a second survey has to find at
   risk only what had no room.
+- That `--same-paths` changes only where copies land. Where they do is compared with a slow model,
+  on generated drives whose paths clash. Its script is run on a real file system, with the path
+  taken, the size changed or a signal sent before each step, and three times at once.
 
 ## What's neither
 - The allowance for a file's index, its name and its folders is an estimate, and so is the size of
@@ -240,5 +274,7 @@ The proofs are about runs that don't crash, and take the system's answers as tru
   a change of size, and a file that grows while it's being copied takes more room until that's done.
 - A power cut, `kill -9` or a pulled drive can leave part of a copy. The next survey lists it as
   shortened or empty.
+- With `--same-paths`, the script wouldn't notice a folder that became a link in the instant between
+  its look and its copy. The option hasn't been tried on a file system that ignores case.
 
 NOTES.md has the choices that the spec left open.
