@@ -87,11 +87,13 @@ The report shows which:
 
 That happens if anything is at the path, even a shortened copy or a link, or if a copy from another
 drive is going there. It also happens if the path leads through a file, a link, a mounted disk or
-the trash, or into a folder that can't be listed or written.
+the trash, or into a folder that can't be listed or written. If such a copy's folder isn't on the
+drive yet, the other copies for that folder may go with it.
 
 The script looks again before each copy. If the path has been taken since, or leads through a link
 or another disk, it says so, goes on with the rest, and exits with 1. A copy is called
-real-copies-N.part until it's been checked. If a power cut leaves such a file, delete it.
+real-copies-N.part until it's been checked. If a power cut leaves such a file, delete it and then
+survey again, since a whole one counts as a copy.
 
 Looking up the paths of 310,000 copies added 0.7 s to a survey of 4.4 s.
 
@@ -167,13 +169,14 @@ So it rules out "Safe" too, unless the folder that it's mounted at is also given
 No copy is proposed for either, and both are listed under "Not counted as copies".
 
 ## What's proved
-The proofs are about runs that don't crash, and take the system's answers as true.
+The proofs are about runs that don't crash, and take the system's answers as true. That names are
+looked up in the right drive's folder is only tested, both for a survey and for `--same-paths`.
 
 **Which files count on the plugged-in drives**
 - Without `--pretend-separate`, no drive is read until a name has been seen in each one's folder.
-- A scan starts at the top of its drive, which is still on the disk that it was on at the start.
-  It misses no name in a folder that it lists. Each is counted, listed under "Not counted as
-  copies", or is a folder that's gone through in its turn.
+- A drive is only scanned if it's still on the disk that it was on at the start. The scan misses no
+  name in a folder that it lists. Each is counted, listed under "Not counted as copies", or is a
+  folder that's gone through in its turn.
 - A file only counts if the system called it a regular file on that drive's disk, it isn't empty,
   and it was read without a failure, by that name or a hard link. So no symbolic link counts. Hard
   links to one file count on one drive only.
@@ -230,17 +233,20 @@ The proofs are about runs that don't crash, and take the system's answers as tru
   room if no drive elsewhere, as it was measured, could take its first file beside the other copies.
   That this file is a plugged-in one, and that a drive is measured whenever it can be, are only
   tested.
-- Each proposal is in just one batch, which goes to the drive that was charged for it. A batch's new
-  folder has a name that wasn't at the top of that drive, in ASCII capitals or not, that no other
-  batch has there, and that no kept path begins with. Without `--same-paths`, each batch has one.
-- A copy only keeps its path if the system said that nothing was there, and that each folder on its
-  way was missing or a real folder on that drive's disk. Copies from two drives never keep one path,
-  or paths of which one leads through the other. That a path is kept whenever it can be, and isn't
-  kept in the trash or in a folder that can't be listed or written, is only tested.
-- The report has a table for each batch, made from one row for each file. The script has one `begin`
-  for each, with its drive's real path and disk, and one `copy` for each file, with the size that
-  the survey found. No line of the report can run as a command. Laying out the tables and quoting
-  the names are only tested.
+- Each copy is in just one *batch*, which is a table under "Proposed copies", and that batch goes to
+  the drive where room was found for it.
+- Without `--same-paths`, each batch goes into a new folder. A new folder's name wasn't at the top
+  of its drive, in ASCII capitals or not, isn't another batch's there, and doesn't begin the path of
+  a copy that keeps its own.
+- A copy only keeps its path if the survey saw nothing there, and each folder on its way was missing
+  or a real folder on that drive's disk. Which of the free paths are kept, and that none is in the
+  trash or in a folder that can't be listed or written, is only tested.
+- When two drives send to a third, their copies never keep the same path, and neither puts a file
+  where the other needs a folder. For paths that differ in capitals, that's only tested.
+- The report has a table for each batch, made from one row for each file. The script has a part for
+  each batch, with its drive's real path and disk, and a command for each file, with the size that
+  the survey found. No line of the report can run as a command. **That a copy lands where its
+  table's heading says is only tested,** as are the tables' layout and the quoting of names.
 - The program writes no file.
 
 ## What's only tested
@@ -259,9 +265,9 @@ The proofs are about runs that don't crash, and take the system's answers as tru
 - Refusing a folder that's inside another drive's, and which spellings are one place.
 - The rest of the report. The losses, the records at risk by specimen and those with no room are
   compared with a slow model, and the other totals and lists have examples.
-- What the script's `begin` and `copy` do, on a real file system, with a file changing size before
-  each step. On generated drives, its copies are carried out, and a second survey has to find at
-  risk only what had no room.
+- What the script's commands do, on a real file system, with a file changing size before each step.
+  On generated drives, its copies are carried out, and a second survey has to find at risk only what
+  had no room.
 - That `--same-paths` changes only where copies land. Where they do is compared with a slow model,
   on generated drives whose paths clash. Its script is run on a real file system, with the path
   taken, the size changed or a signal sent before each step, and three times at once.
