@@ -60,3 +60,80 @@ Each was seen, and none contradicts NOTES.md.
 
 Not tried: real mounts, a nearly full disk, a file system that ignores case, and denied permissions,
 since the review ran as root.
+
+## 2027-01-07, a second look
+The code is as it was for the review above, whose bugs and gaps still stand.
+
+### Bugs, worst first
+**3. `--same-paths` can destroy data in a database that's already on the target drive.**
+- Input: each drive has its own rex/finds.db, made by SQLite with `journal_mode=wal`. Blue's has the
+  rows skull and femur. Red's has skull, and also tooth, which is still in rex/finds.db-wal since
+  its program ended without closing it. Red's folder is read-only. Run the script from
+  `--drive red truck --drive blue tent --same-paths --script`, and then query blue/rex/finds.db.
+- Right: skull and femur, as before. A backup mustn't spoil what's on the drive, and README.md says
+  that "a copy replaces nothing". Without the option, blue's database is unharmed, and the copy of
+  red's has both its rows.
+- Seen: red's finds.db went into blue/real-copies-1, but its -wal and -shm files went beside blue's
+  own database. The script exited with 0. The query gave skull and tooth, and after it femur was in
+  no file on either drive. The copy of red's database had only skull. If red can take copies, blue's
+  database is spoiled too, but its old contents are saved in red/real-copies-1.
+- Each file does land where the report and NOTES.md say, so a cure changes a rule. It bears on the
+  open question in NOTES.md.
+
+**4. The script doesn't stop at a source drive that has changed, and copies another drive's files.**
+- Input: red has rex/tooth.jpg, which holds "tooth" and a newline. Print the script. Then make red's
+  path lead to a disk with another device number, whose rex/tooth.jpg holds "femur" and a newline.
+  Two camera cards can share a mount point, names and sizes in this way. Here red was renamed, and
+  a link put in its place. Run the script.
+- Right: it says that red isn't on the disk that was surveyed, copies nothing and exits with 1.
+  NOTES.md says that "the script stops at a drive whose device number has changed since the survey",
+  and the ticket that it "checks each drive".
+- Seen: it printed nothing and exited with 0, and blue's new tooth.jpg held "femur". The real tooth
+  still had one copy. It's the same with `--same-paths`. Unlike bug 1, this is the source, and it
+  changed before the script began.
+
+**5. Ctrl-\ leaves part of a copy.** This one is minor, since the next survey lists it as shortened.
+- Input: red has a scan of 800 MB. Run `sh copy.sh`, where `sh` is dash, and after 0.1 s send
+  SIGQUIT to its process group, as Ctrl-\ does.
+- Right: nothing is left. README.md says that "if it's stopped, as by Ctrl-C, it removes the copy
+  that it was making", and only excepts a power cut, `kill -9` and a pulled drive.
+- Seen: 270 MB stayed as blue/real-copies-1/rex/scan.tif. With `--same-paths`, a .part file stayed.
+
+### Gaps that could hurt, for the owner to decide
+Each was seen, and none contradicts NOTES.md.
+- **README.md's command for a catalog wipes the old one if the drive is away.**
+  `--make-catalog red > red.cat` was refused, but the shell had already emptied red.cat. Should
+  README.md say to write a new file, and rename it afterwards?
+- **One stray file makes a bare mount point pass for a drive.** With only an empty .DS_Store in the
+  folder, the script filled it, and the next survey said "Safe". Should every drive need a name?
+- **A renamed drive is its own backup.** With `.drive-red` changed to `.drive-red2`, red and its old
+  catalog in another place were "Safe". The ticket accepts this.
+- **A copy can lose its specimen.** Red had one photograph as both DCIM/IMG_1.jpg and
+  MOR-7/tooth.jpg. With `--specimens 'MOR-*' --same-paths`, MOR-7/tooth.jpg was listed as at risk,
+  but the one proposed copy was blue/DCIM/IMG_1.jpg. Should a specimen's path be preferred?
+- **"No room" can depend on the order of the drives.** Green, which is read-only, and red each had
+  90 files of 1 MB at risk. Red and blue each had 100 MB free, and all three were in different
+  places. Given as green, blue, red, 37 records had "No room". As red, green, blue, all fitted.
+- **An interrupted copy of full length isn't noticed.** Blue's rex/jaw.jpg had the first 5 kB of
+  red's 100 kB, and then zeros. It was backed up as a record of its own, and the report then said
+  "Safe" without naming it. Two equal files that hold nothing but zeros are "Safe" too.
+- **A padded file discredits the good copies.** Red had FOUND.000/FILE0000.CHK, holding a photograph
+  and then zeros, as a disk repair can leave. Both whole copies of the photograph were listed as
+  shortened, which invites deleting them, and the .CHK file was proposed in their place.
+- **A script that's cut at the end of a line exits with 0.** One made 1 of its 3 copies, silently.
+
+### Tried, with nothing wrong
+- 1,500 random sets of four drives, each plugged in, away, or changed since its catalog, with files
+  that end or differ at a power of two up to 256 KiB, or a byte from it. The verdict, the exit code,
+  the number gone and the specimens' counts matched a separate model.
+- Denied permissions, by dropping root's right to override them: closed files, folders that can only
+  be listed, entered or written, links into those, and a read-only drive, with a script and a catalog.
+- 672 runs in which `strace` was set to fail a call of the system. None said "Safe", hung or panicked.
+- 150 nearly full drives, with the free blocks and inodes faked by `strace`. The copies, made on ext4
+  with and without `--same-paths`, never took more than was said to be free.
+- Signals during a survey or a catalog, Ctrl-C twice, a closed or full standard output, `-d` and
+  malformed options, drives' folders with wildcards or bad bytes in their names, and one real mount.
+- A million files: 27 s to catalog, and 2 s and 1 GB to use the catalog. 40 catalogs of 50,000 files
+  took 3 s, 100,000 stray links 1.7 s, and 300 drives 0.5 s.
+
+Still not tried: a real unmount, a disk that's really full, and FAT or another that ignores case.
