@@ -103,6 +103,25 @@ test "copies in two places are safe, unless that's one place spelled two ways" w
   })
 }
 
+test "Turkish capitals, or another gap between its words, don't make a second place"
+    with scenarios {
+  (first, second) = each(
+    ("çadır", "ÇADIR"),
+    ("İkinci kamyon", "ikinci kamyon"),
+    ("truck 1", "truck  1"),
+    ("truck  1", "truck 1"),
+    ("truck 1", "truck\t1"),
+    ("truck 1", "truck\u{a0}1"),
+  )
+
+  with_safe_skull([], () => {
+    result = run_command("-d red '{first}' -d blue '{second}'")
+    expect result.exit_code == 1 and result.stdout.starts_with("At risk: 1 of 1 record ")
+    expect result.stdout.contains("only in {first}\n") and not result.stdout.contains(second)
+    expect is_all_clear(run_command("-d red 'truck 1' -d blue truck1"), "1 record")
+  })
+}
+
 test "a link to a folder isn't a backup" with scenarios {
   with_drives([("red/rex/a", "skull")], () => {
     file_details.make_symlink("../red/rex", "blue/rex")
@@ -1102,6 +1121,26 @@ test "a plugged-in drive doesn't count again by its catalog" with scenarios {
     result = run_command("--drive {folder} truck --catalog red.cat jeep")
     expect result.exit_code == 1 and result.stdout.starts_with("At risk: 1 of 1 record ")
     expect result == run_command("--drive {folder} truck")
+  })
+}
+
+test "nor does it once its name is in Turkish capitals, or has another gap" with scenarios {
+  // `saved` is the name as catalogs have always had it, so this covers the old ones too.
+  (then, saved, now) = each(
+    ("kırmızı", "kırmızı", "KIRMIZI"),
+    ("İkinci", "i\u{307}kinci", "ikinci"),
+    ("Red  1", "red  1", "red\u{a0}1"),
+  )
+
+  with_safe_skull([("red/.drive-{then}", "")], () => {
+    save_catalog("red")
+    expect catalogs.load("red.cat", "red.cat").name == saved
+    expect run_command("--catalog red.cat jeep").stdout.contains("Away: [{saved}], ")
+
+    if each(true, false) { io.rename("red/.drive-{then}", "red/.drive-{now}") }
+    result = run_command("--drive red truck --catalog red.cat jeep")
+    expect result.exit_code == 1 and result.stdout.starts_with("At risk: 1 of 1 record ")
+    expect not result.stdout.contains("Away")
   })
 }
 
