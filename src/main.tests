@@ -10,6 +10,7 @@ import ./catalog_model { Season, slot_name }
 import ./link_model { Drawn, links_of }
 import ./paths_model { Left, kept_paths, without_clashes }
 import ./report_model { Camp, Color, Place, copies_in, rows_under }
+import ./spelling_model { Phrase, Sign, Typed, spell }
 
 const both = "-d red truck -d blue tent"
 const blue_away = "--drive red truck --catalog blue.cat tent"
@@ -1141,6 +1142,46 @@ test "nor does it once its name is in Turkish capitals, or has another gap" with
     result = run_command("--drive red truck --catalog red.cat jeep")
     expect result.exit_code == 1 and result.stdout.starts_with("At risk: 1 of 1 record ")
     expect not result.stdout.contains("Away")
+  })
+}
+
+test "places are one exactly when they're the same words, however they're typed" (
+  phrase: Phrase,
+  other: Sign,
+) with scenarios {
+  changed = [Typed { ..phrase[0], sign: other }] + phrase[1..]
+  with_named_drives([], () => {
+    save_catalog("red")
+    save_catalog("blue")
+    for (red, blue) in [
+      ("-d red", "-d blue"),
+      ("-d red", "--catalog blue.cat"),
+      ("--catalog red.cat", "--catalog blue.cat"),
+    ] {
+      options = "{red} '{spell(phrase, 0)}' {blue}"
+      expect run_command("{options} '{spell(phrase, 1)}'").stdout.starts_with("At risk: 1 of 1 ")
+      expect is_all_clear(run_command("{options} '{spell(changed, 1)}'"), "1 record")
+        == (other != phrase[0].sign)
+    }
+  })
+}
+
+test "wherever names are compared, it doesn't matter how they're typed" (phrase: Phrase)
+    with scenarios {
+  (first, second) = (".drive-{spell(phrase, 0)}", ".drive-{spell(phrase, 1)}")
+  with_safe_skull([("red/{first}", ""), ("blue/{second}", ""), ("red/jaw.jpg", "jaw")], () => {
+    save_catalog("red")
+    save_catalog("blue")
+    expect is_refused(both_away, "red.cat and blue.cat have the same name")
+    expect is_refused("{both} --catalog red.cat jeep", "red and blue have the same name")
+
+    // Blue is taken for red, which had a jaw.
+    result = run_command("--drive blue tent --catalog red.cat jeep")
+    expect result.stdout.starts_with("At risk: 1 of 1 ") and not result.stdout.contains("Away")
+    expect has_line(result, "Unaccounted for: 1 record is gone.")
+
+    io.save("red/{second}", "")
+    save_catalog("red")
   })
 }
 
