@@ -29,6 +29,7 @@
 15. The report tells me where each copy will land.
 16. `--same-paths` only changes where on a drive a copy lands. The same records go to the same
     drives, and the rest of the report and the exit code are as without it.
+17. Capitals, or the kind or number of spaces in a gap, never make one place or one drive into two.
 
 ## Other rules
 - A file's specimen is its first folder below the drive's, or with `--specimens`, the first that
@@ -41,8 +42,8 @@
 - Drives are told apart by their file systems, so two partitions or subvolumes are two drives, each
   with free space of its own. Two folders on one are refused, without `--pretend-separate`.
 - The drives are taken to be left alone during a survey. No file is looked at again at its end.
-- Places that differ only in case, or in spaces at their ends, are one place. A place can't begin
-  with a dash, since that's an option after a place that was forgotten.
+- Spaces at the ends of a place don't count, and nor does whether an accent is typed apart from its
+  letter. A place can't begin with a dash, since that's an option after a place that was forgotten.
 - A record that's filed under several specimens is listed under each. It's only under
   "(no specimen)" if none of its files is in a specimen's folder.
 - The trash is any folder below a drive's whose real path ends in .local/share/Trash, or that's

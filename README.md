@@ -56,6 +56,10 @@ the copy that it was making.
 | `--same-paths` | Gives each copy the path that its file has, in place of a new real-copies-N, unless that's taken. |
 | `--pretend-separate` | Allows empty folders, and folders on one disk. They're otherwise refused, since that's how unplugged drives look. |
 
+Places are compared in capitals or not, with i, I, ı and İ as one letter, and any run of white space
+as one space. So are drives' names. **Any other spelling is another place,** so two drives in
+`truck 1` and `truck1` pass for independent copies.
+
 A drive whose folder has nothing in it is refused, so make a folder on a new drive first. Still
 check that each drive is plugged in, since a mount point with something left in it isn't noticed.
 

@@ -6,6 +6,7 @@ import json { Json }
 import sha256
 import system { unquoted_line }
 import ./records { Contents }
+import ./spelling { key_of }
 import ./uncounted { Reason }
 
 const heading = "real-copies catalog 1\n"
@@ -20,6 +21,8 @@ pub data LeftOut { path: Text, reason: Reason }
 pub data Catalog { name: Text, made: Moment, counted: List<Counted>, left_out: List<LeftOut> }
 
 pub Catalog is Json { is_saved = true }
+
+pub fn Catalog.is_named(self, name: Str) -> Bool { key_of(@name) == key_of(name) }
 
 pub data NotWhole { file: Text }
 

@@ -1,6 +1,7 @@
 // The expedition's drives. Other modules refer to a drive by its position in the leader's list,
 // where those that are plugged in come first.
 import unicode
+import ./spelling { key_of }
 
 pub data Drive {
   folder: Text,               // as the leader typed it, or its name in brackets if it's away
@@ -20,15 +21,14 @@ pub fn Drive.is_away(self) -> Bool { @cataloged is not none }
 
 // "Truck" and "truck" are one place, or a slip in typing would pass for an independent copy.
 pub fn first_spelling(place: Str, places: [Text]) -> Text {
-  key = unicode.name_key(place)
-  first = places.first_where(other => unicode.name_key(other) == key)
-    else panic("the place is one of them")
+  key = key_of(place)
+  first = places.first_where(other => key_of(other) == key) else panic("the place is one of them")
   unicode.trim(first)
 }
 
 pub proof fn one_spelling_for_each_place(a: Str, b: Str, places: [Text]) {
   claim if first_spelling(a, places) returns first and first_spelling(b, places) returns second {
-    unicode.name_key(a) != unicode.name_key(b) or first == second
+    key_of(a) != key_of(b) or first == second
   }
 }
 

@@ -4,6 +4,7 @@ import io
 import system { unquoted_line }
 import unicode
 import ./drives { Drive }
+import ./spelling { key_of }
 
 const prefix = ".drive-"
 
@@ -26,16 +27,17 @@ fn name_from(file_name: Str) -> Text? {
   if name.is_empty() { none } else { name }
 }
 
+// Returns each name once, as it's first spelled.
 fn names_in(folder: Path) -> List<Text> {
   top = io.Folder.open_to_read(folder)
-  var names = List<Text>()
+  var names = Map<Text, Text>()
   for file_name in top.list_names() {
     name = name_from(file_name) else continue
     metadata = file_details.metadata_in(top, file_name) else fail top.error(file_name, :missing)
-    if metadata.kind == :file and metadata.size == 0 { names.push_unique(name) }
+    if metadata.kind == :file and metadata.size == 0 { _ = names.get_or_insert(key_of(name), name) }
   }
 
-  names
+  names.values()
 }
 
 // Returns each drive's name. They're all listed first, since a folder that can't be listed is the
@@ -60,13 +62,16 @@ pub fn read_names(drives: [Drive], folders: [Path]) -> List<Text> {
 pub fn check_distinct(names: [Text], owners: [Text]) {
   claim succeeds == are_distinct(names)
 
-  for at, name in names {
-    if names[..at].find(name) is some(earlier) { fail BadName.same(owners[earlier], owners[at]) }
+  keys = names.map(name => key_of(name))
+  for at, key in keys {
+    if keys[..at].find(key) is some(earlier) { fail BadName.same(owners[earlier], owners[at]) }
   }
 }
 
 pub spec fn are_distinct(names: [Text]) -> Bool {
-  every at, name in names { not names[..at].has(name) }
+  every at, name in names {
+    every other in names[..at] { key_of(other) != key_of(name) }
+  }
 }
 
 expect name_from(".drive-blue") == "blue"

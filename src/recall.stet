@@ -47,7 +47,9 @@ pub spec fn repeats(listed: Uncounted, left_out: LeftOut) -> Bool {
 spec fn has_old_files(files: [File], names: [Text], given: [PlacedCatalog]) -> Bool {
   every file: File {
     files.has(file) == any each in given {
-      names.get(file.drive) == each.catalog.name and is_cataloged(file, each.catalog)
+      names.get(file.drive) is some(name)
+        and each.catalog.is_named(name)
+        and is_cataloged(file, each.catalog)
     }
   }
 }
@@ -67,7 +69,7 @@ spec fn has_marks_of(marks: Marks, given: [PlacedCatalog]) -> Bool {
 pub fn recall(plugged_in: [Drive], names: [Text], given: [PlacedCatalog]) -> Recalled {
   // There's one drive away for each catalog whose name no plugged-in drive has, in the place that's
   // given now. It has just what was counted then, and lists all that wasn't.
-  spec unplugged = given.filter(each => not names.has(each.catalog.name))
+  spec unplugged = given.filter(each => not names.any(name => each.catalog.is_named(name)))
   spec spellings = plugged_in.map(drive => drive.place) + unplugged.map(each => each.place)
   claim result.away.size == unplugged.size
   claim every at, each in unplugged {
@@ -85,7 +87,7 @@ pub fn recall(plugged_in: [Drive], names: [Text], given: [PlacedCatalog]) -> Rec
 
   claim has_marks_of(result.marks, given)
 
-  absent = given.filter(each => not names.has(each.catalog.name))
+  absent = given.filter(each => not names.any(name => each.catalog.is_named(name)))
   places = plugged_in.map(drive => drive.place) + absent.map(each => each.place)
   away = absent.map(each => {
     Drive.away(each.catalog.name, first_spelling(each.place, places), each.catalog.made)
@@ -115,7 +117,7 @@ fn old_files_of(names: [Text], given: [PlacedCatalog]) -> List<File> {
       has_old_files(files, names[..number], given)
     }
 
-    own = given.first_where(each => each.catalog.name == name) else continue
+    own = given.first_where(each => each.catalog.is_named(name)) else continue
     files.append(files_in(own.catalog, number))
   }
 
