@@ -1614,6 +1614,35 @@ test "a new folder doesn't take a name that a copy brings with it" with scenario
   })
 }
 
+test "a record is copied from its specimen's folder" with scenarios {
+  (loose, filed, pattern) = each(
+    ("DCIM/IMG_1.jpg", "MOR-7/tooth.jpg", "--specimens MOR-*"),
+    ("IMG_1.jpg", "rex/tooth.jpg", ""),
+  )
+
+  with_safe_skull([("red/{loose}", "tooth\n"), ("red/{filed}", "tooth\n")], () => {
+    report = run_command("{each(both, same_paths)} {pattern}").stdout
+    expect report.ends_with(" (tent)\n    {filed}  6 B\n")
+    expect rows_under("Proposed copies", report).size == 1
+  })
+}
+
+test "that folder may be on a later drive, but not on one that's away" with scenarios {
+  files: List<(Str, [u8])> = [
+    ("red/DCIM/IMG_1.jpg", "tooth\n"),
+    ("green/MOR-7/tooth.jpg", "tooth\n"),
+  ]
+
+  with_named_drives(files, () => {
+    save_catalog("green")
+    options = "{both} --specimens MOR-*"
+    expect rows_under("Proposed copies", run_command("{options} -d green truck").stdout)
+      == [("from green (truck) into blue/real-copies-1 (tent)", "MOR-7/tooth.jpg")]
+    expect rows_under("Proposed copies", run_command("{options} --catalog green.cat truck").stdout)
+      == [("from red (truck) into blue/real-copies-1 (tent)", "DCIM/IMG_1.jpg")]
+  })
+}
+
 test "--same-paths only changes where copies land, and agrees with the model on that" (
   places: [Place; 3],
   drawn: List<Left>,
