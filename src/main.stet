@@ -14,7 +14,7 @@ import ./recall { PlacedCatalog, Recalled, recall }
 import ./records
 import ./report
 import ./script { write_script }
-import ./specimens { sort_by_specimen }
+import ./specimens { sort_by_specimen, specimen_of }
 import ./spots { Spots, look_along }
 import ./survey { Survey }
 
@@ -167,6 +167,15 @@ fn plan_copies(found: Survey, options: Options) -> Plan {
     any record in found.records {
       record.files.has(proposal.file) and every file in record.files {
         not records.is_in(file, found.drives[proposal.to].place, found.drives)
+      }
+    }
+  }
+
+  // It's in a specimen's folder if any plugged-in file of its record is.
+  claim every proposal in result.ledger.proposals {
+    specimen_of(proposal.file.path, options.specimens) is not none or any record in found.records {
+      record.files.has(proposal.file) and every file in record.files {
+        found.drives[file.drive].is_away() or specimen_of(file.path, options.specimens) is none
       }
     }
   }

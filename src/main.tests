@@ -9,7 +9,7 @@ import server/scenarios { CommandResult, main_host, run_command, start_command }
 import ./catalog_model { Season, slot_name }
 import ./link_model { Drawn, links_of }
 import ./paths_model { Left, kept_paths, without_clashes }
-import ./report_model { Camp, Color, Place, copies_in, rows_under }
+import ./report_model { Camp, Color, Place, Stored, copies_in, rows_under }
 import ./spelling_model { Phrase, Sign, Typed, spell }
 
 const both = "-d red truck -d blue tent"
@@ -1640,6 +1640,30 @@ test "that folder may be on a later drive, but not on one that's away" with scen
       == [("from green (truck) into blue/real-copies-1 (tent)", "MOR-7/tooth.jpg")]
     expect rows_under("Proposed copies", run_command("{options} --catalog green.cat truck").stdout)
       == [("from red (truck) into blue/real-copies-1 (tent)", "DCIM/IMG_1.jpg")]
+  })
+}
+
+test "once the copies are made, no single loss leaves a copied record without its specimen" (
+  drawn: Camp,
+  keeps_paths: Bool,
+) with scenarios {
+  // Each photograph is also loose at the top of its drive.
+  loose = drawn.files.map(file => Stored { ..file, folder: :top })
+  camp = Camp { ..drawn, files: drawn.files + loose }
+  with_camp(camp, options => {
+    _ = make_copies(if keeps_paths { "{options} --same-paths" } else { options })
+    for lost in camp.places {
+      left = Color.all.filter(color => camp.places[Int(color)] != lost)
+      if left.is_empty() { continue }
+      report = run_command("{left.map(color => "-d {color} camp").join(" ")} --all").stdout
+      filed = rows_under("All records", report)
+        .filter(((specimen, _)) => specimen != "(no specimen)")
+        .map(((_, path)) => io.read_text(system.any_path(path)))
+
+      for photo in camp.lost_with(lost) {
+        expect filed.has(photo.text()) == (camp.specimens_of(photo).size > 0)
+      }
+    }
   })
 }
 

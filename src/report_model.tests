@@ -48,7 +48,7 @@ pub fn Camp.lost_with(self, place: Place) -> List<Photo> {
 
 pub fn Camp.at_risk(self) -> List<Photo> { Place.all.flat_map(place => @lost_with(place)) }
 
-fn Camp.specimens_of(self, photo: Photo) -> Set<Text> {
+pub fn Camp.specimens_of(self, photo: Photo) -> Set<Text> {
   Set.of(
     @files
       .filter(file => file.photo == photo)

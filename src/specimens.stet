@@ -30,7 +30,7 @@ spec fn are_filed(records: [Record], specimens: Map<Text?, Specimen>) -> Bool {
 }
 
 // Returns the first folder on the path whose name matches the pattern.
-fn specimen_of(path: Str, pattern: Str) -> Text? {
+pub fn specimen_of(path: Str, pattern: Str) -> Text? {
   (folders, some(_)) = path.cut_last('/') else return none
   folders.split('/')
     .first_where(folder => not is_batch_folder(folder) and glob.matches_wildcard(pattern, folder))
