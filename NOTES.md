@@ -46,6 +46,8 @@
   letter. A place can't begin with a dash, since that's an option after a place that was forgotten.
 - A record that's filed under several specimens is listed under each. It's only under
   "(no specimen)" if none of its files is in a specimen's folder.
+- The file to copy is chosen before room is looked for, so no other is tried if it doesn't fit.
+  Among equals it's the first by drive, and then by path. "No room" names the record's first file.
 - The trash is any folder below a drive's whose real path ends in .local/share/Trash, or that's
   named .Trash, .Trashes, .Trash-* or $Recycle.Bin. Any other folder called Trash is ordinary. A
   drive's own folder counts even if it's the trash, or is inside it.

@@ -42,6 +42,9 @@ make the proposed copies, each in a new folder named real-copies-N:
     real-copies --pretend-separate --drive red truck --drive blue tent --script > copy.sh
     sh copy.sh
 
+A copy is made from a file in a specimen's folder, if a plugged-in drive has one. A record that's
+under several specimens still gets one copy, so that copy is under only one of them.
+
 If a file's size is no longer what the survey found, the script leaves no copy of it, says so on
 standard error, goes on with the rest, and exits with 1. If it's stopped, as by Ctrl-C, it removes
 the copy that it was making.
@@ -234,9 +237,11 @@ looked up in the right drive's folder is only tested, both for a survey and for 
   file of its record.
 - Each record at risk that a plugged-in drive holds gets one proposed copy, or is listed as having
   no room, and nothing else does. The other records at risk are those that wait. One only has no
-  room if no drive elsewhere, as it was measured, could take its first file beside the other copies.
-  That this file is a plugged-in one, and that a drive is measured whenever it can be, are only
-  tested.
+  room if no drive elsewhere, as it was measured, could take its chosen file beside the other
+  copies. That this file is a plugged-in one, and that a drive is measured whenever it can be, are
+  only tested.
+- The chosen file is in a specimen's folder if any plugged-in file of its record is. Which folders
+  are specimens' is only tested.
 - Each copy is in just one *batch*, which is a table under "Proposed copies", and that batch goes to
   the drive where room was found for it.
 - Without `--same-paths`, each batch goes into a new folder. A new folder's name wasn't at the top

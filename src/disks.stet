@@ -25,7 +25,7 @@ pub fn examine(folder: Path, name: Str, place: Str) -> Drive {
 
 // A drive that can't be measured gets no copies, but doesn't spoil the survey of what's on it.
 pub fn measure(drive: Drive, folder: Path) -> Target {
-  claim result.drive == drive
+  claim result.drive == drive and result.room is not :away
 
   // The room is what the system said was available at this folder, once it was found writable.
   claim if result.room is :free(space) {

@@ -147,7 +147,9 @@ fn survey_drives(options: Options) -> Survey {
 fn plan_copies(found: Survey, options: Options) -> Plan {
   claim plan.is_plan_for(result, found.to_copy(), result.ledger.targets)
   claim plan.is_only_for(result, found.to_copy())
-  claim every record in result.no_room { plan.has_no_room(record, result.ledger) }
+  claim every record in result.no_room {
+    plan.has_no_room(record, result.ledger, options.specimens)
+  }
 
   // The ledger numbers the drives as the survey does, and each that's plugged in was measured at
   // its own folder.
@@ -186,7 +188,8 @@ fn plan_copies(found: Survey, options: Options) -> Plan {
     disks.measure(drive, options.drives[at].0.path())
   })
 
-  plan.propose(found.to_copy(), targets)
+  prove every at, target in targets { target.room is not :away or found.drives[at].is_away() }
+  plan.propose(found.to_copy(), targets, options.specimens)
 }
 
 // Looks at the paths that the copies would keep on each drive. Where nothing is seen, they go into
