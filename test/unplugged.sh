@@ -1,0 +1,63 @@
+#!/bin/sh
+# Runs the script that --script prints, while a drive's path comes to lead to another disk.
+set -eu
+
+# A test can't mount a disk, so a drive is renamed, and a link to shared memory takes its place.
+here=$(pwd -P)
+if [ ! -w /dev/shm ] || [ "$(stat -L -c %d /dev/shm)" = "$(stat -c %d .)" ]; then
+  echo 'it needs /dev/shm, as a second disk' > "$SKIP_FILE"
+  exit 0
+fi
+
+other=$(mktemp -d -p /dev/shm)
+trap 'rm -rf "$other"' EXIT
+
+unplug() { echo "mv $1 unplugged && ln -s '$other' $1"; }
+files_on() { find "$1" -type f ! -name skull.jpg | sed 's|.*/||' | sort | xargs; }
+expect() { [ "$1" = "$2" ] || { echo "$scene: expected '$2', but got '$1'"; exit 1; }; }
+
+# Starts afresh, with a skull on both drives and a different photograph at each of these paths.
+prepare() {
+  rm -rf red blue unplugged "${other:?}"/*
+  mkdir -p red/rex red/trike blue/rex
+  echo skull | tee red/rex/skull.jpg > blue/rex/skull.jpg
+  for path in "$@"; do echo "$path" > "red/$path"; done
+  "$PROGRAM" --pretend-separate -d red truck -d blue tent $option --script > copy.sh || [ $? = 1 ]
+}
+
+# The script can only run these programs. Each is wrapped, so that $ACTION is run just before the
+# call numbered $MOMENT, of those whose names match $COUNTED.
+mkdir wrapped
+for program in stat mkdir cp cmp mv rm sync; do
+  cat > "wrapped/$program" <<END
+#!/bin/sh
+PATH='$PATH'
+case $program in \$COUNTED)
+  echo $program >> '$here/calls'
+  if [ "\$(wc -l < '$here/calls')" = "\$MOMENT" ]; then (cd '$here' && eval "\$ACTION"); fi
+esac
+exec $program "\$@"
+END
+  chmod +x "wrapped/$program"
+done
+
+run_with() {
+  scene="with '$option', before call $2 of $1"
+  rm -f calls
+  code=0
+  COUNTED=$1 MOMENT=$2 ACTION=$3 PATH=$here/wrapped /bin/sh copy.sh 2> errors || code=$?
+}
+
+expect_stop_at() {
+  expect "$code $(tail -n 1 errors)" "1 $here/$1 is not on the disk that was surveyed"
+}
+
+for option in '' --same-paths; do
+  for photo in 50 300; do
+    prepare $(seq -f rex/%03g.jpg 1 300)
+    run_with cp "$photo" "$(unplug blue)"
+    expect "$(ls -A "$other")" ''
+    expect_stop_at blue
+    expect "$(files_on unplugged)" "$(seq -f %03g.jpg 1 "$photo" | xargs)"
+  done
+done
