@@ -61,3 +61,22 @@ for option in '' --same-paths; do
     expect "$(files_on unplugged)" "$(seq -f %03g.jpg 1 "$photo" | xargs)"
   done
 done
+
+# Whenever blue goes away, nothing is written or removed on the other disk, even if it has the same
+# folders, and blue keeps each copy that was begun.
+for option in '' --same-paths; do
+  prepare rex/a trike/b
+  run_with '*' 0 :
+  expect "$code $(files_on blue)" '0 a b'
+  for moment in $(seq 1 "$(wc -l < calls)"); do
+    for folders in . 'rex trike real-copies-1/rex real-copies-1/trike'; do
+      prepare rex/a trike/b
+      (cd "$other" && mkdir -p $folders)
+      before=$(ls -lR --full-time "$other")
+      run_with '*' "$moment" "$(unplug blue)"
+      expect "$(ls -lR --full-time "$other")" "$before"
+      expect_stop_at blue
+      expect "$(files_on unplugged)" "$(printf 'a\nb\n' | head -n "$(grep -cx cp calls)" | xargs)"
+    done
+  done
+done
