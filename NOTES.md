@@ -81,6 +81,7 @@
   best of three greedy tries, so a cleverer packing may exist.
 - The script stops at a drive whose device number has changed since the survey, as it may when the
   drive is plugged in again. It doesn't measure free space again.
+- While the script copies to a drive, the system calls that drive busy, even between two copies.
 - The script copies a file that has changed since the survey as it is by then, if its size is the
   same. One that's gone is reported as "not copied".
 - A copy that the target's file system refuses, as FAT does one of 4 GiB or with `:` in its name, is

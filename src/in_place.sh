@@ -1,20 +1,12 @@
 
 # begin_in_place FROM TO DISK, for copies that go among the files that are already on a drive.
-begin_in_place() {
-  from=$1
-  into=$2
-  disk=$3
-  if [ "$(stat -L -c %d "$into")" != "$disk" ]; then
-    printf '%s is not on the disk that was surveyed\n' "$into" >&2
-    exit 1
-  fi
-}
+begin_in_place() { enter "$@"; }
 
 is_taken() { [ -e "$1" ] || [ -L "$1" ]; }
 
 # stays_on_drive PATH. Those of its folders that are there have to be real, and on the drive's disk.
 stays_on_drive() {
-  folder=$into
+  folder=.
   rest=$1
   while [ "$rest" != "${rest#*/}" ] && is_taken "$folder/${rest%%/*}"; do
     folder=$folder/${rest%%/*}
@@ -22,22 +14,18 @@ stays_on_drive() {
     if [ -L "$folder" ]; then return 1; fi
   done
 
-  [ "$(stat -L -c %d "$folder")" = "$disk" ]
-}
-
-give_up() {
-  printf '%s: %s\n' "$1" "$2" >&2
-  status=1
+  [ "$(stat -L -c %d "$folder")" = "$to_disk" ]
 }
 
 # copy_in_place PATH SIZE. It checks what `copy` does. But others may be using this folder, so the
 # copy only gets its name once it's checked, by a move that replaces nothing.
 copy_in_place() {
   original=$from/$1
-  target=$into/$1
+  target=./$1
   part=${target%/*}/real-copies-$$.part
+  check_drives
   if ! stays_on_drive "$1"; then
-    give_up 'not copied, since a link or another disk is in its way' "$target"
+    give_up 'not copied, since a link or another disk is in its way' "$to/$1"
     return
   fi
 
@@ -50,7 +38,7 @@ copy_in_place() {
     mv -nT "$part" "$target" && [ ! -e "$part" ]; }; then
     rm -f "$unchecked" || true
     if is_taken "$target"; then
-      give_up 'not copied, since its name is taken' "$target"
+      give_up 'not copied, since its name is taken' "$to/$1"
     elif [ -e "$original" ] && size=$(stat -L -c %s "$original") && [ "$size" != "$2" ]; then
       give_up 'not copied, since its size has changed' "$original"
     else

@@ -96,8 +96,8 @@ for program in stat mkdir cp cmp mv; do
   cat > "wrapped/$program" <<END
 #!/bin/sh
 PATH='$PATH'
-echo >> calls
-if [ "\$(wc -l < calls)" = "\$MOMENT" ]; then eval "\$ACTION"; fi
+echo $program >> '$PWD/calls'
+if [ "\$(wc -l < '$PWD/calls')" = "\$MOMENT" ]; then (cd '$PWD' && eval "\$ACTION"); fi
 case \$* in *%d*/stick) exec stat -c %d /proc ;; esac
 exec $program "\$@"
 END
@@ -120,13 +120,17 @@ rmdir blue/stick
 prepare red/trike/horn.jpg
 run_with 0 :
 [ "$code" = 0 ]
-for moment in $(seq 1 "$(wc -l < calls)"); do
-  # Whenever another photograph takes the path, it's neither replaced nor removed.
+steps=$(wc -l < calls)
+
+# Whenever another photograph takes the path before the copy does, it's neither replaced nor removed.
+for moment in $(seq 1 "$(sed -n '/^mv$/=' calls)"); do
   prepare red/trike/horn.jpg
   run_with "$moment" 'mkdir -p blue/trike; echo other > blue/trike/horn.jpg'
   [ "$code $(ls -A blue/trike) $(cat blue/trike/horn.jpg)" = '1 horn.jpg other' ]
   grep -q 'not copied, since its name is taken' errors
+done
 
+for moment in $(seq 1 "$steps"); do
   # Whenever the file changes size, it's either copied as it was surveyed, or reported and left out.
   for size in 0 5 7; do
     prepare red/trike/horn.jpg

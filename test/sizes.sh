@@ -32,9 +32,9 @@ for program in stat mkdir cp cmp; do
   cat > "wrapped/$program" <<END
 #!/bin/sh
 PATH='$PATH'
-echo >> calls
-if [ "\$(wc -l < calls)" = "\$MOMENT" ]; then eval "\$ACTION"; fi
-find blue -type f -size +6c >> oversized
+echo >> '$PWD/calls'
+if [ "\$(wc -l < '$PWD/calls')" = "\$MOMENT" ]; then (cd '$PWD' && eval "\$ACTION"); fi
+find '$PWD/blue' -type f -size +6c >> '$PWD/oversized'
 exec $program "\$@"
 END
   chmod +x "wrapped/$program"
