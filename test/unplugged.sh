@@ -80,3 +80,25 @@ for option in '' --same-paths; do
     done
   done
 done
+
+# Makes a card in this folder, with the same tooth.jpg as red and another jaw.jpg of the same size.
+# It prints the command that puts the card at red's path.
+swap_red_for() {
+  mkdir -p "$1/rex"
+  cp red/rex/tooth.jpg "$1/rex"
+  tr a-z A-Z < red/rex/jaw.jpg > "$1/rex/jaw.jpg"
+  echo "mv red unplugged && ln -s '$1' red"
+}
+
+changed="not copied, since its contents have changed: $here/red/rex/jaw.jpg"
+for option in '' --same-paths; do
+  prepare rex/jaw.jpg rex/tooth.jpg
+  before=$(ls -lR --full-time blue)
+  run_with '*' 1 "$(swap_red_for "$other")"
+  expect_stop_at red
+  expect "$(ls -lR --full-time blue)" "$before"
+
+  prepare rex/jaw.jpg rex/tooth.jpg
+  run_with '*' 1 "$(swap_red_for card)"
+  expect "$code $(files_on blue) $(cat errors)" "1 tooth.jpg $changed"
+done
