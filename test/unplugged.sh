@@ -102,3 +102,40 @@ for option in '' --same-paths; do
   run_with '*' 1 "$(swap_red_for card)"
   expect "$code $(files_on blue) $(cat errors)" "1 tooth.jpg $changed"
 done
+
+# Whenever the card is swapped or the file is rewritten, each copy that's left has what was
+# surveyed, and the script says why any is missing.
+for option in '' --same-paths; do
+  prepare rex/jaw.jpg rex/tooth.jpg
+  run_with '*' 0 :
+  jaw_is_read=$(sed -n '/^cp$/=' calls | head -n 1)
+  for moment in $(seq 1 "$(wc -l < calls)"); do
+    for change in other_disk same_disk rewritten; do
+      prepare rex/jaw.jpg rex/tooth.jpg
+      case $change in
+        other_disk) action=$(swap_red_for "$other") ;;
+        same_disk) action=$(swap_red_for card) ;;
+        rewritten) action='echo REX/JAW.JPG > red/rex/jaw.jpg' ;;
+      esac
+
+      run_with '*' "$moment" "$action"
+      scene="$scene, $change"
+      for copy in $(find blue -type f ! -name skull.jpg); do
+        expect "$(cat "$copy")" "rex/${copy##*/}"
+      done
+
+      if [ "$change" = other_disk ]; then
+        expect_stop_at red
+      elif [ "$moment" -le "$jaw_is_read" ]; then
+        expect "$code $(files_on blue) $(cat errors)" "1 tooth.jpg $changed"
+      else
+        expect "$code $(files_on blue)$(cat errors)" '0 jaw.jpg tooth.jpg'
+      fi
+    done
+  done
+
+  # Nor is a copy left if it's damaged as it's written.
+  prepare rex/jaw.jpg rex/tooth.jpg
+  run_with '*' $((jaw_is_read + 1)) 'echo REX/JAW.JPG > "$(find blue -type f ! -name skull.jpg)"'
+  expect "$code $(files_on blue) $(tail -n 1 errors)" "1 tooth.jpg not copied: $here/red/rex/jaw.jpg"
+done
