@@ -22,7 +22,8 @@
 9. I never get an all-clear while an empty file, other than a marker, or a mounted disk that wasn't
    surveyed is listed.
 10. Nothing in the trash counts as a copy, however deep the trash is.
-11. The script only leaves copies of the size that the survey made room for.
+11. The script only leaves copies with the size and the contents that were surveyed, on the disk
+    that was surveyed.
 12. No drive counts twice, and its catalog never stands in for a drive that's plugged in.
 13. I never get an all-clear from a damaged catalog, or while a record is gone.
 14. Copies are only proposed between drives that are plugged in.
@@ -79,11 +80,10 @@
 - A drive that's read-only, or whose free space is unknown, gets no copies.
 - When not everything fits, the plan favors saving many records over saving large ones. It's the
   best of three greedy tries, so a cleverer packing may exist.
-- The script stops at a drive whose device number has changed since the survey, as it may when the
-  drive is plugged in again. It doesn't measure free space again.
+- The script only checks a drive once it comes to copies to or from it. A device number may change
+  when a drive is plugged in again, which stops the script too. It doesn't measure free space again.
 - While the script copies to a drive, the system calls that drive busy, even between two copies.
-- The script copies a file that has changed since the survey as it is by then, if its size is the
-  same. One that's gone is reported as "not copied".
+- A file that's gone since the survey, or whose copy comes out damaged, is reported as "not copied".
 - A copy that the target's file system refuses, as FAT does one of 4 GiB or with `:` in its name, is
   still proposed. The script reports it, removes what it wrote and goes on.
 - With `--same-paths`, a copy keeps its path if nothing is there, and each folder on the way is

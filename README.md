@@ -45,9 +45,14 @@ make the proposed copies, each in a new folder named real-copies-N:
 A copy is made from a file in a specimen's folder, if a plugged-in drive has one. A record that's
 under several specimens still gets one copy, so that copy is under only one of them.
 
-If a file's size is no longer what the survey found, the script leaves no copy of it, says so on
-standard error, goes on with the rest, and exits with 1. If it's stopped, as by Ctrl-C, it removes
-the copy that it was making.
+If a file's size or contents are no longer what the survey found, the script leaves no copy of it,
+says so on standard error, goes on with the rest, and exits with 1. If it's stopped, as by Ctrl-C,
+it removes the copy that it was making.
+
+If a drive that it's copying to or from goes away, it says that the drive "is not on the disk that
+was surveyed", stops, and exits with 1. Finished copies stay, and nothing lands on the disk behind
+the mount point. But **a different target with the same path and device number isn't noticed,** as
+can happen when two cards take turns in one reader.
 
 | Option | What it does |
 |-|-|
@@ -253,9 +258,9 @@ looked up in the right drive's folder is only tested, both for a survey and for 
 - When two drives send to a third, their copies never keep the same path, and neither puts a file
   where the other needs a folder. For paths that differ in capitals, that's only tested.
 - The report has a table for each batch, made from one row for each file. The script has a part for
-  each batch, with its drive's real path and disk, and a command for each file, with the size that
-  the survey found. No line of the report can run as a command. **That a copy lands where its
-  table's heading says is only tested,** as are the tables' layout and the quoting of names.
+  each batch, with its drives' real paths and disks, and a command for each file, with the size and
+  digest that the survey found. No line of the report can run as a command. **That a copy lands
+  where its table's heading says is only tested,** as are the tables' layout and the quoting of names.
 - The program writes no file.
 
 ## What's only tested
@@ -285,8 +290,8 @@ looked up in the right drive's folder is only tested, both for a survey and for 
 - The allowance for a file's index, its name and its folders is an estimate, and so is the size of
   a block, which may be too small for exFAT through FUSE. It was enough for 6,000 files with long
   names on ext4. It hasn't been tried on a disk that's nearly full, or on FAT or exFAT.
-- A drive may fill up, or a file change, after it was last measured or read. The script only notices
-  a change of size, and a file that grows while it's being copied takes more room until that's done.
+- A drive may fill up, or a file change, after it was last measured or read. A file that grows
+  while it's being copied takes more room until that's done.
 - A power cut, `kill -9` or a pulled drive can leave part of a copy. The next survey lists it as
   shortened or empty.
 - With `--same-paths`, the script wouldn't notice a folder that became a link in the instant between

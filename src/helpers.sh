@@ -16,7 +16,13 @@ check_disk() {
   fi
 }
 
-check_drives() { check_disk "$to" "$to_disk"; }
+# This runs before each copy, so it first asks about both drives at once.
+check_drives() {
+  if [ "$(stat -L --printf '%d ' "$to" "$from" 2>&1)" != "$to_disk $from_disk " ]; then
+    check_disk "$to" "$to_disk"
+    check_disk "$from" "$from_disk"
+  fi
+}
 
 # A step may have failed because a drive has gone, so these two look for that first.
 stop() {
@@ -30,25 +36,46 @@ give_up() {
   status=1
 }
 
-# enter FROM TO DISK. The script only writes below its working folder, which stays on the drive
+# enter FROM DISK TO DISK. The script only writes below its working folder, which stays on the drive
 # wherever the drive's path comes to lead.
 enter() {
   from=$1
-  to=$2
-  to_disk=$3
+  from_disk=$2
+  to=$3
+  to_disk=$4
   cd "$to" || stop
   check_disk "$to" "$to_disk" .
+  check_disk "$from" "$from_disk"
 }
 
-# begin FROM TO DISK NEW_FOLDER. It stops the script if the new folder is already there.
+# begin FROM DISK TO DISK NEW_FOLDER. It stops the script if the new folder is already there.
 begin() {
   enter "$@"
-  into=$4
+  into=$5
   mkdir "$into" || stop
 }
 
-# copy PATH SIZE. A copy that fails is removed, and the rest go on. The size is checked first, so
-# that a file that has grown takes no room, and last, since it may change while it's copied.
+# write_copy SIZE DIGEST copies $original to $unchecked. The size is checked first, so that a file
+# that has grown takes no room. The digest is the copy's, since a file may change while it's copied.
+write_copy() {
+  [ "$(stat -L -c %s "$original")" = "$1" ] &&
+    { [ -d "${unchecked%/*}" ] || mkdir -p "${unchecked%/*}"; } &&
+    cp --preserve=timestamps "$original" "$unchecked" &&
+    [ "$(sha256sum < "$unchecked")" = "$2  -" ]
+}
+
+# explain_failure SIZE DIGEST
+explain_failure() {
+  if [ -e "$original" ] && size=$(stat -L -c %s "$original") && [ "$size" != "$1" ]; then
+    give_up 'not copied, since its size has changed' "$original"
+  elif [ -f "$original" ] && sum=$(sha256sum < "$original") && [ "$sum" != "$2  -" ]; then
+    give_up 'not copied, since its contents have changed' "$original"
+  else
+    give_up 'not copied' "$original"
+  fi
+}
+
+# copy PATH SIZE DIGEST. A copy that fails is removed, and the rest go on.
 copy() {
   original=$from/$1
   target=$into/$1
@@ -59,17 +86,9 @@ copy() {
   fi
 
   unchecked=$target
-  if ! { [ "$(stat -L -c %s "$original")" = "$2" ] &&
-    { [ -d "${target%/*}" ] || mkdir -p "${target%/*}"; } &&
-    cp --preserve=timestamps "$original" "$target" &&
-    cmp "$original" "$target" &&
-    [ "$(stat -c %s "$target")" = "$2" ]; }; then
+  if ! write_copy "$2" "$3"; then
     rm -f "$target" || true
-    if [ -e "$original" ] && size=$(stat -L -c %s "$original") && [ "$size" != "$2" ]; then
-      give_up 'not copied, since its size has changed' "$original"
-    else
-      give_up 'not copied' "$original"
-    fi
+    explain_failure "$2" "$3"
   fi
 
   unchecked=

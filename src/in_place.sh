@@ -1,5 +1,5 @@
 
-# begin_in_place FROM TO DISK, for copies that go among the files that are already on a drive.
+# begin_in_place FROM DISK TO DISK, for copies that go among the files that are already on a drive.
 begin_in_place() { enter "$@"; }
 
 is_taken() { [ -e "$1" ] || [ -L "$1" ]; }
@@ -17,8 +17,8 @@ stays_on_drive() {
   [ "$(stat -L -c %d "$folder")" = "$to_disk" ]
 }
 
-# copy_in_place PATH SIZE. It checks what `copy` does. But others may be using this folder, so the
-# copy only gets its name once it's checked, by a move that replaces nothing.
+# copy_in_place PATH SIZE DIGEST. It checks what `copy` does. But others may be using this folder,
+# so the copy only gets its name once it's checked, by a move that replaces nothing.
 copy_in_place() {
   original=$from/$1
   target=./$1
@@ -29,20 +29,13 @@ copy_in_place() {
     return
   fi
 
-  if ! { ! is_taken "$target" && ! is_taken "$part" && unchecked=$part &&
-    [ "$(stat -L -c %s "$original")" = "$2" ] &&
-    { [ -d "${target%/*}" ] || mkdir -p "${target%/*}"; } &&
-    cp --preserve=timestamps "$original" "$part" &&
-    cmp "$original" "$part" &&
-    [ "$(stat -c %s "$part")" = "$2" ] &&
+  if ! { ! is_taken "$target" && ! is_taken "$part" && unchecked=$part && write_copy "$2" "$3" &&
     mv -nT "$part" "$target" && [ ! -e "$part" ]; }; then
     rm -f "$unchecked" || true
     if is_taken "$target"; then
       give_up 'not copied, since its name is taken' "$to/$1"
-    elif [ -e "$original" ] && size=$(stat -L -c %s "$original") && [ "$size" != "$2" ]; then
-      give_up 'not copied, since its size has changed' "$original"
     else
-      give_up 'not copied' "$original"
+      explain_failure "$2" "$3"
     fi
   fi
 

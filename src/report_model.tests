@@ -115,12 +115,13 @@ pub fn copies_in(script: Str) -> List<Copying> {
     }
 
     folder: Text? = match (begun, words[0]) {
-      (["begin", _, _, _, name], "copy") => name
-      (["begin_in_place", _, _, _], "copy_in_place") => none
+      (["begin", _, _, _, _, name], "copy") => name
+      (["begin_in_place", _, _, _, _], "copy_in_place") => none
       else => panic("a copy follows the wrong beginning")
     }
 
-    ([_, from, to, disk, ..], [_, path, size]) = (begun, words) else panic("a command is misquoted")
+    ([_, from, _, to, disk, ..], [_, path, size, _]) =
+      (begun, words) else panic("a command is misquoted")
     copies.push(Copying { from: drive_at(from), to: drive_at(to), disk, folder, path, size })
   }
 

@@ -1,8 +1,10 @@
 // Writes the proposed copies as a shell script, for the leader to read and then run.
+import codec { hex }
 import shlex { quote }
 import system
 import ./batches { Batch }
 import ./drives { Drive }
+import ./records { File }
 
 const helpers: [u8] = embed "helpers.sh"
 const in_place_helpers: [u8] = embed "in_place.sh"
@@ -88,23 +90,24 @@ fn copier(batch: Batch) -> Str {
   if batch.folder is none { "copy_in_place" } else { "copy" }
 }
 
-// A batch begins on its own drive's disk, and has one `copy` for each of its files, with the size
-// that it was charged for.
+spec fn file_command(batch: Batch, file: File) -> [u8] {
+  "{copier(batch)} {quote(file.path)} {file.contents.size} {hex(file.contents.digest)}\n"
+}
+
+// A batch begins with its two drives and their disks, and has one `copy` for each of its files,
+// with the contents that were surveyed.
 spec fn batch_commands(batch: Batch, drives: [Drive], real_paths: [Text]) -> [u8] {
   from = real_paths.get(batch.from) else return []
   to = real_paths.get(batch.to) else return []
-  disk = drives.get(batch.to)?.disk else return []
+  from_disk = drives.get(batch.from)?.disk else return []
+  to_disk = drives.get(batch.to)?.disk else return []
   begin = if batch.folder is some(folder) {
-    "\nbegin {quote(from)} {quote(to)} {disk} {folder}\n"
+    "\nbegin {quote(from)} {from_disk} {quote(to)} {to_disk} {folder}\n"
   } else {
-    "\nbegin_in_place {quote(from)} {quote(to)} {disk}\n"
+    "\nbegin_in_place {quote(from)} {from_disk} {quote(to)} {to_disk}\n"
   }
 
-  begin.bytes
-    + batch.files.flat_map(
-      file => "{copier(batch)} {quote(file.path)} {file.contents.size}\n".bytes
-    )
-    + "finish\n"
+  begin.bytes + batch.files.flat_map(file => file_command(batch, file)) + "finish\n"
 }
 
 fn commands_for(batches: [Batch], drives: [Drive], real_paths: [Text]) -> Text {
@@ -116,21 +119,22 @@ fn commands_for(batches: [Batch], drives: [Drive], real_paths: [Text]) -> Text {
       == batches[..done].flat_map(each => batch_commands(each, drives, real_paths))
 
     (from, to) = (quote(real_paths[batch.from]), quote(real_paths[batch.to]))
-    disk = drives[batch.to].disk else panic("copies only go to drives that are plugged in")
+    from_disk = drives[batch.from].disk else panic("copies only come from plugged-in drives")
+    to_disk = drives[batch.to].disk else panic("copies only go to drives that are plugged in")
     if batch.folder is some(folder) {
-      commands.add("\nbegin {from} {to} {disk} {folder}\n")
+      commands.add("\nbegin {from} {from_disk} {to} {to_disk} {folder}\n")
     } else {
-      commands.add("\nbegin_in_place {from} {to} {disk}\n")
+      commands.add("\nbegin_in_place {from} {from_disk} {to} {to_disk}\n")
     }
 
     spec begun = commands.bytes
     for at, file in batch.files {
       invariant commands.bytes
-        == begun + batch.files[..at].flat_map(
-          each => "{copier(batch)} {quote(each.path)} {each.contents.size}\n".bytes
-        )
+        == begun + batch.files[..at].flat_map(each => file_command(batch, each))
 
-      commands.add("{copier(batch)} {quote(file.path)} {file.contents.size}\n")
+      commands.add(
+        "{copier(batch)} {quote(file.path)} {file.contents.size} {hex(file.contents.digest)}\n"
+      )
     }
 
     commands.add("finish\n")

@@ -92,7 +92,7 @@ done
 # Each program that the script runs is wrapped, so that $ACTION is run just before the call numbered
 # $MOMENT. A test can't mount a disk, so `stat` is made to put any folder named stick on another.
 mkdir wrapped
-for program in stat mkdir cp cmp mv; do
+for program in stat mkdir cp sha256sum mv; do
   cat > "wrapped/$program" <<END
 #!/bin/sh
 PATH='$PATH'

@@ -28,7 +28,7 @@ expect_exit 1
 # Each program that the script runs is wrapped, so that $ACTION is run just before the call numbered
 # $MOMENT. The wrapper also notes any copy that's larger than it should be, even for a moment.
 mkdir wrapped
-for program in stat mkdir cp cmp; do
+for program in stat mkdir cp sha256sum; do
   cat > "wrapped/$program" <<END
 #!/bin/sh
 PATH='$PATH'
