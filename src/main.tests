@@ -1614,6 +1614,71 @@ test "a new folder doesn't take a name that a copy brings with it" with scenario
   })
 }
 
+// Like `with_safe_skull`, with 6 different bytes at each of these paths.
+fn with_different_files(paths: [Str], scene: fn()) {
+  with_safe_skull([("green/rex/skull.jpg", "skull\n")], () => {
+    for at, path in paths { scenarios.write_file(path, "pic {at}\n") }
+    scene()
+  })
+}
+
+test "a journal stays with its own database" with scenarios {
+  paths: List<Str> = [
+    "red/rex/finds.db", "red/rex/finds.db-wal", "red/rex/tooth.jpg", "blue/rex/finds.db",
+  ]
+  with_different_files(paths, () => {
+    report = run_command(same_paths).stdout
+    expect report.starts_with("At risk: 4 of 5 records") and report.ends_with("""
+      Proposed copies
+        from blue (tent) into red/real-copies-1 (truck)
+          rex/finds.db  6 B
+        from red (truck) into blue (tent)
+          rex/tooth.jpg  6 B
+        from red (truck) into blue/real-copies-1 (tent)
+          rex/finds.db      6 B
+          rex/finds.db-wal  6 B
+
+      """)
+
+    _ = make_copies(same_paths)
+    expect is_all_clear(run_command(same_paths), "5 records")
+    io.save("red/rex/finds.db-wal", "later\n")
+    expect make_copies(same_paths)
+      == ["red/real-copies-2/real-copies-1/rex/finds.db-wal", "blue/real-copies-2/rex/finds.db-wal"]
+  })
+}
+
+test "labels only land beside their own photograph" with scenarios {
+  paths: List<Str> = [
+    "red/rex/IMG_1.CR2", "red/rex/IMG_1.xmp", "red/rex/IMG_2.CR2", "red/rex/IMG_2.xmp",
+  ]
+  with_different_files(paths, () => {
+    io.copy_file("red/rex/IMG_1.CR2", "blue/rex/IMG_1.CR2")
+    if each(true, false) {
+      expect make_copies(same_paths)
+        == ["blue/rex/IMG_1.xmp", "blue/rex/IMG_2.CR2", "blue/rex/IMG_2.xmp"]
+    } else {
+      io.save("blue/rex/img_2.jpg", "other\n")
+      expect make_copies(same_paths) == [
+        "red/real-copies-1/rex/img_2.jpg",
+        "blue/rex/IMG_1.xmp",
+        "blue/real-copies-1/rex/IMG_2.CR2",
+        "blue/real-copies-1/rex/IMG_2.xmp",
+      ]
+    }
+  })
+}
+
+test "copies from two drives don't become companions" with scenarios {
+  with_different_files(["red/rex/finds.db", "green/rex/finds.db", "green/rex/finds.db-wal"], () => {
+    expect make_copies("-d red truck -d green truck -d blue tent --same-paths") == [
+      "blue/rex/finds.db",
+      "blue/real-copies-1/rex/finds.db",
+      "blue/real-copies-1/rex/finds.db-wal",
+    ]
+  })
+}
+
 test "a record is copied from its specimen's folder" with scenarios {
   (loose, filed, pattern) = each(
     ("DCIM/IMG_1.jpg", "MOR-7/tooth.jpg", "--specimens MOR-*"),
