@@ -7,6 +7,7 @@ import time
 import unix { FileControl }
 import server/scenarios { CommandResult, main_host, run_command, start_command }
 import ./catalog_model { Season, slot_name }
+import ./companions_model { Kind, Name, paths_kept_among, puts_of }
 import ./link_model { Drawn, links_of }
 import ./paths_model { Left, kept_paths, without_clashes }
 import ./report_model { Camp, Color, Place, Stored, copies_in, rows_under }
@@ -1676,6 +1677,30 @@ test "copies from two drives don't become companions" with scenarios {
       "blue/real-copies-1/rex/finds.db",
       "blue/real-copies-1/rex/finds.db-wal",
     ]
+  })
+}
+
+test "a copy keeps its path exactly when it would have no companion that its original lacks" (
+  drawn: Map<Name, [Kind?; 3]>,
+) with scenarios {
+  puts = puts_of(drawn)
+  with_drives([], () => {
+    for put in puts {
+      match put.kind {
+        :own => scenarios.write_file(put.path(), "{put.path()}\n")
+        :twin => scenarios.write_file(put.path(), "{put.name.path}\n")
+        :repeat => scenarios.write_file(put.path(), "scale bar\n")
+        :empty_file => scenarios.write_file(put.path(), "")
+        :link => make_link(put.path(), "/here/red/{put.name.path}")
+        :folder => io.make_folders(system.any_path(put.path()))
+      }
+    }
+
+    options = "-d red truck -d green truck -d blue tent"
+    copies = copies_in(run_command("{options} --script").stdout)
+    landed = make_copies("{options} --same-paths")
+    expect landed.size == copies.size
+    expect landed.filter(path => not path.contains("real-copies")) == paths_kept_among(puts, copies)
   })
 }
 
