@@ -1,10 +1,7 @@
 # Notes
 
 ## Open questions about the spec
-- **With `--same-paths`, where should a copy go if its own path can't be used?** The path may hold
-  another photograph or a shortened copy, or lead through a link, another disk or the trash. Rules 5
-  and 10 forbid a copy there, and the same records have to be copied. So just those copies go into a
-  new real-copies-N, under a heading of their own. Another name in the same folder would also do.
+None.
 
 ## Rules that must always hold
 1. Links and duplicates on one drive count as one copy, and a link never passes for a backup.
@@ -31,6 +28,7 @@
 16. `--same-paths` only changes where on a drive a copy lands. The same records go to the same
     drives, and the rest of the report and the exit code are as without it.
 17. Capitals, or the kind or number of spaces in a gap, never make one place or one drive into two.
+18. A copy never lands beside a companion that its original doesn't have.
 
 ## Other rules
 - A file's specimen is its first folder below the drive's, or with `--specimens`, the first that
@@ -92,6 +90,11 @@
 - The target's file system says whether a name that's there in other capitals is the same name.
 - If copies from two drives want one path, in capitals or not, or one wants a file where the other
   wants a folder, the drive that was given first has it. Two from one drive both keep their paths.
+- Anything but a folder can be a companion, even a pipe or a name that can't be looked up. Their
+  names are matched with i, I, ı and İ as one letter, but with their spaces as they are.
+- A companion that's already there has to be counted on both drives, at exactly the same path.
+- Copies from two drives are companions even if their folders differ in capitals. One that goes into
+  real-copies-N doesn't keep a later drive's copy from its path.
 - A copy is charged the same with `--same-paths`, which pays for each folder once. So if a missing
   folder has to be made in real-copies-N, that drive's other copies for it go there too.
 - With `--same-paths`, a new real-copies-N skips any name that begins the path of a copy for that

@@ -61,7 +61,7 @@ can happen when two cards take turns in one reader.
 | `--specimens 'MOR-*'` | A file's specimen is the first folder on its path that matches, with `*` and `?` as wildcards. By default it's the first folder. |
 | `--all` | Lists the safe records too. |
 | `--script` | Prints a shell script that makes and checks the copies, with the report as its comments. |
-| `--same-paths` | Gives each copy the path that its file has, in place of a new real-copies-N, unless that's taken. |
+| `--same-paths` | Gives each copy the path that its file has, in place of a new real-copies-N, unless that can't be used. |
 | `--pretend-separate` | Allows empty folders, and folders on one disk. They're otherwise refused, since that's how unplugged drives look. |
 
 Places are compared in capitals or not, with i, I, ı and İ as one letter, and any run of white space
@@ -101,6 +101,14 @@ That happens if anything is at the path, even a shortened copy or a link, or if 
 drive is going there. It also happens if the path leads through a file, a link, a mounted disk or
 the trash, or into a folder that can't be listed or written. If such a copy's folder isn't on the
 drive yet, the other copies for that folder may go with it.
+
+Two files or links are *companions* if they're in one folder and their names match, in capitals or
+not, before the last dot, as finds.db and finds.db-wal do. A name with no dot after its first
+character is taken whole. A journal beside the wrong database can spoil it, so a copy only keeps its
+path if each companion already there is a counted file that's also beside the original, with the
+same name and contents. If copies from two drives would become companions, only those from the drive
+given first keep their paths. **Files that belong together under other names aren't recognized,**
+such as IMG_1.CR2 and IMG_1.CR2.xmp, or a database called finds and its finds-wal.
 
 The script looks again before each copy. If the path has been taken since, or leads through a link
 or another disk, it says so, goes on with the rest, and exits with 1. A copy is called
@@ -257,6 +265,9 @@ looked up in the right drive's folder is only tested, both for a survey and for 
   trash or in a folder that can't be listed or written, is only tested.
 - When two drives send to a third, their copies never keep the same path, and neither puts a file
   where the other needs a folder. For paths that differ in capitals, that's only tested.
+- Where a copy keeps its path, each companion that was seen there is counted on both drives, with
+  the same path and contents, and no other drive's copy becomes its companion. Finding the
+  companions on a drive, and which names match, are only tested.
 - The report has a table for each batch, made from one row for each file. The script has a part for
   each batch, with its drives' real paths and disks, and a command for each file, with the size and
   digest that the survey found. No line of the report can run as a command. **That a copy lands

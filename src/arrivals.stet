@@ -1,5 +1,6 @@
 // Decides which of the copies that are bound for one drive keep their paths.
 import unicode { name_key }
+import ./companions { are_unrelated, family_of }
 import ./records { File }
 import ./spots { Spots, folders_of, is_above, is_clear, is_open }
 
@@ -10,6 +11,7 @@ pub data Split { in_place: List<File>, set_aside: List<File> }
 // case, and can't be asked about names that aren't there yet, so those are compared by their keys.
 pub type Arrivals {
   file_keys: Set<Text> = Set(),
+  families: Set<Text> = Set(),
   folder_keys: Set<Text> = Set(),
   folders: Set<Text> = Set(),
 }
@@ -20,29 +22,35 @@ pub fn Arrivals.new() -> Arrivals { Arrivals {} }
 pub spec fn collide(a: [u8], b: [u8]) -> Bool { a == b or is_above(a, b) or is_above(b, a) }
 
 pub spec fn Arrivals.expects(self, path: Str) -> Bool {
-  (if name_key(path) returns key { @file_keys.has(key) }) and every folder: Text {
-    if is_above(folder, path) and name_key(folder) returns key { @folder_keys.has(key) }
-  }
+  (if name_key(path) returns key { @file_keys.has(key) })
+    and (if family_of(path) returns family { @families.has(family) })
+    and every folder: Text {
+      if is_above(folder, path) and name_key(folder) returns key { @folder_keys.has(key) }
+    }
 }
 
 // `files` are all those that come from one drive, and `spots` are those of the drive they go to.
-pub fn Arrivals.admit(edit self, files: [File], spots: Spots) -> Split {
+// `barred` has the families that they can't join there.
+pub fn Arrivals.admit(edit self, files: [File], spots: Spots, barred: Set<Text>) -> Split {
   claim every file: File {
     result.in_place.count_of(file) + result.set_aside.count_of(file) == files.count_of(file)
   }
 
   // A copy replaces nothing that's on the drive, and nothing that's on its way there.
   claim every file in result.in_place { is_clear(file.path, spots) and @expects(file.path) }
+  claim every file in result.in_place { not barred.has(family_of(file.path)) }
   claim every path: Text {
     if (old self).expects(path) {
-      @expects(path) and every file in result.in_place { not collide(file.path, path) }
+      @expects(path) and every file in result.in_place {
+        not collide(file.path, path) and are_unrelated(file.path, path)
+      }
     }
   }
 
   // One is only set aside if its way is barred, or it shares a missing folder with one whose is.
   claim every file in result.set_aside {
     any other in files {
-      not (old self).has_way_for(other.path, spots)
+      not (old self).has_way_for(other.path, spots, barred)
         and (other == file or (old self).share_a_missing_folder(file.path, other.path, spots))
     }
   }
@@ -50,12 +58,12 @@ pub fn Arrivals.admit(edit self, files: [File], spots: Spots) -> Split {
   // The ledger charged for each of their folders once, so none may be made in both places.
   claim every file in result.in_place {
     every other in result.set_aside {
-      (old self).has_way_for(other.path, spots)
+      (old self).has_way_for(other.path, spots, barred)
         or not (old self).share_a_missing_folder(file.path, other.path, spots)
     }
   }
 
-  made_aside = @folders_made_aside(files, spots)
+  made_aside = @folders_made_aside(files, spots, barred)
   var split = Split { in_place: [], set_aside: [] }
   for file in files {
     invariant every other in split.set_aside { files.has(other) }
@@ -63,7 +71,7 @@ pub fn Arrivals.admit(edit self, files: [File], spots: Spots) -> Split {
       every folder in made_aside { not is_above(folder, kept.path) }
     }
 
-    if @has_way_for(file.path, spots)
+    if @has_way_for(file.path, spots, barred)
         and not folders_of(file.path).any(folder => made_aside.has(folder)) {
       split.in_place.push(file)
     } else {
@@ -81,11 +89,11 @@ pub fn Arrivals.admit(edit self, files: [File], spots: Spots) -> Split {
 }
 
 // Returns the missing folders of the files whose way is barred.
-fn Arrivals.folders_made_aside(self, files: [File], spots: Spots) -> Set<Text> {
+fn Arrivals.folders_made_aside(self, files: [File], spots: Spots, barred: Set<Text>) -> Set<Text> {
   claim every folder: Text {
     result.has(folder)
       == (@is_missing(folder, spots) and any file in files {
-        not @has_way_for(file.path, spots) and is_above(folder, file.path)
+        not @has_way_for(file.path, spots, barred) and is_above(folder, file.path)
       })
   }
 
@@ -94,11 +102,11 @@ fn Arrivals.folders_made_aside(self, files: [File], spots: Spots) -> Set<Text> {
     invariant every folder: Text {
       folders.has(folder)
         == (@is_missing(folder, spots) and any each in files[..done] {
-          not @has_way_for(each.path, spots) and is_above(folder, each.path)
+          not @has_way_for(each.path, spots, barred) and is_above(folder, each.path)
         })
     }
 
-    if @has_way_for(file.path, spots) { continue }
+    if @has_way_for(file.path, spots, barred) { continue }
     folders.extend(folders_of(file.path).filter(folder => @is_missing(folder, spots)))
   }
 
@@ -111,13 +119,16 @@ spec fn Arrivals.share_a_missing_folder(self, a: Str, b: Str, spots: Spots) -> B
   }
 }
 
-fn Arrivals.has_way_for(self, path: Str, spots: Spots) -> Bool {
-  claim if result { is_clear(path, spots) }
+fn Arrivals.has_way_for(self, path: Str, spots: Spots, barred: Set<Text>) -> Bool {
+  claim if result { is_clear(path, spots) and not barred.has(family_of(path)) }
   claim every other: Text {
-    if result and @expects(other) { not collide(path, other) }
+    if result and @expects(other) { not collide(path, other) and are_unrelated(path, other) }
   }
 
+  family = family_of(path)
   is_open(path, spots)
+    and not barred.has(family)
+    and not @families.has(family)
     and not @file_keys.has(name_key(path))
     and not @folder_keys.has(name_key(path))
     and not folders_of(path).any(folder => @file_keys.has(name_key(folder)))
@@ -134,6 +145,7 @@ fn Arrivals.add(edit self, path: Str) {
   }
 
   @file_keys.add(name_key(path))
+  @families.add(family_of(path))
   for folder in folders_of(path) {
     @folders.add(folder)
     @folder_keys.add(name_key(folder))

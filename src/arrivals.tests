@@ -9,7 +9,7 @@ fn Arrivals.turn_away(edit self, paths: [Str], blocked: [Str] = []) -> List<Text
   }
 
   for path in blocked { spots[path] = :blocked }
-  split = @admit(paths.map(path => file_on(0, path, path)), spots)
+  split = @admit(paths.map(path => file_on(0, path, path)), spots, Set())
   expect split.in_place.size + split.set_aside.size == paths.size
   split.set_aside.map(file => file.path)
 }

@@ -1,9 +1,10 @@
 // Says where the proposed copies go. Unless its own path was found open, each goes below a new
 // folder, so that it can't replace a file, or pass through a link to some other drive.
 import ./arrivals { Arrivals, Split, collide }
+import ./companions { are_unrelated, barred_families, family_of, holdings_at, is_on_both }
 import ./ledger { Ledger, Proposal }
-import ./records { File }
-import ./spots { Spots, is_clear }
+import ./records { File, Record }
+import ./spots { Spots, companions_in, is_clear }
 
 const folder_prefix = "real-copies-"
 
@@ -54,13 +55,35 @@ pub spec fn replace_nothing(batches: [Batch], spots: [Spots]) -> Bool {
   }
 }
 
-// Copies from two drives never keep paths that collide.
+// Each companion that was seen where a copy keeps its path is also beside its original.
+spec fn meets_no_stranger(batch: Batch, seen: Spots, records: [Record]) -> Bool {
+  opaque
+  every file in batch.files {
+    every path, spot in seen {
+      if spot == :companion and not are_unrelated(file.path, path) {
+        is_on_both(path, batch.from, batch.to, records)
+      }
+    }
+  }
+}
+
+spec fn meet_no_strangers(batches: [Batch], spots: [Spots], records: [Record]) -> Bool {
+  every batch in batches {
+    if batch.folder is none and spots.get(batch.to) is some(seen) {
+      meets_no_stranger(batch, seen, records)
+    }
+  }
+}
+
+// Copies from two drives never keep paths that collide, or that make them companions.
 spec fn keep_apart(batches: [Batch]) -> Bool {
   every i, batch in batches {
     every other in batches[..i] {
       if other.to == batch.to and other.folder is none and batch.folder is none {
         every file in batch.files {
-          every earlier in other.files { not collide(file.path, earlier.path) }
+          every earlier in other.files {
+            not collide(file.path, earlier.path) and are_unrelated(file.path, earlier.path)
+          }
         }
       }
     }
@@ -68,25 +91,21 @@ spec fn keep_apart(batches: [Batch]) -> Bool {
 }
 
 // `spots` has what was seen on each drive.
-pub fn batches_of(ledger: Ledger, spots: [Spots]) -> List<Batch> {
+pub fn batches_of(ledger: Ledger, spots: [Spots], records: [Record]) -> List<Batch> {
   claim carry_out(result, ledger)
   claim have_new_folders(result, ledger)
   claim replace_nothing(result, spots)
+  claim meet_no_strangers(result, spots, records)
   claim keep_apart(result)
   claim if every seen in spots { seen.is_empty() } {
     every batch in result { batch.folder is not none }
   }
 
+  there = spots.map(seen => companions_in(seen))
+  holdings = holdings_at(Set.of(there.flat_map(paths => paths)), records)
   var batches = List<Batch>()
   for to, target in ledger.targets {
-    // Many portable drives ignore case.
-    var taken = Set.of(target.names.map(name => name.lower_ascii()))
-
-    // A copy that keeps its path may bring an old real-copies-N with it.
-    for path, _ in spots[to] {
-      if not path.has('/') { taken.add(path.lower_ascii()) }
-    }
-
+    var taken = taken_names(target.names, spots[to])
     var arrivals = Arrivals()
     for from in 0..ledger.targets.size {
       invariant every batch in batches {
@@ -100,6 +119,7 @@ pub fn batches_of(ledger: Ledger, spots: [Spots]) -> List<Batch> {
       invariant every path, _ in spots[to] { path.has('/') or taken.has(path.lower_ascii()) }
       invariant have_new_folders(batches, ledger)
       invariant replace_nothing(batches, spots)
+      invariant meet_no_strangers(batches, spots, records)
       invariant keep_apart(batches)
       invariant every batch in batches {
         if batch.to == to and batch.folder is none {
@@ -117,10 +137,17 @@ pub fn batches_of(ledger: Ledger, spots: [Spots]) -> List<Batch> {
           == if is_done { ledger.proposals.count_of(proposal) } else { 0 }
       }
 
+      barred = barred_families(there[to], from, to, holdings)
+      prove every path, spot in spots[to] {
+        spot != :companion or barred.has(family_of(path)) or is_on_both(path, from, to, records)
+      }
+
       Split { in_place, set_aside } =
-        arrivals.admit(files_sent(ledger.proposals, from, to), spots[to])
+        arrivals.admit(files_sent(ledger.proposals, from, to), spots[to], barred)
       if not in_place.is_empty() {
-        batches.push(Batch { from, to, folder: none, files: in_place })
+        kept = Batch { from, to, folder: none, files: in_place }
+        prove meets_no_stranger(kept, spots[to], records)
+        batches.push(kept)
       }
 
       if set_aside.is_empty() { continue }
@@ -131,6 +158,21 @@ pub fn batches_of(ledger: Ledger, spots: [Spots]) -> List<Batch> {
   }
 
   batches
+}
+
+// Returns the names that a new folder can't have, in lower case, since many drives ignore case.
+fn taken_names(names: [Text], spots: Spots) -> Set<Text> {
+  claim every name in names { result.has(name.lower_ascii()) }
+  claim every path, _ in spots { path.has('/') or result.has(path.lower_ascii()) }
+
+  var taken = Set.of(names.map(name => name.lower_ascii()))
+
+  // A copy that keeps its path may bring an old real-copies-N with it.
+  for path, _ in spots {
+    if not path.has('/') { taken.add(path.lower_ascii()) }
+  }
+
+  taken
 }
 
 fn files_sent(proposals: [Proposal], from: Size, to: Size) -> List<File> {

@@ -19,7 +19,7 @@ fn inodes_used(ledger: Ledger) -> Int {
   }
 
   var made = Set<Text>()
-  for batch in batches_of(ledger, [Spots(), Spots(), seen]) {
+  for batch in batches_of(ledger, [Spots(), Spots(), seen], []) {
     for file in batch.files {
       path = if batch.folder is some(folder) { "{folder}/{file.path}" } else { file.path }
       expect made.add(path)

@@ -256,9 +256,9 @@ fn make_report(options: Options) -> Outcome {
   }
 
   // Its copies are placed by what was seen on the drives, and only keep their paths if I ask.
-  claim before report.describe(_, _, proposed, batches, _) {
+  claim before report.describe(described, _, proposed, batches, _) {
     any look_for_spots(ledger, _) returned seen {
-      ledger == proposed.ledger and batches_of(ledger, seen) returned batches
+      ledger == proposed.ledger and batches_of(ledger, seen, described.records) returned batches
     }
   }
 
@@ -287,7 +287,7 @@ fn make_report(options: Options) -> Outcome {
   real_paths = real_paths_of(options)
   found = survey_drives(options)
   proposed = plan_copies(found, options)
-  batches = batches_of(proposed.ledger, look_for_spots(proposed.ledger, options))
+  batches = batches_of(proposed.ledger, look_for_spots(proposed.ledger, options), found.records)
   text = report.describe(
     found,
     sort_by_specimen(found, options.specimens),

@@ -7,7 +7,7 @@ const dot_above: Char = '\u{307}'
 pub fn key_of(name: Str) -> Text { unicode.words(without_case(name)).join(" ") }
 
 // English pairs i with I, while Turkish pairs i with İ and ı with I, so all four become i.
-fn without_case(text: Str) -> Text {
+pub fn without_case(text: Str) -> Text {
   if text.is_ascii() { return text.lower_ascii() }
   var key = "", is_on_i = false
   for char in unicode.nfd(unicode.fold_full(unicode.nfd(text))).replace("ı", "i").chars {

@@ -3,12 +3,14 @@
 import file_details
 import io
 import unix { FileInfo }
+import ./companions { family_of }
 import ./drives { Drive }
 import ./scan
 
 // What's at a path. A folder is a real one that a survey goes through, and a name is only vacant if
-// a survey would look at what's put there. Anything else is blocked.
-pub type Spot = vacant | writable_folder | read_only_folder | blocked
+// a survey would look at what's put there. A companion is one that a copy would have if it kept its
+// path. Anything else is blocked.
+pub type Spot = vacant | writable_folder | read_only_folder | companion | blocked
 
 // By their paths below one drive's folder. A path that isn't here can't be used.
 pub type Spots = Map<Text, Spot>
@@ -31,7 +33,7 @@ pub fn folders_of(path: Str) -> List<Text> {
 
 // The system's answer is about the name itself, so a link is neither vacant nor a folder.
 spec fn was_seen(path: Str, spot: Spot, drive: Drive) -> Bool {
-  spot == :blocked or any file_details.metadata_in(_, asked) returned answer {
+  spot is :companion | :blocked or any file_details.metadata_in(_, asked) returned answer {
     asked == path
       and if answer is some(metadata) {
         spot != :vacant and metadata.kind == :folder and metadata.device == drive.disk
@@ -41,7 +43,7 @@ spec fn was_seen(path: Str, spot: Spot, drive: Drive) -> Bool {
   }
 }
 
-// Looks at each file's path, and at the folders on its way.
+// Looks at each file's path, at the folders on its way, and for its companions.
 pub fn look_along(paths: [Text], drive: Drive, folder: Path) -> Spots {
   claim if succeeds {
     every path, spot in result { was_seen(path, spot, drive) }
@@ -70,7 +72,34 @@ pub fn look_along(paths: [Text], drive: Drive, folder: Path) -> Spots {
     }
   }
 
+  for path in companions_of(paths.filter(path => is_open(path, spots)), spots, top) {
+    spots[path] = :companion
+  }
+
   spots
+}
+
+// Returns the companions that are already there. A name that can't be looked up is taken for one.
+fn companions_of(paths: [Text], spots: Spots, top: io.Folder) -> List<Text> {
+  families = Set.of(paths.map(path => family_of(path)))
+  var found = List<Text>()
+  for folder in Set.of(paths.map(path => folders_of(path).last() else "")) {
+    if spots.get(folder) == :vacant { continue }
+    for name in top.list_names(folder) {
+      path = if folder.is_empty() { name } else { "{folder}/{name}" }
+      if not families.has(family_of(path)) { continue }
+      metadata = file_details.metadata_in(top, path) catch _ { none }
+      if metadata?.kind != :folder { found.push(path) }
+    }
+  }
+
+  found
+}
+
+pub fn companions_in(spots: Spots) -> List<Text> {
+  claim every path, spot in spots { spot != :companion or result.has(path) }
+
+  spots.filter_map((path, spot) => if spot == :companion { path } else { none })
 }
 
 // `top` is the drive's `folder`, opened.
@@ -89,7 +118,9 @@ fn look_at(path: Str, top: io.Folder, drive: Drive, folder: Path) -> Spot {
 // Nothing is at the path, and nothing but the drive's own folders is on its way.
 pub spec fn is_clear(path: Str, spots: Spots) -> Bool {
   spots.get(path) == :vacant and every folder: Text {
-    if is_above(folder, path) { spots.get(folder) is some(spot) and spot != :blocked }
+    if is_above(folder, path) {
+      spots.get(folder) is some(spot) and spot is not :companion | :blocked
+    }
   }
 }
 
@@ -107,7 +138,7 @@ pub fn is_open(path: Str, spots: Spots) -> Bool {
       :vacant => {}
       :writable_folder => can_write = true
       :read_only_folder => can_write = false
-      :blocked => return false
+      :companion | :blocked => return false
     }
   }
 

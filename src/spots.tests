@@ -60,3 +60,23 @@ test "whichever call of the disk fails, a path that's taken isn't open" {
   // The last run gets through with no failure, so every call has been tried.
   if failing == 29 { expect Fs.failing_calls.size == 1 }
 }
+
+test "whichever call of the disk fails, a path isn't open unless its companion was seen" {
+  Fs.write_file("blue/rex/finds.db", "femur")
+  drive = disks.examine("blue", "blue", "tent")
+  failing = each(0..40)
+  Fs.failing_calls = [failing]
+  found = look_along(["rex/finds.db-wal"], drive, "blue") catch io.Error(_) { return }
+  expect not is_open("rex/finds.db-wal", found) or companions_in(found) == ["rex/finds.db"]
+
+  // The last run gets through with no failure, so every call has been tried.
+  if failing == 39 { expect Fs.failing_calls.size == 1 }
+}
+
+test "the drive says whether a folder in other capitals holds a companion" {
+  ignores_case = each(true, false)
+  Fs.ignores_case = ignores_case
+  Fs.write_file("blue/Rex/finds.db", "femur")
+  found = look_along(["rex/finds.db-wal"], disks.examine("blue", "blue", "tent"), "blue")
+  expect companions_in(found).has("rex/finds.db") == ignores_case
+}
