@@ -78,6 +78,14 @@ for take in 'cp red/rex/skull.jpg' touch mkdir mkfifo 'ln -s nowhere' 'ln -s sku
   cmp red/trike/horn.jpg blue/trike/horn.jpg
 done
 
+# Nor does a journal land beside another database that has come since.
+stranger='not copied, since it would have a companion that its original lacks'
+prepare red/rex/finds.db red/rex/finds.db-wal red/rex/tooth.jpg
+echo other > blue/rex/finds.db
+expect_exit 1
+[ "$(ls blue/rex | xargs)" = 'finds.db skull.jpg tooth.jpg' ]
+grep -qxF "$stranger: $here/blue/rex/finds.db-wal" errors
+
 # Nothing is copied through a link that's been made since.
 for link in blue/ana blue/ana/june; do
   prepare red/ana/june/jaw.jpg red/rex/tooth.jpg
