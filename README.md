@@ -111,7 +111,8 @@ given first keep their paths. **Files that belong together under other names are
 such as IMG_1.CR2 and IMG_1.CR2.xmp, or a database called finds and its finds-wal.
 
 The script looks again before each copy. If the path has been taken since, or leads through a link
-or another disk, it says so, goes on with the rest, and exits with 1. A copy is called
+or another disk, or now has a companion that the original lacks, it says so, goes on with the rest,
+and exits with 1. Unlike the survey, it only knows the capitals A to Z. A copy is called
 real-copies-N.part until it's been checked. If a power cut leaves such a file, delete it and then
 survey again, since a whole one counts as a copy.
 
@@ -305,7 +306,8 @@ looked up in the right drive's folder is only tested, both for a survey and for 
   while it's being copied takes more room until that's done.
 - A power cut, `kill -9` or a pulled drive can leave part of a copy. The next survey lists it as
   shortened or empty.
-- With `--same-paths`, the script wouldn't notice a folder that became a link in the instant between
-  its look and its copy. The option hasn't been tried on a file system that ignores case.
+- With `--same-paths`, the script wouldn't notice a folder that became a link, or a companion that
+  came, in the instant between its look and its copy. The option hasn't been tried on a real file
+  system that ignores case.
 
 NOTES.md has the choices that the spec left open.

@@ -134,7 +134,7 @@ done
 # Each program that the script runs is wrapped, so that $ACTION is run just before the call numbered
 # $MOMENT. A test can't mount a disk, so `stat` is made to put any folder named stick on another.
 mkdir wrapped
-for program in stat mkdir cp sha256sum mv; do
+for program in stat mkdir cp sha256sum sed cmp mv; do
   cat > "wrapped/$program" <<END
 #!/bin/sh
 PATH='$PATH'
@@ -150,7 +150,8 @@ done
 run_with() {
   rm -f calls
   code=0
-  MOMENT=$1 ACTION=$2 PATH=$PWD/wrapped:$PATH env --default-signal sh copy.sh 2> errors || code=$?
+  MOMENT=$1 ACTION=$2 PATH=$PWD/wrapped:$PATH env --default-signal \
+    sh -c 'SCRIPT=$$ exec sh copy.sh' 2> errors || code=$?
 }
 
 prepare red/stick/june/jaw.jpg
@@ -164,7 +165,7 @@ run_with 0 :
 [ "$code" = 0 ]
 steps=$(wc -l < calls)
 
-# Whenever another photograph takes the path before the copy does, it's neither replaced nor removed.
+# Whenever another photograph takes the path first, it's neither replaced nor removed.
 for moment in $(seq 1 "$(sed -n '/^mv$/=' calls)"); do
   prepare red/trike/horn.jpg
   run_with "$moment" 'mkdir -p blue/trike; echo other > blue/trike/horn.jpg'
@@ -187,7 +188,7 @@ for moment in $(seq 1 "$steps"); do
 
   # Whenever the script is stopped, it leaves a whole copy or nothing.
   prepare red/trike/horn.jpg
-  run_with "$moment" 'kill -s TERM $PPID'
+  run_with "$moment" 'kill -s TERM $SCRIPT'
   if cmp -s red/trike/horn.jpg blue/trike/horn.jpg; then rm blue/trike/horn.jpg; fi
   [ "$code $(files)" = '143 red/trike/horn.jpg' ]
 done

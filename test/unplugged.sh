@@ -28,7 +28,7 @@ prepare() {
 # The script can only run these programs. Each is wrapped, so that $ACTION is run just before the
 # call numbered $MOMENT, of those whose names match $COUNTED.
 mkdir wrapped
-for program in stat mkdir cp sha256sum mv rm sync; do
+for program in stat mkdir cp sha256sum sed cmp mv rm sync; do
   cat > "wrapped/$program" <<END
 #!/bin/sh
 PATH='$PATH'
