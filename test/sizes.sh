@@ -82,7 +82,7 @@ case \$3 in */b.jpg) truncate -s 3 "\$3" && kill -s "\$ACTION" \$PPID ;; esac
 END
 
 restore
-for stop in HUP:129 INT:130 TERM:143; do
+for stop in HUP:129 INT:130 QUIT:131 TERM:143; do
   run_with 0 "${stop%:*}"
   [ "$code $(copies)" = "${stop#*:} a.jpg" ] || { echo "after $stop: $code $(copies)"; exit 1; }
 done
