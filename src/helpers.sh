@@ -6,6 +6,7 @@ unchecked=
 trap '[ -z "$unchecked" ] || rm -f "$unchecked"' EXIT
 trap 'exit 129' HUP
 trap 'exit 130' INT
+trap 'exit 131' QUIT
 trap 'exit 143' TERM
 
 # check_disk DRIVE DISK [FOLDER]. It stops the script unless FOLDER, or else DRIVE, is on that disk.
