@@ -84,9 +84,10 @@ None.
 - A file that's gone since the survey, or whose copy comes out damaged, is reported as "not copied".
 - A copy that the target's file system refuses, as FAT does one of 4 GiB or with `:` in its name, is
   still proposed. The script reports it, removes what it wrote and goes on.
-- With `--same-paths`, a copy keeps its path if nothing is there, and each folder on the way is
-  missing, or is a real folder on the drive's disk that can be listed. None may be one that a survey
-  skips, and the last that's there has to be writable. A path that can't be looked up isn't used.
+- With `--same-paths`, a copy keeps its path if nothing is there, its companions allow it, and each
+  folder on the way is missing, or is a real folder on the drive's disk that can be listed. None may
+  be one that a survey skips, and the last that's there has to be writable. A path that can't be
+  looked up isn't used.
 - The target's file system says whether a name that's there in other capitals is the same name.
 - If copies from two drives want one path, in capitals or not, or one wants a file where the other
   wants a folder, the drive that was given first has it. Two from one drive both keep their paths.

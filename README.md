@@ -116,7 +116,8 @@ and exits with 1. Unlike the survey, it only knows the capitals A to Z. A copy i
 real-copies-N.part until it's been checked. If a power cut leaves such a file, delete it and then
 survey again, since a whole one counts as a copy.
 
-Looking up the paths of 310,000 copies added 0.7 s to a survey of 4.4 s.
+Looking up the paths and companions of 300,000 copies added 2 s to a survey of 7 s. The script lists
+a copy's folder each time, so 5,000 tiny files in one folder took 39 s, and 19 s without the option.
 
 ## Drives that are away
 Name each drive by an empty file at its top, in capitals or not, and catalog it before it leaves:
@@ -288,15 +289,17 @@ looked up in the right drive's folder is only tested, both for a survey and for 
   system.
 - Which folders are trash, on generated paths in any capitals. Which mounted disks were given as
   drives, on generated mounts and spellings, but only on a simulated machine.
-- Refusing a folder that's inside another drive's, and which spellings are one place.
+- Refusing a folder that's inside another drive's.
+- Which spellings are one place or one name, on generated spellings and on every letter's capitals.
 - The rest of the report. The losses, the records at risk by specimen and those with no room are
   compared with a slow model, and the other totals and lists have examples.
-- What the script's commands do, on a real file system, with a file changing size before each step.
-  On generated drives, its copies are carried out, and a second survey has to find at risk only what
-  had no room.
+- What the script's commands do, on a real file system, with a file changing or either drive
+  swapped before each step. On generated drives, its copies are carried out. A second survey then
+  has to find at risk only what had no room, and no single loss may part a copy from its specimen.
 - That `--same-paths` changes only where copies land. Where they do is compared with a slow model,
-  on generated drives whose paths clash. Its script is run on a real file system, with the path
-  taken, the size changed or a signal sent before each step, and three times at once.
+  on generated drives whose paths or companions clash. Its script is run on a real file system, with
+  the path taken, the size changed or a signal sent before each step, with companions that came
+  after the survey, and three times at once.
 
 ## What's neither
 - The allowance for a file's index, its name and its folders is an estimate, and so is the size of
@@ -308,6 +311,9 @@ looked up in the right drive's folder is only tested, both for a survey and for 
   shortened or empty.
 - With `--same-paths`, the script wouldn't notice a folder that became a link, or a companion that
   came, in the instant between its look and its copy. The option hasn't been tried on a real file
-  system that ignores case.
+  system that ignores case. There, one drive's rex and Rex become one folder in a real-copies-N, so
+  their files could become companions.
+- No drive has really been unmounted under the script. The tests put a link to another disk at its
+  path.
 
 NOTES.md has the choices that the spec left open.

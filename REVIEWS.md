@@ -1,4 +1,5 @@
 # Reviews
+Each tells of the program as it was then. Bugs 1 to 5 have since been fixed.
 
 ## 2027-01-07, after `--same-paths`
 Red and blue below are on separate disks.
