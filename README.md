@@ -49,10 +49,10 @@ If a file's size or contents are no longer what the survey found, the script lea
 says so on standard error, goes on with the rest, and exits with 1. If it's stopped, as by Ctrl-C,
 it removes the copy that it was making.
 
-If a drive that it's copying to or from goes away, it says that the drive "is not on the disk that
-was surveyed", stops, and exits with 1. Finished copies stay, and nothing lands on the disk behind
-the mount point. But **a different target with the same path and device number isn't noticed,** as
-can happen when two cards take turns in one reader.
+If a drive that it's copying to or from goes away, or has another device number, it says that the
+drive "is not on the disk that was surveyed", stops, and exits with 1. Finished copies stay, and
+nothing lands on the disk behind the mount point. But **a different target with the same path and
+device number isn't noticed,** as can happen when two cards take turns in one reader.
 
 | Option | What it does |
 |-|-|
@@ -273,7 +273,8 @@ looked up in the right drive's folder is only tested, both for a survey and for 
 - The report has a table for each batch, made from one row for each file. The script has a part for
   each batch, with its drives' real paths and disks, and a command for each file, with the size and
   digest that the survey found. No line of the report can run as a command. **That a copy lands
-  where its table's heading says is only tested,** as are the tables' layout and the quoting of names.
+  where its table's heading says is only tested,** as are the tables' layout and the quoting of
+  names.
 - The program writes no file.
 
 ## What's only tested

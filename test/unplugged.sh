@@ -137,5 +137,6 @@ for option in '' --same-paths; do
   # Nor is a copy left if it's damaged as it's written.
   prepare rex/jaw.jpg rex/tooth.jpg
   run_with '*' $((jaw_is_read + 1)) 'echo REX/JAW.JPG > "$(find blue -type f ! -name skull.jpg)"'
-  expect "$code $(files_on blue) $(tail -n 1 errors)" "1 tooth.jpg not copied: $here/red/rex/jaw.jpg"
+  expect "$code $(files_on blue) $(tail -n 1 errors)" \
+    "1 tooth.jpg not copied: $here/red/rex/jaw.jpg"
 done
