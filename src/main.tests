@@ -3,41 +3,18 @@ import file_details
 import sim
 import system
 import tasks
-import time
-import unix { FileControl }
 import server/scenarios { CommandResult, main_host, run_command, start_command }
 import ./catalog_model { Season, slot_name }
 import ./companions_model { Kind, Name, paths_kept_among, puts_of }
 import ./link_model { Drawn, links_of }
 import ./paths_model { Left, kept_paths, without_clashes }
 import ./report_model { Camp, Color, Place, Stored, copies_in, rows_under }
+import ./scenes/helpers {
+  blue_away, blue_is_away, both, both_away, has_line, is_all_clear, is_empty_message, is_refused,
+  make_copies, make_link, mount_skull_at, none_at_risk, same_paths, save_catalog, send_blue_away,
+  with_camp, with_drives, with_named_drives, with_safe_skull,
+}
 import ./spelling_model { Phrase, Sign, Typed, spell }
-
-const both = "-d red truck -d blue tent"
-const blue_away = "--drive red truck --catalog blue.cat tent"
-const both_away = "--catalog red.cat truck --catalog blue.cat tent"
-const none_at_risk = "At risk: 0 of 1 record could be lost with one truck or tent.\n"
-
-// Runs a scene on a machine that has these files, and a disk for each of red, green and blue.
-// Each has an empty folder, to show that it's plugged in.
-fn with_drives(files: [(Str, [u8])], scene: fn()) {
-  scenarios.run(main, autostart: false, files: files, () => {
-    main_host().edit_disk(
-      disk => for name in ["red", "green", "blue"] {
-        disk.folders[name] = true
-        disk.mount(name)
-      }
-    )
-
-    for name in ["red", "green", "blue"] { io.make_folders("./{name}/photos") }
-    scene()
-  })
-}
-
-// Whether the output has this line, however its columns are padded.
-fn has_line(result: CommandResult, line: Str) -> Bool {
-  result.stdout.lines().any(each => each.words().list().join(" ") == line)
-}
 
 test "the whole report" with scenarios {
   files: List<(Str, [u8])> = [
@@ -142,13 +119,6 @@ fn with_links(others: [(Str, [u8])], links: [(Str, Str)], scene: fn()) {
     for (path, target) in links { make_link(path, target) }
     scene()
   })
-}
-
-// Unlike `make_symlink`, this keeps a /./ in the target, and makes the link's folder.
-fn make_link(path: Str, target: Str) {
-  (folder, some(name)) = path.cut_last('/') else panic("a link's path has a folder")
-  opened = io.Folder.open_or_create(system.any_path(folder))
-  expect FileControl.any_link_in(target, opened.handle, name) == :done
 }
 
 test "there's no all-clear when a photograph is left only as a link" with scenarios {
@@ -333,23 +303,6 @@ test "a disk that's mounted inside a drive isn't part of it" with scenarios {
   })
 }
 
-const is_empty_message =
-  "is empty. Is the drive plugged in? If it's a new drive, make a folder on it first."
-
-// Runs a scene in which red and blue both hold rex/skull.jpg, beside the other files.
-fn with_safe_skull(others: [(Str, [u8])], scene: fn()) {
-  var files: List<(Str, [u8])> = [
-    ("red/rex/skull.jpg", "skull\n"),
-    ("blue/rex/skull.jpg", "skull\n"),
-  ]
-  files.extend(others)
-  with_drives(files, scene)
-}
-
-fn is_all_clear(result: CommandResult, records: Str) -> Bool {
-  result.exit_code == 0 and result.stdout.starts_with("Safe: {records} found")
-}
-
 test "a drive whose folder is empty is refused, until it has a folder" with scenarios {
   with_safe_skull([], () => {
     io.remove_tree("green/photos")
@@ -384,13 +337,6 @@ test "the other refusals come before that of an empty folder" with scenarios {
     refused = run_command("-d green jeep {others}")
     expect refused.exit_code == 2 and refused.stderr.contains(message)
   })
-}
-
-// Mounts another disk at the folder, with the same skull.jpg on it.
-fn mount_skull_at(folder: Str) {
-  io.make_folders(system.any_path(folder))
-  main_host().edit_disk(disk => disk.mount(folder))
-  io.save(system.any_path("{folder}/skull.jpg"), "skull\n")
 }
 
 test "there's no all-clear until a disk that's mounted inside a drive is surveyed" with scenarios {
@@ -823,15 +769,6 @@ test "only what fits is proposed, and the rest is listed" with scenarios {
   })
 }
 
-// Runs a scene on a camp's drives, and gives it the options that name them.
-fn with_camp(camp: Camp, scene: fn(Str)) {
-  paths = List.filled_by(camp.files.size, at => camp.path(at))
-  texts = camp.files.map(file => file.photo.text())
-  files: List<(Str, [u8])> = List.filled_by(paths.size, at => (paths[at][..], texts[at].bytes))
-  options = Color.all.map(color => "-d {color} {camp.places[Int(color)]}").join(" ")
-  with_drives(files, () => scene(options))
-}
-
 test "the report says what each loss would take, and lists those records by specimen" (camp: Camp)
     with scenarios {
   with_camp(camp, options => {
@@ -982,26 +919,6 @@ test "lost output is reported" with scenarios {
   })
 }
 
-// The simulated clock starts in March 2027.
-const blue_is_away = "Away: [blue], cataloged 2028-01-07 18:05 UTC."
-
-// Like `with_safe_skull`, with a name on each of the three drives, at the time in `blue_is_away`.
-fn with_named_drives(others: [(Str, [u8])], scene: fn()) {
-  with_safe_skull(others, () => {
-    for color in Color.all { io.save("./{color}/.drive-{color}", "") }
-    evening = time.parse("2028-01-07T18:05:40Z") else panic("it's a time")
-    expect tasks.sleep(evening - Clock.now()) == :woke
-    scene()
-  })
-}
-
-// Saves the drive's catalog beside it, as red.cat for red.
-fn save_catalog(drive: Str) {
-  made = run_command("--make-catalog {drive}")
-  expect made.exit_code == 0
-  io.save("./{drive}.cat", made.stdout)
-}
-
 test "a catalog has what was counted and what wasn't, wherever its drive was" with scenarios {
   with_named_drives([("blue/rex/cut.jpg", "sku")], () => {
     made = run_command("--make-catalog {each("blue", "blue/", "/here/blue")}")
@@ -1015,11 +932,6 @@ test "a catalog has what was counted and what wasn't, wherever its drive was" wi
       catalogs.LeftOut { path: "rex/cut.jpg", reason: :shortened(3, 6, "rex/skull.jpg") },
     ]
   })
-}
-
-fn is_refused(command: Str, message: Str) -> Bool {
-  result = run_command(command)
-  result.exit_code == 2 and result.stdout == "" and result.stderr.contains(message)
 }
 
 type Misnaming = removed | second_name | not_empty | folder | link | further_down
@@ -1075,13 +987,6 @@ test "no catalog is made of a folder that's missing or empty" with scenarios {
     expect is_refused("--make-catalog green", "green {is_empty_message}")
     expect is_refused("--make-catalog pink", "no such file or folder")
   })
-}
-
-// Saves the catalogs of red and blue, and leaves nothing at blue's folder.
-fn send_blue_away() {
-  save_catalog("red")
-  save_catalog("blue")
-  for name in io.list_names("blue") { io.remove_tree("blue/{name}") }
 }
 
 test "a drive that's away counts, in the place that's given now" with scenarios {
@@ -1475,19 +1380,6 @@ test "a survey with catalogs agrees with the model" (season: Season) with scenar
     listed = rows_under("Not counted as copies", report).map(row => row.1)
     expect listed.filter(path => not path.contains("/.drive-"))
       == season.shortened().map(file => file.path)
-  })
-}
-
-const same_paths = "--drive red truck --drive blue tent --same-paths"
-
-// Makes the copies that the script for these options would, and returns where they landed. It fails
-// if one would replace something.
-fn make_copies(options: Str) -> List<Text> {
-  copies_in(run_command("{options} --script").stdout).map(each => {
-    target = "{each.into()}/{each.path}"
-    io.make_folders(system.any_path(target.cut_last('/').0))
-    io.save_new(system.any_path(target), io.read(system.any_path("{each.from}/{each.path}")))
-    target
   })
 }
 
