@@ -5,18 +5,18 @@
 pub table Spot | path: Str                         | is_folder: Bool | is_surveyed: Bool {
   blue         | "/here/blue"                      | true            | true
   blue_rex     | "/here/blue/rex"                  | true            | true
-  blue_tooth   | "/here/blue/rex/tooth.jpg"        | false           | true
+  blue_skull   | "/here/blue/rex/skull.jpg"        | false           | true
   empty        | "/here/blue/.empty"               | false           | true
   red          | "/here/red"                       | true            | true
   red_rex      | "/here/red/rex"                   | true            | true
-  red_tooth    | "/here/red/rex/tooth.jpg"         | false           | true
+  red_skull    | "/here/red/rex/skull.jpg"         | false           | true
   pipe         | "/here/red/pipe"                  | false           | false
   trash        | "/here/red/.Trash-1000"           | true            | false
-  trash_tooth  | "/here/red/.Trash-1000/tooth.jpg" | false           | false
+  trash_skull  | "/here/red/.Trash-1000/skull.jpg" | false           | false
   stick        | "/here/red/stick"                 | true            | false
-  stick_tooth  | "/here/red/stick/tooth.jpg"       | false           | false
+  stick_skull  | "/here/red/stick/skull.jpg"       | false           | false
   old_red      | "/here/red-old"                   | true            | false
-  old_tooth    | "/here/red-old/tooth.jpg"         | false           | false
+  old_skull    | "/here/red-old/skull.jpg"         | false           | false
   here         | "/here"                           | true            | false
   root         | ""                                | true            | false
 }
@@ -27,7 +27,7 @@ table Step | text: Str {
   stay     | "/."
   slash    | "/"
   rex      | "/rex"
-  tooth    | "/tooth.jpg"
+  skull    | "/skull.jpg"
   missing  | "/gone"
 }
 
@@ -56,7 +56,7 @@ pub fn links_of(drawn: [Drawn]) -> List<Link> {
 
 // The stick is a disk that's mounted inside red, and may be given as a third drive.
 pub fn Spot.is_reached(self, is_stick_given: Bool) -> Bool {
-  @is_surveyed or (is_stick_given and self is :stick | :stick_tooth)
+  @is_surveyed or (is_stick_given and self is :stick | :stick_skull)
 }
 
 pub fn Link.is_stray(self, links: [Link], is_stick_given: Bool) -> Bool {

@@ -11,8 +11,8 @@ import ./paths_model { Left, kept_paths, without_clashes }
 import ./report_model { Camp, Color, Place, Stored, copies_in, rows_under }
 import ./scenes/helpers {
   blue_away, blue_is_away, both, both_away, has_line, is_all_clear, is_empty_message, is_refused,
-  make_copies, make_link, mount_skull_at, none_at_risk, same_paths, save_catalog, send_blue_away,
-  with_camp, with_drives, with_named_drives, with_safe_skull,
+  make_copy, make_copies, make_link, mount_skull_at, none_at_risk, same_paths, save_catalog,
+  send_blue_away, with_camp, with_drives, with_named_drives, with_safe_skull,
 }
 import ./spelling_model { Phrase, Sign, Typed, spell }
 
@@ -110,19 +110,9 @@ test "a link to a folder isn't a backup" with scenarios {
   })
 }
 
-// Runs a scene in which red and blue both hold rex/tooth.jpg, so that only the other files and the
-// links can spoil an all-clear. Each link is given as its path and its target.
-fn with_links(others: [(Str, [u8])], links: [(Str, Str)], scene: fn()) {
-  var files: List<(Str, [u8])> = [("red/rex/tooth.jpg", "tooth"), ("blue/rex/tooth.jpg", "tooth")]
-  files.extend(others)
-  with_drives(files, () => {
-    for (path, target) in links { make_link(path, target) }
-    scene()
-  })
-}
-
 test "there's no all-clear when a photograph is left only as a link" with scenarios {
-  with_links([], [("blue/trike/horn.jpg", "../../red/trike/horn.jpg")], () => {
+  with_safe_skull([], () => {
+    make_link("blue/trike/horn.jpg", "../../red/trike/horn.jpg")
     result = run_command(both)
     expect result.exit_code == 1
     expect result.stdout.starts_with("""
@@ -138,8 +128,9 @@ test "there's no all-clear when a photograph is left only as a link" with scenar
 }
 
 test "there's no all-clear when the drives only link to a folder on the laptop" with scenarios {
-  links: List<(Str, Str)> = [("red/trike", "../laptop/trike"), ("blue/trike", "../laptop/trike")]
-  with_links([("laptop/trike/horn.jpg", "horn")], links, () => {
+  with_safe_skull([("laptop/trike/horn.jpg", "horn")], () => {
+    make_link("red/trike", "../laptop/trike")
+    make_link("blue/trike", "../laptop/trike")
     result = run_command(both)
     expect result.exit_code == 1
     expect result.stdout.starts_with("""
@@ -159,34 +150,28 @@ test "there's no all-clear when the drives only link to a folder on the laptop" 
 }
 
 test "links to what was surveyed don't spoil an all-clear" with scenarios {
-  links: List<(Str, Str)> = [
-    ("blue/best.jpg", "/here/red/rex/tooth.jpg"),
-    ("blue/again.jpg", "best.jpg"),
-    ("blue/all", "../red"),
-    ("./alias", "red"),
-  ]
-
-  with_links([], links, () => {
+  with_safe_skull([], () => {
+    make_link("blue/best.jpg", "/here/red/rex/skull.jpg")
+    make_link("blue/again.jpg", "best.jpg")
+    make_link("blue/all", "../red")
+    make_link("./alias", "red")
     result = run_command("-d {each("red", "red/", "alias")} truck -d blue tent")
     expect result.exit_code == 0 and result.stdout.starts_with("Safe: 1 record found")
     expect result.stdout.ends_with("""
       Not counted as copies
         blue/again.jpg  only a link to best.jpg
         blue/all        only a link to ../red
-        blue/best.jpg   only a link to /here/red/rex/tooth.jpg
+        blue/best.jpg   only a link to /here/red/rex/skull.jpg
 
       """)
   })
 }
 
 test "links that loop or end in the trash are stray" with scenarios {
-  links: List<(Str, Str)> = [
-    ("blue/a", "b"),
-    ("blue/b", "a"),
-    ("blue/c", "../red/.Trash-1000/horn.jpg"),
-  ]
-
-  with_links([("red/.Trash-1000/horn.jpg", "horn")], links, () => {
+  with_safe_skull([("red/.Trash-1000/horn.jpg", "horn")], () => {
+    make_link("blue/a", "b")
+    make_link("blue/b", "a")
+    make_link("blue/c", "../red/.Trash-1000/horn.jpg")
     result = run_command(both)
     expect result.exit_code == 1
     expect has_line(result, "Unaccounted for: 3 links lead to nothing that was surveyed.")
@@ -194,13 +179,10 @@ test "links that loop or end in the trash are stray" with scenarios {
 }
 
 test "a link is judged by where it ends, and not by how it's spelled" with scenarios {
-  links: List<(Str, Str)> = [
-    ("blue/horn.jpg", "../red-old/horn.jpg"),
-    ("blue/jaw.jpg", "../red/old/horn.jpg"),
-    ("red/old", "../red-old"),
-  ]
-
-  with_links([("red-old/horn.jpg", "horn")], links, () => {
+  with_safe_skull([("red-old/horn.jpg", "horn")], () => {
+    make_link("blue/horn.jpg", "../red-old/horn.jpg")
+    make_link("blue/jaw.jpg", "../red/old/horn.jpg")
+    make_link("red/old", "../red-old")
     result = run_command(both)
     expect result.exit_code == 1
     expect has_line(result, "Unaccounted for: 3 links lead to nothing that was surveyed.")
@@ -210,7 +192,8 @@ test "a link is judged by where it ends, and not by how it's spelled" with scena
 test "a link to what couldn't be read is stray" with scenarios {
   (folder, file) = ("red/trike", "red/trike/horn.jpg")
   (target, locked, mode) = each((file, file, 0), (folder, folder, 0), (file, folder, 0o111))
-  with_links([(file, "horn")], [("blue/link", "../{target}")], () => {
+  with_safe_skull([(file, "horn")], () => {
+    make_link("blue/link", "../{target}")
     file_details.chmod(system.any_path(locked), mode)
     expect run_command(both).stdout.starts_with("""
       At risk: 0 of 1 record could be lost with one truck or tent.
@@ -226,13 +209,11 @@ test "there's an all-clear exactly when every link leads to something that was s
   is_stick_given: Bool,
 ) with scenarios {
   links = links_of(drawn)
-  others: List<(Str, [u8])> = [("blue/.empty", ""), ("red-old/tooth.jpg", "tooth")]
-  with_links(others, [], () => {
+  others: List<(Str, [u8])> = [("blue/.empty", ""), ("red-old/skull.jpg", "skull\n")]
+  with_safe_skull(others, () => {
     io.make_folders("red/.Trash-1000")
-    io.make_folders("red/stick")
-    main_host().edit_disk(disk => disk.mount("red/stick"))
-    io.save("red/stick/tooth.jpg", "tooth")
-    file_details.make_hard_link("red/rex/tooth.jpg", "red/.Trash-1000/tooth.jpg")
+    mount_skull_at("red/stick")
+    file_details.make_hard_link("red/rex/skull.jpg", "red/.Trash-1000/skull.jpg")
     file_details.make_pipe("red/pipe", 0o600)
     for link in links { make_link(link.path, link.target) }
 
@@ -480,8 +461,19 @@ test "nor is one in a folder of the system's, but only at the top of a drive" wi
   })
 }
 
+// Whether each letter of a name is a capital.
+type Capitals = [Bool; 25]
+
+fn spelled(name: Str, capitals: Capitals) -> Text {
+  letters = List.filled_by(name.size, at => {
+    if capitals[at] { name[at..at + 1].upper_ascii() } else { name[at..at + 1].lower_ascii() }
+  })
+
+  letters.join("")
+}
+
 // These are found on disks that ignore case. lost+found isn't, so Lost+Found is the leader's own.
-test "a folder of the system's is known in any mix of capitals" (capitals: [Bool; 25])
+test "a folder of the system's is known in any mix of capitals" (capitals: Capitals)
     with scenarios {
   names: List<Text> = [
     ".Trash",
@@ -493,14 +485,7 @@ test "a folder of the system's is known in any mix of capitals" (capitals: [Bool
     "System Volume Information",
   ]
 
-  paths = names.map(name => {
-    letters = List.filled_by(name.size, at => {
-      if capitals[at] { name[at..at + 1].upper_ascii() } else { name[at..at + 1].lower_ascii() }
-    })
-
-    "blue/{letters.join("")}/a"
-  })
-
+  paths = names.map(name => "blue/{spelled(name, capitals)}/a")
   var files: List<(Str, [u8])> = [("red/Lost+Found/a", "skull")]
   for path in paths { files.push((path, "skull")) }
   with_drives(files, () => {
@@ -530,21 +515,11 @@ table Descent  | path: Str                 | is_trash: Bool {
   not_at_top   | "a/.fseventsd/lost+found" | false
 }
 
-type Descents = List<(Descent, u32)> where it.size <= 8
-
-// Each bit of `capitals` says whether one letter is a capital.
-fn Descent.spelled(self, capitals: u32) -> Text {
-  List
-    .filled_by(@path.size, at => {
-      letter = @path[at..at + 1]
-      if (capitals >> at) & 1 == 1 { letter.upper_ascii() } else { letter.lower_ascii() }
-    })
-    .join("")
-}
+type Descents = List<(Descent, Capitals)> where it.size <= 8
 
 test "a file is a backup exactly when no folder above it is trash" (drawn: Descents)
     with scenarios {
-  folders = ["blue"] + drawn.map(((descent, capitals)) => descent.spelled(capitals))
+  folders = ["blue"] + drawn.map(((descent, capitals)) => spelled(descent.path, capitals))
   with_drives([("red/a", "skull"), ("{folders.join("/")}/a", "skull")], () => {
     result = run_command(both)
     if drawn.find_where(((descent, _)) => descent.is_trash) is some(at) {
@@ -815,9 +790,7 @@ test "the script makes the report's copies, and then only what had no room is at
     main_host().edit_disk(disk => { disk.free_bytes = 1_000_000_000 })
     for each in copies {
       expect each.disk == "{(io.stat("./{each.to}") else panic("it's a drive")).device}"
-      target = "{each.into()}/{each.path}"
-      io.make_folders(system.any_path(target.cut_last('/').0))
-      io.save_new(system.any_path(target), io.read(system.any_path("{each.from}/{each.path}")))
+      _ = make_copy(each)
     }
 
     for color in Color.all {

@@ -7,7 +7,7 @@ import time
 import unix { FileControl }
 import server/scenarios { CommandResult, main_host, run_command }
 import ../main
-import ../report_model { Camp, Color, copies_in }
+import ../report_model { Camp, Color, Copying, copies_in }
 
 // Command lines.
 pub const both = "-d red truck -d blue tent"
@@ -97,15 +97,17 @@ pub fn send_blue_away() {
   for name in io.list_names("blue") { io.remove_tree("blue/{name}") }
 }
 
-// Makes the copies that the script for these options would, and returns where they landed. It fails
-// if one would replace something.
+// Makes the copies that the script for these options would, and returns where they landed.
 pub fn make_copies(options: Str) -> List<Text> {
-  copies_in(run_command("{options} --script").stdout).map(each => {
-    target = "{each.into()}/{each.path}"
-    io.make_folders(system.any_path(target.cut_last('/').0))
-    io.save_new(system.any_path(target), io.read(system.any_path("{each.from}/{each.path}")))
-    target
-  })
+  copies_in(run_command("{options} --script").stdout).map(each => make_copy(each))
+}
+
+// Returns where the copy landed. It fails if that would replace something.
+pub fn make_copy(copying: Copying) -> Text {
+  (original, target) = ("{copying.from}/{copying.path}", "{copying.into()}/{copying.path}")
+  io.make_folders(system.any_path(target.cut_last('/').0))
+  io.save_new(system.any_path(target), io.read(system.any_path(original)))
+  target
 }
 
 // Whether the output has this line, however its columns are padded.
