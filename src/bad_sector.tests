@@ -66,7 +66,7 @@ fn catalog_with_cut(name: Str, size: Size) -> PlacedCatalog {
   PlacedCatalog { catalog: alone.catalog(name, Moment.epoch()), place: "jeep" }
 }
 
-test "nor is one that's away" {
+test "a copy that stopped at a bad sector isn't a record, even on a drive that's away" {
   found = survey_with_bad_sector(81_920, [], [catalog_with_cut("green", 81_920)])
   reason: Reason = :shortened(81_920, 200_000, "card/skull.jpg")
   expect found.records.is_empty()

@@ -1,5 +1,5 @@
 // A slow model of three drives that are cataloged, changed, and then surveyed with some away. It's
-// written from the ticket's words, compares whole files, and shares no code with the program.
+// written from README.md, compares whole files, and shares no code with the program.
 import ./report_model { Color, Place }
 
 // Some of these begin others, and some only nearly do.

@@ -1,5 +1,6 @@
 // A slow model of where symbolic links lead, on a small machine whose drives are red and blue. It's
-// written from the ticket, and follows a link one name at a time, without asking the disk.
+// written from README.md and NOTES.md, and follows a link one name at a time, without asking the
+// disk.
 
 // Everything on the machine but the links. The working folder is /here.
 pub table Spot | path: Str                         | is_folder: Bool | is_surveyed: Bool {

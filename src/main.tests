@@ -426,13 +426,14 @@ test "a copy in the trash isn't a backup" with scenarios {
   })
 }
 
-test "nor is one in the recycle bin of a Windows laptop's own disk" with scenarios {
+test "a copy in the recycle bin of a Windows laptop's own disk isn't a backup" with scenarios {
   with_drives([("red/rex/a", "skull"), ("blue/$Recycle.Bin/S-1-5-21/$R1.jpg", "skull")], () => {
     expect has_line(run_command(both), "truck 0 1 5 B 1")
   })
 }
 
-test "nor is one in a home folder's trash, or in an old disk's recycle bin" with scenarios {
+test "a copy in a home folder's trash, or in an old disk's recycle bin, isn't a backup"
+    with scenarios {
   files: List<(Str, [u8])> = [
     ("red/rex/skull.jpg", "skull\n"),
     ("blue/home/field/.local/share/Trash/files/skull.jpg", "skull\n"),
@@ -452,7 +453,7 @@ test "nor is one in a home folder's trash, or in an old disk's recycle bin" with
   })
 }
 
-test "nor is one in a folder of the system's, but only at the top of a drive" with scenarios {
+test "a folder of the system's is skipped, but only at the top of a drive" with scenarios {
   name = each("lost+found", ".Spotlight-V100", ".fseventsd", "System Volume Information")
   with_drives([("red/rex/{name}/a", "skull"), ("blue/{name}/a", "skull")], () => {
     result = run_command(both)
@@ -830,7 +831,7 @@ test "copies go into folders whose names are free" with scenarios {
   })
 }
 
-test "a name can't add lines to the report" with scenarios {
+test "a link's name can't add lines to the report" with scenarios {
   with_drives([], () => {
     file_details.make_symlink("x", "red/a\nSafe")
     line = "red/a\u{fffd}Safe only a link to x, which leads to nothing that was surveyed"
@@ -838,7 +839,7 @@ test "a name can't add lines to the report" with scenarios {
   })
 }
 
-test "nor can the name of a specimen or a place" with scenarios {
+test "the name of a specimen or a place can't add lines to the report" with scenarios {
   with_drives([("red/a\nSafe/b", "skull")], () => {
     result = run_command("-d red 'c\nSafe' -d blue tent")
     expect has_line(result, "a\u{fffd}Safe")
@@ -1004,7 +1005,8 @@ test "a plugged-in drive doesn't count again by its catalog" with scenarios {
   })
 }
 
-test "nor does it once its name is in Turkish capitals, or has another gap" with scenarios {
+test "a drive doesn't count again once its name is in Turkish capitals, or has another gap"
+    with scenarios {
   // `saved` is the name as catalogs have always had it, so this covers the old ones too.
   (then, saved, now) = each(
     ("kırmızı", "kırmızı", "KIRMIZI"),
@@ -1582,7 +1584,8 @@ test "a record is copied from its specimen's folder" with scenarios {
   })
 }
 
-test "that folder may be on a later drive, but not on one that's away" with scenarios {
+test "a record is copied from a specimen's folder on a later drive, but not on one that's away"
+    with scenarios {
   files: List<(Str, [u8])> = [
     ("red/DCIM/IMG_1.jpg", "tooth\n"),
     ("green/MOR-7/tooth.jpg", "tooth\n"),

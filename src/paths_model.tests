@@ -1,4 +1,4 @@
-// A slow model of where --same-paths puts each copy. It's written from the ticket and NOTES.md, and
+// A slow model of where --same-paths puts each copy. It's written from README.md and NOTES.md, and
 // shares no code with the program.
 import ./report_model { Color, Copying }
 
