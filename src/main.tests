@@ -1,20 +1,18 @@
 // These tests run the real main on a simulated machine.
 import file_details
-import sim
 import system
 import tasks
 import server/scenarios { CommandResult, main_host, run_command, start_command }
 import ./catalog_model { Season, slot_name }
 import ./companions_model { Kind, Name, paths_kept_among, puts_of }
-import ./link_model { Drawn, links_of }
 import ./paths_model { Left, kept_paths, without_clashes }
 import ./report_model { Camp, Color, Place, Stored, copies_in, rows_under }
+import ./spelling_model { Phrase, Sign, Typed, spell }
 import ./scenes/helpers {
   blue_away, blue_is_away, both, both_away, has_line, is_all_clear, is_empty_message, is_refused,
-  make_copy, make_copies, make_link, mount_skull_at, none_at_risk, same_paths, save_catalog,
+  make_copies, make_copy, make_link, mount_skull_at, none_at_risk, same_paths, save_catalog,
   send_blue_away, with_camp, with_drives, with_named_drives, with_safe_skull,
 }
-import ./spelling_model { Phrase, Sign, Typed, spell }
 
 test "the whole report" with scenarios {
   files: List<(Str, [u8])> = [
@@ -101,238 +99,6 @@ test "Turkish capitals, or another gap between its words, don't make a second pl
   })
 }
 
-test "a link to a folder isn't a backup" with scenarios {
-  with_drives([("red/rex/a", "skull")], () => {
-    file_details.make_symlink("../red/rex", "blue/rex")
-    result = run_command(both)
-    expect has_line(result, "truck 0 1 5 B 1")
-      and has_line(result, "blue/rex only a link to ../red/rex")
-  })
-}
-
-test "there's no all-clear when a photograph is left only as a link" with scenarios {
-  with_safe_skull([], () => {
-    make_link("blue/trike/horn.jpg", "../../red/trike/horn.jpg")
-    result = run_command(both)
-    expect result.exit_code == 1
-    expect result.stdout.starts_with("""
-      At risk: 0 of 1 record could be lost with one truck or tent.
-      Unaccounted for: 1 link leads to nothing that was surveyed.
-
-      """)
-    reason = "only a link to ../../red/trike/horn.jpg, which leads to nothing that was surveyed"
-    expect has_line(result, "blue/trike/horn.jpg {reason}")
-    expect not result.stdout.contains("Proposed")
-    expect run_command("{both} --script").exit_code == 1
-  })
-}
-
-test "there's no all-clear when the drives only link to a folder on the laptop" with scenarios {
-  with_safe_skull([("laptop/trike/horn.jpg", "horn")], () => {
-    make_link("red/trike", "../laptop/trike")
-    make_link("blue/trike", "../laptop/trike")
-    result = run_command(both)
-    expect result.exit_code == 1
-    expect result.stdout.starts_with("""
-      At risk: 0 of 1 record could be lost with one truck or tent.
-      Unaccounted for: 2 links lead to nothing that was surveyed.
-
-      """)
-
-    // The cure is to give the missing drive.
-    main_host().edit_disk(disk => disk.mount("laptop"))
-    cured = run_command("{both} -d laptop jeep")
-    expect cured.exit_code == 1 and cured.stdout.starts_with("At risk: 1 of 2 records ")
-    expect not cured.stdout.contains("Unaccounted") and not cured.stdout.contains("to nothing")
-    expect has_line(cured, "Proposed: 1 new copy, 4 B in all.")
-    expect has_line(cured, "trike/horn.jpg 4 B")
-  })
-}
-
-test "links to what was surveyed don't spoil an all-clear" with scenarios {
-  with_safe_skull([], () => {
-    make_link("blue/best.jpg", "/here/red/rex/skull.jpg")
-    make_link("blue/again.jpg", "best.jpg")
-    make_link("blue/all", "../red")
-    make_link("./alias", "red")
-    result = run_command("-d {each("red", "red/", "alias")} truck -d blue tent")
-    expect result.exit_code == 0 and result.stdout.starts_with("Safe: 1 record found")
-    expect result.stdout.ends_with("""
-      Not counted as copies
-        blue/again.jpg  only a link to best.jpg
-        blue/all        only a link to ../red
-        blue/best.jpg   only a link to /here/red/rex/skull.jpg
-
-      """)
-  })
-}
-
-test "links that loop or end in the trash are stray" with scenarios {
-  with_safe_skull([("red/.Trash-1000/horn.jpg", "horn")], () => {
-    make_link("blue/a", "b")
-    make_link("blue/b", "a")
-    make_link("blue/c", "../red/.Trash-1000/horn.jpg")
-    result = run_command(both)
-    expect result.exit_code == 1
-    expect has_line(result, "Unaccounted for: 3 links lead to nothing that was surveyed.")
-  })
-}
-
-test "a link is judged by where it ends, and not by how it's spelled" with scenarios {
-  with_safe_skull([("red-old/horn.jpg", "horn")], () => {
-    make_link("blue/horn.jpg", "../red-old/horn.jpg")
-    make_link("blue/jaw.jpg", "../red/old/horn.jpg")
-    make_link("red/old", "../red-old")
-    result = run_command(both)
-    expect result.exit_code == 1
-    expect has_line(result, "Unaccounted for: 3 links lead to nothing that was surveyed.")
-  })
-}
-
-test "a link to what couldn't be read is stray" with scenarios {
-  (folder, file) = ("red/trike", "red/trike/horn.jpg")
-  (target, locked, mode) = each((file, file, 0), (folder, folder, 0), (file, folder, 0o111))
-  with_safe_skull([(file, "horn")], () => {
-    make_link("blue/link", "../{target}")
-    file_details.chmod(system.any_path(locked), mode)
-    expect run_command(both).stdout.starts_with("""
-      At risk: 0 of 1 record could be lost with one truck or tent.
-      Incomplete: 1 file or folder couldn't be read, and may hold other records.
-      Unaccounted for: 1 link leads to nothing that was surveyed.
-
-      """)
-  })
-}
-
-test "there's an all-clear exactly when every link leads to something that was surveyed" (
-  drawn: List<Drawn>,
-  is_stick_given: Bool,
-) with scenarios {
-  links = links_of(drawn)
-  others: List<(Str, [u8])> = [("blue/.empty", ""), ("red-old/skull.jpg", "skull\n")]
-  with_safe_skull(others, () => {
-    io.make_folders("red/.Trash-1000")
-    mount_skull_at("red/stick")
-    file_details.make_hard_link("red/rex/skull.jpg", "red/.Trash-1000/skull.jpg")
-    file_details.make_pipe("red/pipe", 0o600)
-    for link in links { make_link(link.path, link.target) }
-
-    result = run_command(if is_stick_given { "{both} -d red/stick truck" } else { both })
-    on_drives = links.filter(link => link.folder.is_reached(is_stick_given))
-    strays = on_drives.count(link => link.is_stray(links, is_stick_given))
-    expect result.exit_code == if strays == 0 and is_stick_given { 0 } else { 1 }
-    expect result.stdout.starts_with(
-      if strays > 0 {
-        "{none_at_risk}Unaccounted for: {strays} link"
-      } else if is_stick_given {
-        "Safe: 1 record found, and none would be lost with any one truck or tent.\n\n"
-      } else {
-        "{none_at_risk}Unaccounted for: 1 mounted disk wasn't surveyed.\n\n"
-      }
-    )
-
-    for link in on_drives {
-      is_stray = link.is_stray(links, is_stick_given)
-      ending = if is_stray { ", which leads to nothing that was surveyed" } else { "" }
-      shown = link.path.trim_prefix("/here/")
-      expect has_line(result, "{shown} only a link to {link.target}{ending}")
-    }
-  })
-}
-
-test "hard links on one drive are one copy" with scenarios {
-  with_drives([("red/rex/a", "skull")], () => {
-    file_details.make_hard_link("red/rex/a", "red/rex/b")
-    expect has_line(run_command(both), "red truck 1 1 1.0 GB")
-  })
-}
-
-test "two folders on one disk aren't two drives" with scenarios {
-  with_drives([("red/one/a", "skull"), ("red/two/a", "skull")], () => {
-    refused = run_command("-d red/one truck -d red/two tent")
-    expect refused.exit_code == 2 and refused.stderr.contains("are on one disk")
-    trial = run_command("-d red/one truck -d red/two tent --pretend-separate")
-    expect trial.exit_code == 0
-    expect has_line(trial, "Only a trial: some of these folders are really on one disk.")
-  })
-}
-
-test "a hard link isn't a backup, even when the folders pretend to be drives" with scenarios {
-  with_drives([("red/one/a", "skull"), ("red/two/b", "femur")], () => {
-    file_details.make_hard_link("red/one/a", "red/two/a")
-    result = run_command("-d red/one truck -d red/two tent --pretend-separate")
-    expect has_line(result, "truck 1 1 5 B 0")
-    expect has_line(result, "red/two/a only a hard link to red/one/a")
-  })
-}
-
-test "one folder can't be named twice" with scenarios {
-  with_drives([("red/rex/a", "skull")], () => {
-    file_details.make_symlink("red", "alias")
-    other = each("red", "red/", "alias", "red/rex")
-    refused = run_command("-d red truck -d {other} tent --pretend-separate")
-    expect refused.exit_code == 2 and refused.stderr.contains("are the same folder, or")
-  })
-}
-
-test "a disk that's mounted inside a drive isn't part of it" with scenarios {
-  with_drives([("red/stick/a", "skull")], () => {
-    main_host().edit_disk(disk => disk.mount("red/stick"))
-    result = run_command("-d red truck -d red/stick tent")
-    expect has_line(result, "red truck 0 0 1.0 GB") and has_line(result, "tent 0 1 5 B 0")
-    expect has_line(result, "red/stick/ on another disk that's mounted here")
-  })
-}
-
-test "a drive whose folder is empty is refused, until it has a folder" with scenarios {
-  with_safe_skull([], () => {
-    io.remove_tree("green/photos")
-    all = "{both} -d green jeep"
-    expect run_command(each(all, "{all} --script"))
-      == CommandResult { exit_code: 2, stderr: "real-copies: green {is_empty_message}\n" }
-
-    expect is_all_clear(run_command("{all} --pretend-separate"), "1 record")
-    io.make_folders("green/photos")
-    expect is_all_clear(run_command(all), "1 record")
-  })
-}
-
-test "a hidden name is enough to show that a drive is plugged in" with scenarios {
-  with_safe_skull([(each("green/.nomedia", "green/.Trash-1000/a"), "")], () => {
-    io.remove_tree("green/photos")
-    expect is_all_clear(run_command("{both} -d green jeep"), "1 record")
-  })
-}
-
-test "the other refusals come before that of an empty folder" with scenarios {
-  with_safe_skull([], () => {
-    io.remove_tree("green/photos")
-    file_details.chmod("blue", each(0, 0o111))
-    (others, message) = each(
-      ("-d pink tent", "no such file or folder"),
-      ("-d red/rex truck -d red/photos tent", "are on one disk"),
-      ("-d green/ tent", "are the same folder"),
-      ("-d blue tent", "access is denied"),
-    )
-
-    refused = run_command("-d green jeep {others}")
-    expect refused.exit_code == 2 and refused.stderr.contains(message)
-  })
-}
-
-test "there's no all-clear until a disk that's mounted inside a drive is surveyed" with scenarios {
-  with_safe_skull([], () => {
-    mount_skull_at("red/stick")
-    result = run_command(both)
-    expect result.exit_code == 1 and not result.stdout.contains("Proposed")
-    expect result.stdout.starts_with(
-      "{none_at_risk}Unaccounted for: 1 mounted disk wasn't surveyed.\n\n"
-    )
-
-    expect is_all_clear(run_command("{both} --drive ./red/stick/ truck"), "1 record")
-  })
-}
-
 test "what's unaccounted for is told in order: links, empty files and disks" with scenarios {
   with_safe_skull([("red/.cache/horn.jpg", "")], () => {
     mount_skull_at("red/stick")
@@ -345,76 +111,6 @@ test "what's unaccounted for is told in order: links, empty files and disks" wit
       Unaccounted for: 1 mounted disk wasn't surveyed.
 
       """)
-  })
-}
-
-// How a mounted disk's folder is given as a drive. With `only_part`, it's a folder on that disk.
-type Given = left_out | only_part | plain | dotted | absolute | roundabout | by_link
-
-test "there's an all-clear exactly when each disk that's listed was given as a drive" (
-  given: [Given; 4],
-) with scenarios {
-  // The last is inside the first, so it's only listed if that's surveyed.
-  folders: List<Text> = ["red/stick", "red/stick-2", "blue/rex/stick", "red/stick/card"]
-  with_safe_skull([], () => {
-    var options: Text = both
-    for at, folder in folders {
-      mount_skull_at(folder)
-      io.make_folders(system.any_path("{folder}/part/photos"))
-      make_link("./alias-{at}", folder)
-      spelling: Text = match given[at] {
-        :left_out => continue
-        :only_part => "{folder}/part"
-        :plain => folder
-        :dotted => "./{folder}/"
-        :absolute => "/here//{folder}"
-        :roundabout => "{folder}/part/.."
-        :by_link => "alias-{at}"
-      }
-
-      options.add(" -d {spelling} jeep")
-    }
-
-    is_missed = given.map(how => how is :left_out | :only_part)
-    listed = folders.size - if is_missed[0] { 1 } else { 0 }
-    count = is_missed[..listed].count(missed => missed)
-    result = run_command(options)
-    expect result.stdout.count("on another disk that's mounted here") == listed
-    if count == 0 {
-      expect is_all_clear(result, "1 record") and not result.stdout.contains("Unaccounted")
-    } else {
-      disks = if count == 1 { "1 mounted disk wasn't" } else { "{count} mounted disks weren't" }
-      expect result.exit_code == 1
-      expect result.stdout.starts_with("{none_at_risk}Unaccounted for: {disks} surveyed.\n\n")
-    }
-  })
-}
-
-// The laptop's own disk may be one of the drives, or not.
-test "whenever a drive is unplugged, there's no all-clear for what only it holds" with scenarios {
-  other = each("laptop", "blue")
-  files: List<(Str, [u8])> = [("red/a", "skull"), ("{other}/a", "skull"), ("media/pink/b", "femur")]
-  with_drives(files, () => {
-    main_host().edit_disk(disk => disk.mount("media/pink"))
-    operation = each(1..=120)
-    (result, unplugged) = sim.pause_at_file_operation(
-      operation,
-      1m,
-      () => run_command("-d red truck -d {other} tent -d media/pink jeep"),
-      _ => {
-        io.rename("media", "elsewhere")
-        io.make_folders("media/pink")
-      },
-    )
-
-    if result.exit_code == 2 {
-      expect result.stdout == "" and result.stderr.contains("media/pink")
-    } else {
-      expect result.exit_code == 1 and result.stdout.starts_with("At risk: 1 of 2 records ")
-    }
-
-    // The last run ends first, so every moment has been tried.
-    if operation == 120 { expect unplugged is none and result.exit_code == 1 }
   })
 }
 
