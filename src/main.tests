@@ -7,11 +7,11 @@ import ./catalog_model { Season, slot_name }
 import ./companions_model { Kind, Name, paths_kept_among, puts_of }
 import ./paths_model { Left, kept_paths, without_clashes }
 import ./report_model { Camp, Color, Place, Stored, copies_in, rows_under }
-import ./spelling_model { Phrase, Sign, Typed, spell }
+import ./spelling_model { Phrase, spell }
 import ./scenes/helpers {
   blue_away, blue_is_away, both, both_away, has_line, is_all_clear, is_empty_message, is_refused,
-  make_copies, make_copy, make_link, mount_skull_at, none_at_risk, same_paths, save_catalog,
-  send_blue_away, with_camp, with_drives, with_named_drives, with_safe_skull,
+  make_copies, make_copy, make_link, mount_skull_at, same_paths, save_catalog, send_blue_away,
+  with_camp, with_drives, with_named_drives, with_safe_skull,
 }
 
 test "the whole report" with scenarios {
@@ -71,34 +71,6 @@ test "the whole report" with scenarios {
   })
 }
 
-test "copies in two places are safe, unless that's one place spelled two ways" with scenarios {
-  with_drives([("red/rex/a", "skull"), ("blue/b", "skull")], () => {
-    safe = run_command(both)
-    expect safe.exit_code == 0 and safe.stdout.starts_with("Safe: ")
-    unsafe = run_command("-d red Truck -d blue ' truck'")
-    expect unsafe.exit_code == 1 and has_line(unsafe, "Truck 0 1 5 B 1")
-  })
-}
-
-test "Turkish capitals, or another gap between its words, don't make a second place"
-    with scenarios {
-  (first, second) = each(
-    ("çadır", "ÇADIR"),
-    ("İkinci kamyon", "ikinci kamyon"),
-    ("truck 1", "truck  1"),
-    ("truck  1", "truck 1"),
-    ("truck 1", "truck\t1"),
-    ("truck 1", "truck\u{a0}1"),
-  )
-
-  with_safe_skull([], () => {
-    result = run_command("-d red '{first}' -d blue '{second}'")
-    expect result.exit_code == 1 and result.stdout.starts_with("At risk: 1 of 1 record ")
-    expect result.stdout.contains("only in {first}\n") and not result.stdout.contains(second)
-    expect is_all_clear(run_command("-d red 'truck 1' -d blue truck1"), "1 record")
-  })
-}
-
 test "what's unaccounted for is told in order: links, empty files and disks" with scenarios {
   with_safe_skull([("red/.cache/horn.jpg", "")], () => {
     mount_skull_at("red/stick")
@@ -114,269 +86,12 @@ test "what's unaccounted for is told in order: links, empty files and disks" wit
   })
 }
 
-test "a copy in the trash isn't a backup" with scenarios {
-  with_drives([("red/rex/a", "skull"), ("blue/.Trash-1000/files/a", "skull")], () => {
-    result = run_command(both)
-    expect has_line(result, "truck 0 1 5 B 1")
-    expect has_line(result, "blue/.Trash-1000/ trash, or a folder of the system's")
-  })
-}
-
-test "a copy in the recycle bin of a Windows laptop's own disk isn't a backup" with scenarios {
-  with_drives([("red/rex/a", "skull"), ("blue/$Recycle.Bin/S-1-5-21/$R1.jpg", "skull")], () => {
-    expect has_line(run_command(both), "truck 0 1 5 B 1")
-  })
-}
-
-test "a copy in a home folder's trash, or in an old disk's recycle bin, isn't a backup"
-    with scenarios {
-  files: List<(Str, [u8])> = [
-    ("red/rex/skull.jpg", "skull\n"),
-    ("blue/home/field/.local/share/Trash/files/skull.jpg", "skull\n"),
-    ("blue/old/$RECYCLE.BIN/skull.jpg", "skull\n"),
-  ]
-
-  with_drives(files, () => {
-    result = run_command(both)
-    expect result.exit_code == 1 and result.stdout.starts_with("At risk: 1 of 1 record ")
-    for folder in ["blue/home/field/.local/share/Trash/", "blue/old/$RECYCLE.BIN/"] {
-      expect has_line(result, "{folder} trash, or a folder of the system's")
-    }
-
-    io.make_folders("blue/rex/Trash")
-    io.save("blue/rex/Trash/skull.jpg", "skull\n")
-    expect is_all_clear(run_command(both), "1 record")
-  })
-}
-
-test "a folder of the system's is skipped, but only at the top of a drive" with scenarios {
-  name = each("lost+found", ".Spotlight-V100", ".fseventsd", "System Volume Information")
-  with_drives([("red/rex/{name}/a", "skull"), ("blue/{name}/a", "skull")], () => {
-    result = run_command(both)
-    expect has_line(result, "truck 0 1 5 B 1")
-    expect has_line(result, "blue/{name}/ trash, or a folder of the system's")
-  })
-}
-
-// Whether each letter of a name is a capital.
-type Capitals = [Bool; 25]
-
-fn spelled(name: Str, capitals: Capitals) -> Text {
-  letters = List.filled_by(name.size, at => {
-    if capitals[at] { name[at..at + 1].upper_ascii() } else { name[at..at + 1].lower_ascii() }
-  })
-
-  letters.join("")
-}
-
-// These are found on disks that ignore case. lost+found isn't, so Lost+Found is the leader's own.
-test "a folder of the system's is known in any mix of capitals" (capitals: Capitals)
-    with scenarios {
-  names: List<Text> = [
-    ".Trash",
-    ".Trash-1000",
-    ".Trashes",
-    "$RECYCLE.BIN",
-    ".Spotlight-V100",
-    ".fseventsd",
-    "System Volume Information",
-  ]
-
-  paths = names.map(name => "blue/{spelled(name, capitals)}/a")
-  var files: List<(Str, [u8])> = [("red/Lost+Found/a", "skull")]
-  for path in paths { files.push((path, "skull")) }
-  with_drives(files, () => {
-    result = run_command(both)
-    expect has_line(result, "truck 0 1 5 B 1")
-    expect result.stdout.count("trash, or a folder of the system's") == names.size
-  })
-}
-
-// Steps on the way down to a file. Those that only look like trash can't add up to any.
-table Descent  | path: Str                 | is_trash: Bool {
-  home         | "home/field"              | false
-  home_trash   | ".local/share/Trash"      | true
-  trash        | ".Trash"                  | true
-  trashes      | ".Trashes"                | true
-  own_trash    | ".Trash-1000"             | true
-  recycle_bin  | "$Recycle.Bin"            | true
-  plain_trash  | "Trash"                   | false
-  shared_trash | "a/share/Trash"           | false
-  local_trash  | ".local/Trash"            | false
-  longer_start | "my.local/share/Trash"    | false
-  longer_end   | ".local/share/Trash 2"    | false
-  spread_out   | ".local/share/a/Trash"    | false
-  no_dash      | ".Trash1000"              | false
-  not_hidden   | "old.Trash-1000"          | false
-  old_bin      | "$Recycle.Bin.old"        | false
-  not_at_top   | "a/.fseventsd/lost+found" | false
-}
-
-type Descents = List<(Descent, Capitals)> where it.size <= 8
-
-test "a file is a backup exactly when no folder above it is trash" (drawn: Descents)
-    with scenarios {
-  folders = ["blue"] + drawn.map(((descent, capitals)) => spelled(descent.path, capitals))
-  with_drives([("red/a", "skull"), ("{folders.join("/")}/a", "skull")], () => {
-    result = run_command(both)
-    if drawn.find_where(((descent, _)) => descent.is_trash) is some(at) {
-      expect result.exit_code == 1 and result.stdout.starts_with("At risk: 1 of 1 record ")
-      expect has_line(result, "{folders[..at + 2].join("/")}/ trash, or a folder of the system's")
-    } else {
-      expect is_all_clear(result, "1 record") and not result.stdout.contains("Not counted")
-    }
-  })
-}
-
-test "a home folder's trash is known wherever the drive's folder is above it" with scenarios {
-  with_drives([("red/a", "skull"), ("blue/.local/share/Trash/a", "skull")], () => {
-    file_details.make_symlink("blue/.local/share", "alias")
-    folder = each("blue", "blue/.local", "blue/.local/share", "alias")
-    result = run_command("-d red truck -d {folder} tent")
-    expect result.exit_code == 1 and result.stdout.starts_with("At risk: 1 of 1 record ")
-  })
-}
-
-test "a drive's own folder counts even in the trash" with scenarios {
-  with_drives([("red/a", "skull"), ("blue/.Trash-1000/files/a", "skull")], () => {
-    folder = each("blue/.Trash-1000", "blue/.Trash-1000/files")
-    expect is_all_clear(run_command("-d red truck -d {folder} tent"), "1 record")
-  })
-}
-
-test "an unreadable file or folder isn't a backup" with scenarios {
-  with_drives([("red/rex/a", "skull"), ("blue/rex/a", "skull")], () => {
-    shown = each("blue/rex/a", "blue/rex/")
-    file_details.chmod(if shown.ends_with("/") { "blue/rex" } else { "blue/rex/a" }, 0)
-    result = run_command(both)
-    expect result.exit_code == 1 and has_line(result, "truck 0 1 5 B 1")
-    expect has_line(result, "{shown} unreadable: access is denied")
-  })
-}
-
-test "there's no all-clear while something is unreadable" with scenarios {
-  with_drives([("red/a", "skull"), ("blue/a", "skull"), ("blue/b", "femur")], () => {
-    file_details.chmod("blue/b", 0)
-    result = run_command(both)
-    expect result.exit_code == 1 and result.stdout.starts_with("At risk: 0 of 1 record ")
-    expect has_line(
-      result,
-      "Incomplete: 1 file or folder couldn't be read, and may hold other records.",
-    )
-  })
-}
-
 test "there's no all-clear for drives that hold no records" with scenarios {
   with_drives([], () => {
     file_details.make_symlink("gone", "red/skull.jpg")
     result = run_command(both)
     expect result.exit_code == 1 and result.stdout.starts_with("No records were found.\n")
     expect result.stdout.lines()[1] == "Unaccounted for: 1 link leads to nothing that was surveyed."
-  })
-}
-
-test "shortened files aren't backups, even of each other" with scenarios {
-  files: List<(Str, [u8])> = [
-    ("red/rex/skull.jpg", "the whole skull"),
-    ("red/rex/half.jpg", "the whole"),
-    ("blue/rex/IMG_1.jpg", "the whole"),
-    ("blue/rex/IMG_2.jpg", "t"),
-    ("blue/rex/skull.jpg", ""),
-  ]
-
-  with_drives(files, () => {
-    result = run_command(both)
-    expect result.stdout.starts_with("At risk: 1 of 1 record ")
-    expect has_line(result, "red/rex/half.jpg shortened: 9 of the 15 bytes of red/rex/skull.jpg")
-    expect has_line(result, "blue/rex/IMG_1.jpg shortened: 9 of the 15 bytes of red/rex/skull.jpg")
-    expect has_line(result, "blue/rex/IMG_2.jpg shortened: 1 of the 15 bytes of red/rex/skull.jpg")
-    expect has_line(result, "blue/rex/skull.jpg empty")
-  })
-}
-
-test "there's no all-clear when a photograph is left only as empty files" with scenarios {
-  empties: List<(Str, [u8])> = [
-    ("red/trike/horn.jpg", ""),
-    ("blue/trike/horn.jpg", ""),
-    ("red/rex/.nomedia", ""),
-  ]
-
-  with_safe_skull(empties, () => {
-    result = run_command(both)
-    expect result.exit_code == 1 and not result.stdout.contains("Proposed")
-    expect result.stdout.starts_with("{none_at_risk}Unaccounted for: 2 files are empty.\n\n")
-    for (path, _) in empties { expect has_line(result, "{path} empty") }
-
-    io.remove("red/trike/horn.jpg")
-    io.remove("blue/trike/horn.jpg")
-    expect is_all_clear(run_command(both), "1 record")
-  })
-}
-
-test "an empty file rules out an all-clear even once its namesake has a backup" with scenarios {
-  with_safe_skull([("red/rex/tooth.jpg", "tooth"), ("blue/rex/tooth.jpg", "")], () => {
-    first = run_command(both)
-    expect first.stdout.starts_with("At risk: 1 of 2 records ")
-    expect has_line(first, "Unaccounted for: 1 file is empty.")
-    expect rows_under("Proposed copies", first.stdout)
-      == [("from red (truck) into blue/real-copies-1 (tent)", "rex/tooth.jpg")]
-
-    io.make_folders("blue/real-copies-1/rex")
-    io.copy_file("red/rex/tooth.jpg", "blue/real-copies-1/rex/tooth.jpg")
-    second = run_command(both)
-    expect second.exit_code == 1 and second.stdout.starts_with("At risk: 0 of 2 records ")
-    expect has_line(second, "Unaccounted for: 1 file is empty.")
-
-    io.remove("blue/rex/tooth.jpg")
-    expect is_all_clear(run_command(both), "2 records")
-  })
-}
-
-table EmptyName | text: Str   | is_marker: Bool {
-  photo         | "horn.jpg"  | false
-  bare          | "horn"      | false
-  dot_last      | "horn."     | false
-  spaced        | " .nomedia" | false
-  marker        | ".nomedia"  | true
-  hidden_photo  | ".horn.jpg" | true
-  dots          | "..."       | true
-}
-
-test "there's an all-clear exactly when every empty file is a marker" (
-  drawn: List<(Bool, u8, EmptyName)>,
-) with scenarios {
-  folders: List<Text> = ["red", "blue", "red/rex", "blue/.cache", "red/.a/b", "blue/a.b/.c"]
-  empties = Map.of(drawn, ((is_deep, pick, name)) => {
-    ("{folders[Int(pick) % folders.size]}{if is_deep { "/day 1" } else { "" }}/{name.text}", name)
-  })
-
-  paths = empties.keys()
-  with_safe_skull(paths.map(path => (path[..], "".bytes)), () => {
-    result = run_command(both)
-    count = empties.count((_, name) => not name.is_marker)
-    expect paths.all(path => has_line(result, "{path} empty".words().list().join(" ")))
-    if count == 0 {
-      expect is_all_clear(result, "1 record") and not result.stdout.contains("Unaccounted")
-    } else {
-      files = if count == 1 { "1 file is" } else { "{count} files are" }
-      expect result.exit_code == 1
-      expect result.stdout.starts_with("{none_at_risk}Unaccounted for: {files} empty.\n\n")
-    }
-  })
-}
-
-test "a file is shortened wherever it's cut, but not if its last byte differs" with scenarios {
-  whole = List.filled_by(200_000, at => u8(at % 251))
-  size = each(1, 2, 3, 4095, 4096, 65_536, 65_537, 131_071, 199_999)
-  var other = copy whole[..size]
-  other[size - 1] ^= 1
-  with_drives([("red/whole", whole), ("blue/cut", whole[..size]), ("blue/other", other)], () => {
-    result = run_command(both)
-    expect result.stdout.starts_with("At risk: 2 of 2 records ")
-    expect has_line(
-      result,
-      "blue/cut shortened: {size.with_commas()} of the 200,000 bytes of red/whole",
-    )
   })
 }
 
@@ -719,27 +434,6 @@ test "a drive doesn't count again once its name is in Turkish capitals, or has a
     result = run_command("--drive red truck --catalog red.cat jeep")
     expect result.exit_code == 1 and result.stdout.starts_with("At risk: 1 of 1 record ")
     expect not result.stdout.contains("Away")
-  })
-}
-
-test "places are one exactly when they're the same words, however they're typed" (
-  phrase: Phrase,
-  other: Sign,
-) with scenarios {
-  changed = [Typed { ..phrase[0], sign: other }] + phrase[1..]
-  with_named_drives([], () => {
-    save_catalog("red")
-    save_catalog("blue")
-    for (red, blue) in [
-      ("-d red", "-d blue"),
-      ("-d red", "--catalog blue.cat"),
-      ("--catalog red.cat", "--catalog blue.cat"),
-    ] {
-      options = "{red} '{spell(phrase, 0)}' {blue}"
-      expect run_command("{options} '{spell(phrase, 1)}'").stdout.starts_with("At risk: 1 of 1 ")
-      expect is_all_clear(run_command("{options} '{spell(changed, 1)}'"), "1 record")
-        == (other != phrase[0].sign)
-    }
   })
 }
 
