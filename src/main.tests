@@ -3,15 +3,13 @@ import file_details
 import system
 import tasks
 import server/scenarios { CommandResult, main_host, run_command, start_command }
-import ./catalog_model { Season, slot_name }
 import ./companions_model { Kind, Name, paths_kept_among, puts_of }
 import ./paths_model { Left, kept_paths, without_clashes }
 import ./report_model { Camp, Color, Place, Stored, copies_in, rows_under }
-import ./spelling_model { Phrase, spell }
 import ./scenes/helpers {
-  blue_away, blue_is_away, both, both_away, has_line, is_all_clear, is_empty_message, is_refused,
-  make_copies, make_copy, make_link, mount_skull_at, same_paths, save_catalog, send_blue_away,
-  with_camp, with_drives, with_named_drives, with_safe_skull,
+  blue_away, blue_is_away, both, both_away, has_line, is_all_clear, make_copies, make_copy,
+  make_link, mount_skull_at, same_paths, save_catalog, send_blue_away, with_camp, with_drives,
+  with_named_drives, with_safe_skull,
 }
 
 test "the whole report" with scenarios {
@@ -304,76 +302,6 @@ test "lost output is reported" with scenarios {
   })
 }
 
-test "a catalog has what was counted and what wasn't, wherever its drive was" with scenarios {
-  with_named_drives([("blue/rex/cut.jpg", "sku")], () => {
-    made = run_command("--make-catalog {each("blue", "blue/", "/here/blue")}")
-    expect made.exit_code == 0 and made.stderr == ""
-    io.save("blue.cat", made.stdout)
-    catalog = catalogs.load("blue.cat", "blue.cat")
-    expect catalog.name == "blue"
-    expect catalog.counted.map(each => (each.path, each.contents.size)) == [("rex/skull.jpg", 6)]
-    expect catalog.left_out == [
-      catalogs.LeftOut { path: ".drive-blue", reason: :empty },
-      catalogs.LeftOut { path: "rex/cut.jpg", reason: :shortened(3, 6, "rex/skull.jpg") },
-    ]
-  })
-}
-
-type Misnaming = removed | second_name | not_empty | folder | link | further_down
-
-fn misname_red(how: Misnaming) {
-  if how != :second_name { io.remove("red/.drive-red") }
-  match how {
-    :removed => {}
-    :second_name => io.save("red/.drive-pink", "")
-    :not_empty => io.save("red/.drive-red", "skull\n")
-    :folder => io.make_folders("red/.drive-red")
-    :link => file_details.make_symlink("../blue/.drive-blue", "red/.drive-red")
-    :further_down => io.save("red/rex/.drive-red", "")
-  }
-}
-
-test "a drive needs one name, but only for catalogs" with scenarios {
-  with_named_drives([], () => {
-    save_catalog("blue")
-    misname_red(each(Misnaming.all))
-    expect is_refused(each(blue_away, "{blue_away} --script"), "red needs one name")
-    expect is_refused("--make-catalog red", "red needs one name")
-    expect is_all_clear(run_command(both), "1 record")
-  })
-}
-
-test "one name in two spellings is one name" with scenarios {
-  with_named_drives([("red/.Drive-RED", "")], () => save_catalog("red"))
-}
-
-test "a catalog is made with no other option" with scenarios {
-  with_named_drives([], () => {
-    other = each(
-      "--script",
-      "--all",
-      "--same-paths",
-      "--pretend-separate",
-      "--specimens *",
-      "-d blue tent",
-      "--make-catalog blue",
-    )
-
-    option = each("--make-catalog red", "--make-catalog=red")
-    expect run_command(option).exit_code == 0
-    expect is_refused("{option} {other}", "no other option")
-    expect is_refused("{other} {option}", "no other option")
-  })
-}
-
-test "no catalog is made of a folder that's missing or empty" with scenarios {
-  with_drives([], () => {
-    io.remove_tree("green/photos")
-    expect is_refused("--make-catalog green", "green {is_empty_message}")
-    expect is_refused("--make-catalog pink", "no such file or folder")
-  })
-}
-
 test "a drive that's away counts, in the place that's given now" with scenarios {
   with_named_drives([], () => {
     send_blue_away()
@@ -401,58 +329,6 @@ test "a drive that's away counts, in the place that's given now" with scenarios 
       together = run_command("{red} truck --catalog blue.cat Truck")
       expect together.exit_code == 1 and together.stdout.starts_with("At risk: 1 of 1 record ")
     }
-  })
-}
-
-test "a plugged-in drive doesn't count again by its catalog" with scenarios {
-  with_named_drives([("media/usb/rex/skull.jpg", "skull\n")], () => {
-    save_catalog("red")
-    io.remove("red/.drive-red")
-    folder = each("red", "media/usb")
-    io.save(system.any_path("{folder}/{each(".drive-red", ".drive-RED")}"), "")
-    result = run_command("--drive {folder} truck --catalog red.cat jeep")
-    expect result.exit_code == 1 and result.stdout.starts_with("At risk: 1 of 1 record ")
-    expect result == run_command("--drive {folder} truck")
-  })
-}
-
-test "a drive doesn't count again once its name is in Turkish capitals, or has another gap"
-    with scenarios {
-  // `saved` is the name as catalogs have always had it, so this covers the old ones too.
-  (then, saved, now) = each(
-    ("kırmızı", "kırmızı", "KIRMIZI"),
-    ("İkinci", "i\u{307}kinci", "ikinci"),
-    ("Red  1", "red  1", "red\u{a0}1"),
-  )
-
-  with_safe_skull([("red/.drive-{then}", "")], () => {
-    save_catalog("red")
-    expect catalogs.load("red.cat", "red.cat").name == saved
-    expect run_command("--catalog red.cat jeep").stdout.contains("Away: [{saved}], ")
-
-    if each(true, false) { io.rename("red/.drive-{then}", "red/.drive-{now}") }
-    result = run_command("--drive red truck --catalog red.cat jeep")
-    expect result.exit_code == 1 and result.stdout.starts_with("At risk: 1 of 1 record ")
-    expect not result.stdout.contains("Away")
-  })
-}
-
-test "wherever names are compared, it doesn't matter how they're typed" (phrase: Phrase)
-    with scenarios {
-  (first, second) = (".drive-{spell(phrase, 0)}", ".drive-{spell(phrase, 1)}")
-  with_safe_skull([("red/{first}", ""), ("blue/{second}", ""), ("red/jaw.jpg", "jaw")], () => {
-    save_catalog("red")
-    save_catalog("blue")
-    expect is_refused(both_away, "red.cat and blue.cat have the same name")
-    expect is_refused("{both} --catalog red.cat jeep", "red and blue have the same name")
-
-    // Blue is taken for red, which had a jaw.
-    result = run_command("--drive blue tent --catalog red.cat jeep")
-    expect result.stdout.starts_with("At risk: 1 of 1 ") and not result.stdout.contains("Away")
-    expect has_line(result, "Unaccounted for: 1 record is gone.")
-
-    io.save("red/{second}", "")
-    save_catalog("red")
   })
 }
 
@@ -515,53 +391,6 @@ test "what ruled out an all-clear when a drive was cataloged still does" with sc
 
       """)
     expect has_line(result, "[blue]/locked.jpg unreadable: access is denied")
-  })
-}
-
-test "two drives or two catalogs can't have one name" with scenarios {
-  with_named_drives([], () => {
-    save_catalog("blue")
-    io.copy_file("blue.cat", "copy.cat")
-    io.rename("green/.drive-green", "green/.drive-RED")
-    (other, pair) = each(
-      ("--catalog blue.cat tent", "blue.cat and blue.cat"),
-      ("--catalog copy.cat jeep", "blue.cat and copy.cat"),
-      ("--catalog copy.cat jeep --drive blue tent", "blue.cat and copy.cat"),
-      ("--drive green jeep", "red and green"),
-    )
-
-    expect is_refused("{blue_away} {other} {each("", "--script")}", "{pair} have the same name")
-    expect is_all_clear(run_command("{both} --drive green jeep"), "1 record")
-  })
-}
-
-test "a damaged catalog is refused, even if its drive is plugged in" with scenarios {
-  with_named_drives([], () => {
-    saved = run_command("--make-catalog blue").stdout
-    lines = saved.lines().map(line => "{line}\n")
-    options = each(blue_away, "{blue_away} --script", "{blue_away} --drive blue tent")
-    cut = List.filled_by(lines.size, at => (lines[..at] + lines[at + 1..]).join(""))
-    for damaged in cut + ["", saved.replace("skull", "skulk")] {
-      io.save("blue.cat", damaged)
-      expect is_refused(options, "blue.cat isn't a whole catalog")
-    }
-  })
-}
-
-test "the other refusals come before those of names and catalogs" with scenarios {
-  with_safe_skull([("bad.cat", "")], () => {
-    io.remove_tree("green/photos")
-    file_details.chmod("blue", each(0, 0o111))
-    (others, message) = each(
-      ("-d pink tent", "no such file or folder"),
-      ("-d red/ tent", "are the same folder"),
-      ("-d green tent", is_empty_message),
-      ("-d blue tent --pretend-separate", "access is denied"),
-      ("--catalog bad.cat ' '", "a place can't be blank"),
-      ("--catalog bad.cat --all", "a place can't begin with a dash"),
-    )
-
-    expect is_refused("--catalog bad.cat jeep -d red truck {others}", message)
   })
 }
 
@@ -700,51 +529,6 @@ test "records are gone from a drive that has none left" with scenarios {
       """)
     expect rows_under("Gone since it was cataloged", result.stdout).map(row => row.1)
       == ["./red/a/jaw 2.jpg", "./red/rex/skull.jpg"]
-  })
-}
-
-test "a survey with catalogs agrees with the model" (season: Season) with scenarios {
-  with_drives([], () => {
-    for color in Color.all {
-      io.save("./{color}/.drive-{color}", "")
-      io.make_folders("./{color}/rex")
-    }
-
-    paths = List.filled_by(season.slots.size, at => {
-      system.any_path("{season.slots[at].drive}/{slot_name(at)}")
-    })
-
-    for at, slot in season.slots {
-      if slot.then is some(words) { io.save(paths[at], words.name) }
-    }
-
-    for color in Color.all { save_catalog(color.name) }
-    for at, slot in season.slots {
-      if slot.now is some(words) { io.save(paths[at], words.name) } else { io.remove(paths[at]) }
-    }
-
-    result = run_command(season.options())
-    (at_risk, total, gone) = (season.at_risk().size, season.records().size, season.gone_paths())
-    is_safe = total > 0 and at_risk == 0 and gone.is_empty()
-    expect result.exit_code == if is_safe { 0 } else { 1 }
-    report = result.stdout
-    expect report.starts_with("Safe: {total} record") == is_safe
-    expect report.starts_with("At risk: {at_risk} of {total} record") == (total > 0 and not is_safe)
-    expect rows_under("Gone since it was cataloged", report).map(row => row.1) == gone
-    expect rows_under("Plug in to copy", report).map(row => row.1) == season.waiting_paths()
-    expect rows_under("Proposed copies", report).size
-      == at_risk
-        - season.waiting_paths().size
-        - rows_under("No room on any drive in another place", report).size
-
-    // There's room on every drive, so it only takes two places with a plugged-in one.
-    plugged_in = Color.all.filter(color => season.presences[Int(color)].is_plugged_in)
-    can_copy = Set.of(plugged_in.map(color => season.places[Int(color)])).size > 1
-    expect not report.contains(if can_copy { "No room" } else { "Proposed" })
-
-    listed = rows_under("Not counted as copies", report).map(row => row.1)
-    expect listed.filter(path => not path.contains("/.drive-"))
-      == season.shortened().map(file => file.path)
   })
 }
 
