@@ -12,13 +12,24 @@ fn two_drives() -> FakeDisk {
   disk
 }
 
-test "whichever call of the disk fails, the file that it was for is listed and not counted"
-    with Fs, Disk, FileInfo, FileControl = two_drives() {
+with Fs, Disk, FileInfo, FileControl = two_drives()
+
+// This asks the disk, so call it before any call is set to fail.
+fn truck_and_tent() -> List<Drive> {
   disk = (io.stat("drive-0") else panic("it was made")).device
-  drives = drives_in(["truck", "tent"]).map(drive => Drive { ..drive, disk })
+  drives_in(["truck", "tent"]).map(drive => Drive { ..drive, disk })
+}
+
+// The disk fails the survey's calls that have these numbers.
+fn survey_both(failing_calls: [Int], recalled: Recalled = Recalled {}) -> Survey {
+  drives = truck_and_tent()
+  Fs.failing_calls = failing_calls
+  take_survey(drives, ["drive-0", "drive-1"], recalled)
+}
+
+test "whichever call of the disk fails, the file that it was for is listed and not counted" {
   failing = each(0..100)
-  Fs.failing_calls = [failing]
-  found = take_survey(drives, ["drive-0", "drive-1"]) catch io.Error(e) {
+  found = survey_both([failing]) catch io.Error(e) {
     expect e.path is "drive-0" | "drive-1"
     return
   }
@@ -39,14 +50,10 @@ test "whichever call of the disk fails, the file that it was for is listed and n
   if failing == 99 { expect Fs.failing_calls.size == 1 }
 }
 
-test "whichever call fails for the only whole file, its beginning doesn't take its place"
-    with Fs, Disk, FileInfo, FileControl = two_drives() {
+test "whichever call fails for the only whole file, its beginning doesn't take its place" {
   io.remove("drive-1/rex/a")
-  disk = (io.stat("drive-0") else panic("it was made")).device
-  drives = drives_in(["truck", "tent"]).map(drive => Drive { ..drive, disk })
   failing = each(0..100)
-  Fs.failing_calls = [failing]
-  found = take_survey(drives, ["drive-0", "drive-1"]) catch io.Error(_) { return }
+  found = survey_both([failing]) catch io.Error(_) { return }
 
   // If its folder couldn't be listed, nothing is known of it.
   if not found.uncounted.any(each => each.drive == 0 and each.path is "rex" | "rex/") {
@@ -57,24 +64,17 @@ test "whichever call fails for the only whole file, its beginning doesn't take i
   if failing == 99 { expect Fs.failing_calls.size == 1 }
 }
 
-test "a read that fails or ends early doesn't make a copy"
-    with Fs, Disk, FileInfo, FileControl = two_drives() {
-  disk = (io.stat("drive-0") else panic("it was made")).device
-  drives = drives_in(["truck", "tent"]).map(drive => Drive { ..drive, disk })
+test "a read that fails or ends early doesn't make a copy" {
   Disk.read_at_yielding.answer_next(each(:failed(:other), :ok(0)))
-  found = take_survey(drives, ["drive-0", "drive-1"])
+  found = survey_both([])
   expect found.uncounted[0] is Uncounted { drive: 0, path: "rex/a", reason: :unreadable(_) }
   expect found.records.size == 1 and found.at_risk().size == 1
 }
 
-test "whichever call of the disk fails, a stray link rules out an all-clear"
-    with Fs, Disk, FileInfo, FileControl = two_drives() {
-  disk = (io.stat("drive-0") else panic("it was made")).device
-  drives = drives_in(["truck", "tent"]).map(drive => Drive { ..drive, disk })
+test "whichever call of the disk fails, a stray link rules out an all-clear" {
   file_details.make_symlink("gone", "drive-1/rex/link")
   failing = each(0..100)
-  Fs.failing_calls = [failing]
-  found = take_survey(drives, ["drive-0", "drive-1"]) catch _ { return }
+  found = survey_both([failing]) catch _ { return }
   expect not found.is_safe()
 
   // The last run gets through with no failure, so every call has been tried.
@@ -83,10 +83,8 @@ test "whichever call of the disk fails, a stray link rules out an all-clear"
   }
 }
 
-test "whichever call of the disk fails, a gone record rules out an all-clear"
-    with Fs, Disk, FileInfo, FileControl = two_drives() {
-  disk = (io.stat("drive-0") else panic("it was made")).device
-  drives = drives_in(["truck", "tent"]).map(drive => Drive { ..drive, disk })
+test "whichever call of the disk fails, a gone record rules out an all-clear" {
+  drives = truck_and_tent()
 
   // Only a second read can show that the skull doesn't begin with this.
   Fs.write_file("drive-0/rex/b", "the whole jaw")
@@ -94,8 +92,7 @@ test "whichever call of the disk fails, a gone record rules out an all-clear"
   io.remove("drive-0/rex/b")
   recalled = recall(drives, ["red", "blue"], [PlacedCatalog { catalog, place: "truck" }])
   failing = each(0..100)
-  Fs.failing_calls = [failing]
-  found = take_survey(drives, ["drive-0", "drive-1"], recalled) catch io.Error(_) { return }
+  found = survey_both([failing], recalled) catch io.Error(_) { return }
   expect not found.is_safe() and found.gone.any(record => record.files[0].path == "rex/b")
 
   // The last run gets through with no failure, so every call has been tried.
@@ -103,8 +100,7 @@ test "whichever call of the disk fails, a gone record rules out an all-clear"
 }
 
 // With more drives than cores, a drive may wait hours for its turn.
-test "a drive that's unplugged before its turn isn't taken for an empty one"
-    with Fs, Disk, FileInfo, FileControl = two_drives() {
+test "a drive that's unplugged before its turn isn't taken for an empty one" {
   io.make_folders("drive-2")
   folders: List<Path> = ["drive-0", "drive-1", "drive-2"]
   drives = folders.map(folder => disks.examine(folder, "{folder}", "{folder}"))
