@@ -67,6 +67,17 @@ survey links --drive red truck --catalog red/latest.cat jeep
 grep -q '^Unaccounted for: 1 link leads' links
 grep -q '\[green\]/stray.jpg .* leads to nothing' links
 
+# The README's command keeps the old catalog if the drive is away.
+renew_catalog() { "$PROGRAM" --make-catalog red > red.new && mv red.new red.cat; }
+renew_catalog
+cp red.cat saved.cat
+mv red unplugged
+code=0
+renew_catalog 2> err || code=$?
+[ "$code" = 2 ]
+cmp red.cat saved.cat
+survey alone --catalog red.cat truck
+
 # Something else is refused without being read to its end.
 truncate -s 100G scan.raw
 code=0

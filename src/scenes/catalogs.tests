@@ -2,7 +2,7 @@
 import file_details
 import io
 import system
-import server/scenarios { run_command }
+import server/scenarios { CommandResult, run_command }
 import ../catalogs
 import ../catalog_model { Season, slot_name }
 import ../report_model { Color, rows_under }
@@ -50,6 +50,13 @@ test "no catalog is made of a folder that's missing or empty" with scenarios {
     io.remove_tree("green/photos")
     expect is_refused("--make-catalog green", "green {is_empty_message}")
     expect is_refused("--make-catalog pink", "no such file or folder")
+  })
+}
+
+test "a catalog that's missing is refused with the system's reason" with scenarios {
+  with_named_drives([], () => {
+    stderr = "real-copies: \"blue.cat\": no such file or folder\n"
+    expect run_command(blue_away) == CommandResult { exit_code: 2, stderr }
   })
 }
 

@@ -1,4 +1,5 @@
 // A copy never lands beside a companion that its original doesn't have.
+import file_details
 import io
 import system
 import server/scenarios { run_command }
@@ -92,5 +93,34 @@ test "a copy keeps its path exactly when it would have no companion that its ori
     landed = make_copies("{options} --same-paths")
     expect landed.size == copies.size
     expect landed.filter(path => not path.contains("real-copies")) == paths_kept_among(puts, copies)
+  })
+}
+
+test "a pipe can be a companion, and a name with a second ending isn't one" with scenarios {
+  paths: List<Str> = [
+    "red/rex/IMG_1.CR2", "red/rex/IMG_1.CR2.xmp", "red/rex/jaw.jpg", "blue/rex/IMG_1.CR2",
+  ]
+  with_different_files(paths, () => {
+    file_details.make_pipe("blue/rex/jaw.pipe", 0o600)
+    expect run_command(same_paths).stdout.ends_with("""
+      Proposed copies
+        from blue (tent) into red/real-copies-1 (truck)
+          rex/IMG_1.CR2  6 B
+        from red (truck) into blue (tent)
+          rex/IMG_1.CR2.xmp  6 B
+        from red (truck) into blue/real-copies-1 (tent)
+          rex/IMG_1.CR2  6 B
+          rex/jaw.jpg    6 B
+
+      """)
+  })
+}
+
+test "a journal joins its database, though an earlier drive has another by that name"
+    with scenarios {
+  with_different_files(["red/rex/finds.db", "green/rex/finds.db", "green/rex/finds.db-wal"], () => {
+    io.copy_file("green/rex/finds.db", "blue/rex/finds.db")
+    expect make_copies("-d red truck -d green truck -d blue tent --same-paths")
+      == ["blue/real-copies-1/rex/finds.db", "blue/rex/finds.db-wal"]
   })
 }

@@ -1,7 +1,7 @@
 // An unreadable or shortened file is never a backup.
 import file_details
 import server/scenarios { run_command }
-import ./helpers { both, has_line, with_drives }
+import ./helpers { both, has_line, is_all_clear, with_drives, with_safe_skull }
 
 test "an unreadable file or folder isn't a backup" with scenarios {
   with_drives([("red/rex/a", "skull"), ("blue/rex/a", "skull")], () => {
@@ -56,5 +56,19 @@ test "a file is shortened wherever it's cut, but not if its last byte differs" w
       result,
       "blue/cut shortened: {size.with_commas()} of the 200,000 bytes of red/whole",
     )
+  })
+}
+
+test "a file that happens to begin an unrelated one is shortened, and isn't copied" with scenarios {
+  counts: List<(Str, [u8])> = [
+    ("red/trike/count.txt", "120"),
+    ("blue/trike/count.txt", "120"),
+    ("red/rex/count.txt", "12"),
+  ]
+
+  with_safe_skull(counts, () => {
+    result = run_command(both)
+    expect is_all_clear(result, "2 records") and not result.stdout.contains("Proposed")
+    expect has_line(result, "red/rex/count.txt shortened: 2 of the 3 bytes of red/trike/count.txt")
   })
 }

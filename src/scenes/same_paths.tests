@@ -131,6 +131,15 @@ test "a new folder doesn't take a name that a copy brings with it" with scenario
   })
 }
 
+test "of two drives' paths, kazi clashes with KAZI but kazı doesn't" with scenarios {
+  (name, into) = each(("kazı", "blue"), ("kazi", "blue/real-copies-1"))
+  with_named_drives([("red/{name}", "notes\n"), ("green/KAZI/a.jpg", "photo\n")], () => {
+    expect make_copies("-d red truck -d green truck -d blue tent --same-paths")
+      == ["blue/{name}", "{into}/KAZI/a.jpg"]
+  })
+}
+
+// The report's sections, but for "Proposed copies".
 fn other_sections(result: CommandResult) -> List<Text> {
   result.stdout.split_text("\n\n")
     .filter(section => not section.starts_with("Proposed copies"))

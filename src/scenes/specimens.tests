@@ -106,3 +106,19 @@ test "once the copies are made, no single loss leaves a copied record without it
     }
   })
 }
+
+test "a record under two specimens gets one copy, and with no room is listed by its first file"
+    with scenarios {
+  paths: List<Str> = ["red/DCIM/IMG_1.jpg", "red/MOR-7/quarry.jpg", "red/MOR-8/map.jpg"]
+  with_safe_skull(paths.map(path => (path, "chart\n".bytes)), () => {
+    report = run_command("{both} --specimens MOR-*").stdout
+    expect rows_under("Records at risk", report)
+      == [("MOR-7", "red/MOR-7/quarry.jpg"), ("MOR-8", "red/MOR-8/map.jpg")]
+    expect rows_under("Proposed copies", report).size == 1
+    expect report.ends_with("    MOR-7/quarry.jpg  6 B\n")
+
+    together = run_command("-d red truck -d blue truck --specimens MOR-*").stdout
+    expect rows_under("No room on any drive in another place", together).map(row => row.1)
+      == ["red/DCIM/IMG_1.jpg", "red/rex/skull.jpg"]
+  })
+}

@@ -2,7 +2,7 @@
 import file_details
 import io
 import server/scenarios { run_command }
-import ./helpers { both, has_line, is_all_clear, with_drives }
+import ./helpers { both, has_line, is_all_clear, with_drives, with_safe_skull }
 
 // Whether each letter of a name is a capital.
 type Capitals = [Bool; 25]
@@ -131,5 +131,14 @@ test "a drive's own folder counts even in the trash" with scenarios {
   with_drives([("red/a", "skull"), ("blue/.Trash-1000/files/a", "skull")], () => {
     folder = each("blue/.Trash-1000", "blue/.Trash-1000/files")
     expect is_all_clear(run_command("-d red truck -d {folder} tent"), "1 record")
+  })
+}
+
+test "a file that's only in the trash or lost+found doesn't spoil an all-clear" with scenarios {
+  folder = each("red/.Trash-1000/", "red/lost+found/")
+  with_safe_skull([("{folder}horn.jpg", "horns\n")], () => {
+    result = run_command(both)
+    expect is_all_clear(result, "1 record")
+    expect has_line(result, "{folder} trash, or a folder of the system's")
   })
 }
