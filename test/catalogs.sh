@@ -1,15 +1,6 @@
 #!/bin/sh
 # Makes and uses catalogs on a real file system, with odd names and a season's worth of files.
-set -eu
-
-# Saves the report in a file, and checks that the exit code is 1.
-survey() {
-  file=$1
-  shift
-  code=0
-  "$PROGRAM" "$@" > "$file" || code=$?
-  [ "$code" = 1 ]
-}
+. "$(dirname "$0")/harness.sh"
 
 # Prints one section of a report, with blue for [blue], however its columns are padded.
 section() { sed -n "/^$2\$/,/^\$/p" "$1" | sed 's/\[blue\]/blue/' | tr -s ' '; }
@@ -33,10 +24,11 @@ before=$(date -u '+%F %R')
 after=$(date -u '+%F %R')
 iconv -f UTF-8 -t UTF-8 blue.cat > /dev/null
 
-# A test can't mount disks, so its drives are folders on one.
-survey plugged --pretend-separate --drive red truck --drive blue tent
+expect_exit 1 survey
+mv out plugged
 mv blue elsewhere
-survey away --drive red truck --catalog blue.cat tent
+expect_exit 1 "$PROGRAM" --drive red truck --catalog blue.cat tent
+mv out away
 grep -q '^At risk: 6 of 20,006 records' plugged
 grep -q '^At risk: 6 of 20,006 records' away
 grep -q '^Waiting: 6 records are' away
@@ -51,8 +43,8 @@ done
 # Of the photographs whose numbers end in 0 or 1, the first are deleted and the others grow.
 rm elsewhere/rex/*0.jpg
 for photo in elsewhere/rex/*1.jpg; do echo more >> "$photo"; done
-survey later --drive elsewhere tent --catalog blue.cat tent
-grep -q '^Unaccounted for: 2,000 records are gone' later
+expect_exit 1 "$PROGRAM" --drive elsewhere tent --catalog blue.cat tent
+grep -q '^Unaccounted for: 2,000 records are gone' out
 
 # The limits in package.stet let links be followed within a drive that's being cataloged, and let a
 # catalog be kept on a drive.
@@ -63,25 +55,21 @@ ln -s "$PWD/green/skull.jpg" green/best.jpg
 ln -s ../red/rex/1.jpg green/stray.jpg
 "$PROGRAM" --make-catalog green > red/green.cat 2> /dev/null
 ln -s green.cat red/latest.cat
-survey links --drive red truck --catalog red/latest.cat jeep
-grep -q '^Unaccounted for: 1 link leads' links
-grep -q '\[green\]/stray.jpg .* leads to nothing' links
+expect_exit 1 "$PROGRAM" --drive red truck --catalog red/latest.cat jeep
+grep -q '^Unaccounted for: 1 link leads' out
+grep -q '\[green\]/stray.jpg .* leads to nothing' out
 
 # The README's command keeps the old catalog if the drive is away.
 renew_catalog() { "$PROGRAM" --make-catalog red > red.new && mv red.new red.cat; }
 renew_catalog
 cp red.cat saved.cat
 mv red unplugged
-code=0
-renew_catalog 2> err || code=$?
-[ "$code" = 2 ]
+expect_exit 2 renew_catalog
 cmp red.cat saved.cat
-survey alone --catalog red.cat truck
+expect_exit 1 "$PROGRAM" --catalog red.cat truck
 
 # Something else is refused without being read to its end.
 truncate -s 100G scan.raw
-code=0
-"$PROGRAM" --catalog scan.raw tent > out 2> err || code=$?
-[ "$code" = 2 ]
+expect_exit 2 "$PROGRAM" --catalog scan.raw tent
 [ ! -s out ]
-grep -q "scan.raw isn't a whole catalog" err
+grep -q "scan.raw isn't a whole catalog" errors

@@ -1,6 +1,6 @@
 #!/bin/sh
 # Surveys a season's worth of files, and one that's over 4 GiB.
-set -eu
+. "$(dirname "$0")/harness.sh"
 
 # 20,000 records that begin alike, as one camera's photographs do. Half have a backup, and a tenth
 # of the rest have a shortened one.
@@ -38,18 +38,15 @@ for specimen in $(seq 1 10); do
     xargs ln -s -t red/backups
 done
 
-code=0
-"$PROGRAM" --pretend-separate -d red truck -d blue tent > report || code=$?
-[ "$code" = 1 ]
-grep -q '^At risk: 10,001 of 20,001 records' report
-grep -q '^Unaccounted for: 400 links lead' report
-grep -q '^Unaccounted for: 200 files are empty' report
-[ "$(grep -c '/Trash/  *trash, or' report)" = 200 ]
-[ "$(grep -c ' only a link to ' report)" = 2000 ]
-grep -q 'shortened: 1,000,000 of the 4,294,967,300 bytes' report
-[ "$(grep -c ' shortened: ' report)" = 1001 ]
+expect_exit 1 survey
+grep -q '^At risk: 10,001 of 20,001 records' out
+grep -q '^Unaccounted for: 400 links lead' out
+grep -q '^Unaccounted for: 200 files are empty' out
+[ "$(grep -c '/Trash/  *trash, or' out)" = 200 ]
+[ "$(grep -c ' only a link to ' out)" = 2000 ]
+grep -q 'shortened: 1,000,000 of the 4,294,967,300 bytes' out
+[ "$(grep -c ' shortened: ' out)" = 1001 ]
 
 # With --same-paths, just the copies whose paths hold shortened files go into a new folder.
-code=0
-"$PROGRAM" --pretend-separate -d red truck -d blue tent --same-paths --script > copy.sh || code=$?
-[ "$code $(grep -c '^copy_in_place ' copy.sh) $(grep -c '^copy ' copy.sh)" = '1 9000 1001' ]
+expect_exit 1 survey --same-paths --script
+expect "$(grep -c '^copy_in_place ' out) $(grep -c '^copy ' out)" '9000 1001'

@@ -1,25 +1,6 @@
 #!/bin/sh
-# Tests the output and exit codes of the built program, $PROGRAM. It runs in an empty folder.
-set -eu
-
-# Runs a command, saves what it prints in the files out and err, and checks its exit code.
-expect_exit() {
-  expected_code=$1
-  shift
-  code=0
-  "$@" > out 2> err || code=$?
-  if [ "$code" != "$expected_code" ]; then
-    echo "$*: expected exit code $expected_code, but got $code: $(cat err)"
-    exit 1
-  fi
-}
-
-expect_text() {
-  grep -qF -- "$2" "$1" || { echo "expected '$2' in $1, but got: $(cat "$1")"; exit 1; }
-}
-
-# A test can't mount disks, so its drives are folders on one.
-survey() { "$PROGRAM" --pretend-separate --drive red truck --drive blue tent "$@"; }
+# Tests the output and exit codes of the built program.
+. "$(dirname "$0")/harness.sh"
 
 mkdir -p red/rex blue/rex
 echo skull > red/rex/skull.jpg
@@ -48,7 +29,7 @@ ln -s best.jpg blue/again.jpg
 ln -s ../red blue/all
 ln -s ../laptop/rex/skull.jpg blue/round.jpg
 expect_exit 0 survey
-[ ! -s err ]
+[ ! -s errors ]
 expect_exit 0 "$PROGRAM" --pretend-separate -d alias truck -d blue/ tent
 
 # These are stray, though two end at other names for the file that was surveyed.
@@ -71,14 +52,14 @@ expect_exit 1 survey --drive laptop jeep
 expect_text out 'Unaccounted for: 5 links'
 
 expect_exit 2 "$PROGRAM" --drive red truck --drive blue tent
-expect_text err 'are on one disk'
+expect_text errors 'are on one disk'
 
 mkdir bare
 expect_exit 2 "$PROGRAM" --drive bare truck
-expect_text err 'bare is empty. Is the drive plugged in?'
+expect_text errors 'bare is empty. Is the drive plugged in?'
 
 expect_exit 2 "$PROGRAM" --drive missing truck
-expect_text err 'no such file or folder'
+expect_text errors 'no such file or folder'
 
 expect_exit 0 "$PROGRAM" --help
 expect_text out usage

@@ -1,67 +1,44 @@
 #!/bin/sh
 # Runs the script that --same-paths --script prints, on a real file system.
-set -eu
+. "$(dirname "$0")/harness.sh"
 
-survey() { "$PROGRAM" --pretend-separate -d red truck -d blue tent --same-paths "$@"; }
+option=--same-paths
 files() { find red blue ! -type d ! -name skull.jpg | LC_ALL=C sort | xargs; }
-here=$(pwd -P)
-
-# Starts afresh, with a skull on both drives and a different photograph at each of these paths.
-prepare() {
-  rm -rf red blue
-  mkdir -p red/rex blue/rex
-  echo skull | tee red/rex/skull.jpg > blue/rex/skull.jpg
-  number=0
-  for path in "$@"; do
-    number=$((number + 1))
-    mkdir -p "${path%/*}"
-    echo "pic $number" > "$path"
-    touch -d 2026-06-01 "$path"
-  done
-
-  survey --script > copy.sh || [ $? = 1 ]
-}
-
-expect_exit() {
-  code=0
-  sh copy.sh 2> errors || code=$?
-  [ "$code" = "$1" ] || { echo "expected exit code $1, but got $code: $(cat errors)"; exit 1; }
-}
 
 prepare red/rex/tooth.jpg
-expect_exit 0
+expect_exit 0 sh copy.sh
 [ "$(files) $(ls -A blue)" = 'blue/rex/tooth.jpg red/rex/tooth.jpg rex' ]
 cmp red/rex/tooth.jpg blue/rex/tooth.jpg
 [ "$(stat -c %y red/rex/tooth.jpg)" = "$(stat -c %y blue/rex/tooth.jpg)" ]
 before=$(ls -lR --full-time red blue)
 survey --script > copy.sh
 grep -q '^# Safe: 2 records' copy.sh
-expect_exit 0
+expect_exit 0 sh copy.sh
 [ "$before" = "$(ls -lR --full-time red blue)" ]
 
 # Missing folders are made, even with names that a shell might misread.
 prepare red/map.jpg red/trike/june/day2/horn.jpg blue/rex/femur.jpg \
   "red/it's \$(touch hacked) */-rf" "$(printf 'red/two\nlines/bad\377')"
-expect_exit 0
+expect_exit 0 sh copy.sh
 diff -r red blue
 [ ! -e hacked ]
 survey | grep -q '^Safe: 6 records'
 
 prepare red/rex/jaw.jpg red/rex/tooth.jpg
 echo >> red/rex/jaw.jpg
-expect_exit 1
+expect_exit 1 sh copy.sh
 [ "$(cat errors)" = "not copied, since its size has changed: $here/red/rex/jaw.jpg" ]
 [ "$(files)" = 'blue/rex/tooth.jpg red/rex/jaw.jpg red/rex/tooth.jpg' ]
 
 prepare red/rex/tooth.jpg
 rm -r blue
 ln -s /proc blue
-expect_exit 1
+expect_exit 1 sh copy.sh
 [ "$(cat errors)" = "$here/blue is not on the disk that was surveyed" ]
 
 # A copy whose path holds another photograph goes into a new folder.
 prepare red/rex/jaw.jpg red/rex/tooth.jpg blue/rex/tooth.jpg
-expect_exit 0
+expect_exit 0 sh copy.sh
 [ "$(cat blue/rex/jaw.jpg red/rex/tooth.jpg blue/rex/tooth.jpg | xargs)" = 'pic 1 pic 2 pic 3' ]
 cmp red/rex/tooth.jpg blue/real-copies-1/rex/tooth.jpg
 cmp blue/rex/tooth.jpg red/real-copies-1/rex/tooth.jpg
@@ -72,7 +49,7 @@ for take in 'cp red/rex/skull.jpg' touch mkdir mkfifo 'ln -s nowhere' 'ln -s sku
   prepare red/rex/jaw.jpg red/trike/horn.jpg
   $take blue/rex/jaw.jpg
   before=$(ls -lR --full-time blue/rex)
-  expect_exit 1
+  expect_exit 1 sh copy.sh
   [ "$(cat errors)" = "not copied, since its name is taken: $here/blue/rex/jaw.jpg" ]
   [ "$before" = "$(ls -lR --full-time blue/rex)" ]
   cmp red/trike/horn.jpg blue/trike/horn.jpg
@@ -82,7 +59,7 @@ done
 stranger='not copied, since it would have a companion that its original lacks'
 prepare red/rex/finds.db red/rex/finds.db-wal red/rex/tooth.jpg
 echo other > blue/rex/finds.db
-expect_exit 1
+expect_exit 1 sh copy.sh
 [ "$(ls blue/rex | xargs)" = 'finds.db skull.jpg tooth.jpg' ]
 grep -qxF "$stranger: $here/blue/rex/finds.db-wal" errors
 
@@ -95,7 +72,7 @@ for stem in Img .Img 'a B' '*?[a]\b' '-[!x' 'aчерепс' "$(printf 'a\377\n\t
     twin=$here/red/rex/$stem.raw
     echo photo > "$twin"
     (cd blue/rex && eval "$action")
-    expect_exit "$expected"
+    expect_exit "$expected" sh copy.sh
     if [ "$expected" = 0 ]; then
       cmp "red/rex/$stem.xmp" "blue/rex/$stem.xmp"
     else
@@ -118,62 +95,43 @@ done
 
 prepare red/rex/jaw.raw.xmp red/rex/.a
 touch blue/rex/jaw.raw blue/rex/.b
-expect_exit 0
+expect_exit 0 sh copy.sh
 
 # Nothing is copied through a link that's been made since.
 for link in blue/ana blue/ana/june; do
   prepare red/ana/june/jaw.jpg red/rex/tooth.jpg
   mkdir -p red/elsewhere "${link%/*}"
   ln -s "$here/red/elsewhere" "$link"
-  expect_exit 1
+  expect_exit 1 sh copy.sh
   grep -q 'a link or another disk is in its way: .*/blue/ana/june/jaw.jpg' errors
   rmdir red/elsewhere
   cmp red/rex/tooth.jpg blue/rex/tooth.jpg
 done
 
-# Each program that the script runs is wrapped, so that $ACTION is run just before the call numbered
-# $MOMENT. A test can't mount a disk, so `stat` is made to put any folder named stick on another.
-mkdir wrapped
-for program in stat mkdir cp sha256sum sed cmp mv; do
-  cat > "wrapped/$program" <<END
-#!/bin/sh
-PATH='$PATH'
-echo $program >> '$PWD/calls'
-if [ "\$(wc -l < '$PWD/calls')" = "\$MOMENT" ]; then (cd '$PWD' && eval "\$ACTION"); fi
-case \$* in *%d*/stick) exec stat -c %d /proc ;; esac
-exec $program "\$@"
-END
-  chmod +x "wrapped/$program"
-done
-
-# A test that runs in the background may have been told to ignore signals.
-run_with() {
-  rm -f calls
-  code=0
-  MOMENT=$1 ACTION=$2 PATH=$PWD/wrapped:$PATH env --default-signal \
-    sh -c 'SCRIPT=$$ exec sh copy.sh' 2> errors || code=$?
-}
-
+# Nor is anything copied onto a disk that's been mounted since. A test can't mount one, so `stat` is
+# made to put any folder named stick on another.
+each_call='case $* in *%d*/stick) exec stat -c %d /proc ;; esac'
 prepare red/stick/june/jaw.jpg
 mkdir blue/stick
-run_with 0 :
+run_wrapped
 [ "$code" = 1 ]
 rmdir blue/stick
+each_call=
 
 prepare red/trike/horn.jpg
-run_with 0 :
+run_wrapped
 [ "$code" = 0 ]
-steps=$(wc -l < calls)
+every_moment=$(moments)
 
 # Whenever another photograph takes the path first, it's neither replaced nor removed.
-for moment in $(seq 1 "$(sed -n '/^mv$/=' calls)"); do
+for moment in $(seq 1 "$(first_call_of mv)"); do
   prepare red/trike/horn.jpg
   run_with "$moment" 'mkdir -p blue/trike; echo other > blue/trike/horn.jpg'
   [ "$code $(ls -A blue/trike) $(cat blue/trike/horn.jpg)" = '1 horn.jpg other' ]
   grep -q 'not copied, since its name is taken' errors
 done
 
-for moment in $(seq 1 "$steps"); do
+for moment in $every_moment; do
   # Whenever the file changes size, it's either copied as it was surveyed, or reported and left out.
   for size in 0 5 7; do
     prepare red/trike/horn.jpg
