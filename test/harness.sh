@@ -93,3 +93,24 @@ END
     chmod +x "wrapped/$program"
   done
 }
+
+# The rest is for tests in which red is a camera's card, and another takes its place.
+prepare_card() { prepare red/rex/jaw.jpg red/rex/tooth.jpg; }
+
+# Makes a card in this folder, with the same tooth.jpg as red and another jaw.jpg of the same size.
+# It prints the command that puts the card at red's path.
+swap_red_for() {
+  mkdir -p "$1/rex"
+  cp red/rex/tooth.jpg "$1/rex"
+  tr a-z A-Z < red/rex/jaw.jpg > "$1/rex/jaw.jpg"
+  echo "mv red unplugged && ln -s '$1' red"
+}
+
+expect_surveyed_copies() {
+  for copy in $(find blue -type f ! -name skull.jpg); do
+    case "${copy##*/}: $(cat "$copy")" in
+      'jaw.jpg: pic 1' | 'tooth.jpg: pic 2') ;;
+      *) fail "$copy isn't what was surveyed" ;;
+    esac
+  done
+}
