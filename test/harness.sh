@@ -3,7 +3,7 @@
 set -eu
 
 here=$(pwd -P)
-option=     # what `prepare` adds to the survey, such as --same-paths
+option=     # what `survey` adds to its command line, such as --same-paths
 each_call=  # what `run_with` runs before every call, with $program and "$@" set to that call's
 scene=      # the latest run, for a failure to name
 
@@ -30,7 +30,7 @@ expect_exit() {
 }
 
 # A test can't mount disks, so its drives are folders on one.
-survey() { "$PROGRAM" --pretend-separate --drive red truck --drive blue tent "$@"; }
+survey() { "$PROGRAM" --pretend-separate --drive red truck --drive blue tent $option "$@"; }
 
 # prepare PATH... starts afresh, with a skull on both drives, "pic 1" at the first path, "pic 2" at
 # the second and so on. It saves the survey's script as copy.sh.
@@ -46,12 +46,15 @@ prepare() {
   done
 
   touch -d 2026-06-01 "$@"
-  expect_exit 1 survey $option --script
+  expect_exit 1 survey --script
   mv out copy.sh
 }
 
 # Prints the names of the files below a folder, other than the skull.
 files_on() { find "$1" -type f ! -name skull.jpg | sed 's|.*/||' | sort | xargs; }
+
+# Prints the files in blue's new folder, by their names if they're in rex, and else by their paths.
+new_copies() { find blue/real-copies-1 -type f | sed 's|.*/rex/||' | sort | xargs; }
 
 # run_with MOMENT ACTION [PROGRAM] runs copy.sh, and runs ACTION just before its call numbered
 # MOMENT, counting those of PROGRAM or else of all programs. ACTION finds the script's process id in

@@ -12,5 +12,5 @@ for stop in HUP:129 INT:130 QUIT:131 TERM:143; do
   export SIGNAL="${stop%:*}"
   prepare red/rex/a.jpg red/rex/b.jpg red/rex/c.jpg
   run_wrapped
-  expect "$SIGNAL:$code $(files_on blue)" "$stop a.jpg"
+  expect "$SIGNAL:$code $(new_copies)" "$stop a.jpg"
 done

@@ -10,15 +10,14 @@ truncate -s 3 red/rex/a.jpg
 truncate -s 7 red/rex/b.jpg
 expect_exit 1 sh copy.sh
 expect "$(cat errors)" "$(printf '%s\n' "$changed/a.jpg" "$changed/b.jpg")"
-expect "$(files_on blue)" c.jpg
-cmp red/rex/c.jpg blue/real-copies-1/rex/c.jpg
+expect "$(new_copies)" c.jpg
 
 # This notes any copy that's larger than it should be, even for a moment.
 each_call="find '$here/blue' -type f -size +6c >> '$here/oversized'"
 
 prepare $photos
 run_wrapped
-expect "$code $(files_on blue)" '0 a.jpg b.jpg c.jpg'
+expect "$code $(new_copies)" '0 a.jpg b.jpg c.jpg'
 every_moment=$(moments)
 
 # Whenever b.jpg changes, it's either copied as it was surveyed, or reported and left out.
@@ -28,11 +27,11 @@ for size in 0 5 7 60; do
     rm oversized
     run_with "$moment" "truncate -s $size red/rex/b.jpg"
     if [ "$code" = 0 ]; then
-      expect "$(files_on blue)" 'a.jpg b.jpg c.jpg'
+      expect "$(new_copies)" 'a.jpg b.jpg c.jpg'
       echo 'pic 2' | cmp - blue/real-copies-1/rex/b.jpg
       [ ! -s errors ]
     else
-      expect "$code $(files_on blue)" '1 a.jpg c.jpg'
+      expect "$code $(new_copies)" '1 a.jpg c.jpg'
       grep -qxF "$changed/b.jpg" errors
     fi
 
