@@ -27,7 +27,7 @@ cut_stem() {
 meets_a_stranger() {
   # The pattern is the stem in any ASCII capitals. The slash keeps a newline at its end.
   cut_stem "$target"
-  pattern=$(printf '%s/' "$stem" | LC_ALL=C sed 's/[[*?\\a-zA-Z]/[\l&\u&]/g') || stop
+  pattern=$(printf '%s/' "$stem" | LC_ALL=C sed 's/[[*?\\a-zA-Z]/[\l&\u&]/g') || stop_script
   pattern=${pattern%/}
   IFS=  # A space doesn't split the pattern.
   for other in "${target%/*}"/$pattern*; do
@@ -46,7 +46,7 @@ meets_a_stranger() {
 leave_out() {
   rm -f "$unchecked" || true
   if is_taken "$target"; then
-    give_up 'not copied, since its name is taken' "$to/$1"
+    report_and_go_on 'not copied, since its name is taken' "$to/$1"
   else
     explain_failure "$2" "$3"
   fi
@@ -58,9 +58,9 @@ copy_in_place() {
   original=$from/$1
   target=./$1
   part=${target%/*}/real-copies-$$.part
-  check_drives
+  require_drives
   if ! stays_on_drive "$1"; then
-    give_up 'not copied, since a link or another disk is in its way' "$to/$1"
+    report_and_go_on 'not copied, since a link or another disk is in its way' "$to/$1"
     return
   fi
 
@@ -68,7 +68,7 @@ copy_in_place() {
     leave_out "$@"
   elif meets_a_stranger && ! is_taken "$target"; then
     rm -f "$part" || true
-    give_up 'not copied, since it would have a companion that its original lacks' "$to/$1"
+    report_and_go_on 'not copied, since it would have a companion that its original lacks' "$to/$1"
   elif ! mv -nT "$part" "$target" || [ -e "$part" ]; then
     leave_out "$@"
   fi
