@@ -89,6 +89,13 @@ for moment in $(seq 1 "$(first_call_of mv)"); do
   grep -q 'not copied, since its name is taken' errors
 done
 
+# A .part file that an earlier run with the same process id left is neither used nor removed.
+prepare red/rex/jaw.jpg
+run_with 1 'echo other > blue/rex/real-copies-$SCRIPT.part'
+expect "$code $(cat errors)" "1 not copied: $here/red/rex/jaw.jpg"
+expect "$(cat blue/rex/*.part)" other
+[ ! -e blue/rex/jaw.jpg ]
+
 for moment in $every_moment; do
   # Whenever the file changes size, it's either copied as it was surveyed, or reported and left out.
   for size in 0 5 7; do
