@@ -4,19 +4,19 @@
 set -eu
 
 # These are all the variables that the functions share. Any other belongs to one function.
-status=0    # the exit code, which becomes 1 once a file isn't copied
-
+#   status     the exit code, which becomes 1 once a file isn't copied
 # Set as a batch begins:
-from=       # the folder of the drive that's read
-from_disk=  # the device number that it had in the survey
-to=         # the folder of the drive that's written, which becomes the working folder
-to_disk=    # the device number that it had in the survey
-into=       # the batch's new folder, below $to
-
+#   from       the folder of the drive that's read
+#   from_disk  the device number that it had in the survey
+#   to         the folder of the drive that's written, which becomes the working folder
+#   to_disk    the device number that it had in the survey
+#   into       the batch's new folder, below $to
 # Set for each file:
-original=   # its whole path
-target=     # the path that its copy should have, below $to
-unchecked=  # the path of the copy that's under way, or nothing between two copies
+#   original   its whole path
+#   target     the path that its copy should have, below $to
+#   unchecked  the path of the copy that's under way, or nothing between two copies
+status=0
+unchecked=
 
 # However the script is stopped, the copy that's under way is removed.
 trap '[ -z "$unchecked" ] || rm -f "$unchecked"' EXIT
