@@ -4,7 +4,7 @@ import ./arrivals { Arrivals, Split, collide }
 import ./companions { are_unrelated, barred_families, family_of, holdings_at, is_on_both }
 import ./ledger { Ledger, Proposal }
 import ./records { File, Record }
-import ./spots { Spots, companions_in, is_clear }
+import ./spots { Seen, Spots, is_clear }
 
 const folder_prefix = "real-copies-"
 
@@ -44,33 +44,31 @@ pub spec fn have_new_folders(batches: [Batch], ledger: Ledger) -> Bool {
 
 // Each copy that keeps its path was seen to have a clear one, and no new folder has the name that
 // such a path begins with.
-pub spec fn replace_nothing(batches: [Batch], spots: [Spots]) -> Bool {
+pub spec fn replace_nothing(batches: [Batch], seen: [Seen]) -> Bool {
   every batch in batches {
-    spots.get(batch.to) is some(seen)
+    seen.get(batch.to) is some(there)
       and if batch.folder is some(folder) {
-        every path, _ in seen { path.has('/') or path.lower_ascii() != folder }
+        every path, _ in there.spots { path.has('/') or path.lower_ascii() != folder }
       } else {
-        every file in batch.files { is_clear(file.path, seen) }
+        every file in batch.files { is_clear(file.path, there.spots) }
       }
   }
 }
 
 // Each companion that was seen where a copy keeps its path is also beside its original.
-spec fn meets_no_stranger(batch: Batch, seen: Spots, records: [Record]) -> Bool {
+spec fn meets_no_stranger(batch: Batch, companions: [Text], records: [Record]) -> Bool {
   opaque
   every file in batch.files {
-    every path, spot in seen {
-      if spot == :companion and not are_unrelated(file.path, path) {
-        is_on_both(path, batch.from, batch.to, records)
-      }
+    every path in companions {
+      if not are_unrelated(file.path, path) { is_on_both(path, batch.from, batch.to, records) }
     }
   }
 }
 
-spec fn meet_no_strangers(batches: [Batch], spots: [Spots], records: [Record]) -> Bool {
+spec fn meet_no_strangers(batches: [Batch], seen: [Seen], records: [Record]) -> Bool {
   every batch in batches {
-    if batch.folder is none and spots.get(batch.to) is some(seen) {
-      meets_no_stranger(batch, seen, records)
+    if batch.folder is none and seen.get(batch.to) is some(there) {
+      meets_no_stranger(batch, there.companions, records)
     }
   }
 }
@@ -90,22 +88,22 @@ spec fn keep_apart(batches: [Batch]) -> Bool {
   }
 }
 
-// `spots` has what was seen on each drive.
-pub fn batches_of(ledger: Ledger, spots: [Spots], records: [Record]) -> List<Batch> {
+// `seen` has what was seen on each drive.
+pub fn batches_of(ledger: Ledger, seen: [Seen], records: [Record]) -> List<Batch> {
   claim carry_out(result, ledger)
   claim have_new_folders(result, ledger)
-  claim replace_nothing(result, spots)
-  claim meet_no_strangers(result, spots, records)
+  claim replace_nothing(result, seen)
+  claim meet_no_strangers(result, seen, records)
   claim keep_apart(result)
-  claim if every seen in spots { seen.is_empty() } {
+  claim if every there in seen { there.spots.is_empty() } {
     every batch in result { batch.folder is not none }
   }
 
-  there = spots.map(seen => companions_in(seen))
-  holdings = holdings_at(Set.of(there.flat_map(paths => paths)), records)
+  holdings = holdings_at(Set.of(seen.flat_map(there => there.companions)), records)
   var batches = List<Batch>()
   for to, target in ledger.targets {
-    var taken = taken_names(target.names, spots[to])
+    Seen { spots, companions } = seen[to]
+    var taken = taken_names(target.names, spots)
     var arrivals = Arrivals()
     for from in 0..ledger.targets.size {
       invariant every batch in batches {
@@ -116,10 +114,10 @@ pub fn batches_of(ledger: Ledger, spots: [Spots], records: [Record]) -> List<Bat
       }
 
       invariant every name in target.names { taken.has(name.lower_ascii()) }
-      invariant every path, _ in spots[to] { path.has('/') or taken.has(path.lower_ascii()) }
+      invariant every path, _ in spots { path.has('/') or taken.has(path.lower_ascii()) }
       invariant have_new_folders(batches, ledger)
-      invariant replace_nothing(batches, spots)
-      invariant meet_no_strangers(batches, spots, records)
+      invariant replace_nothing(batches, seen)
+      invariant meet_no_strangers(batches, seen, records)
       invariant keep_apart(batches)
       invariant every batch in batches {
         if batch.to == to and batch.folder is none {
@@ -137,16 +135,16 @@ pub fn batches_of(ledger: Ledger, spots: [Spots], records: [Record]) -> List<Bat
           == if is_done { ledger.proposals.count_of(proposal) } else { 0 }
       }
 
-      barred = barred_families(there[to], from, to, holdings)
-      prove every path, spot in spots[to] {
-        spot != :companion or barred.has(family_of(path)) or is_on_both(path, from, to, records)
+      barred = barred_families(companions, from, to, holdings)
+      prove every path in companions {
+        barred.has(family_of(path)) or is_on_both(path, from, to, records)
       }
 
       Split { in_place, set_aside } =
-        arrivals.admit(files_sent(ledger.proposals, from, to), spots[to], barred)
+        arrivals.admit(files_sent(ledger.proposals, from, to), spots, barred)
       if not in_place.is_empty() {
         kept = Batch { from, to, folder: none, files: in_place }
-        prove meets_no_stranger(kept, spots[to], records)
+        prove meets_no_stranger(kept, companions, records)
         batches.push(kept)
       }
 

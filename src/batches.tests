@@ -1,6 +1,6 @@
 import ./ledger { Space, Target }
 import ./samples { file_on, target_in }
-import ./spots { folders_of }
+import ./spots { Spots, folders_of }
 
 type Name = rex | capital_rex | june | trash
 data Wanted { is_from_jeep: Bool, names: [Name; 3] }
@@ -11,15 +11,15 @@ fn Wanted.path(self) -> Text {
 
 // Returns how many files and folders the batches make on an empty drive, where trash is blocked.
 fn inodes_used(ledger: Ledger) -> Int {
-  var seen = Spots()
+  var spots = Spots()
   for proposal in ledger.proposals {
     for path in folders_of(proposal.file.path) + [proposal.file.path] {
-      seen[path] = if path.ends_with("trash") { :blocked } else { :vacant }
+      spots[path] = if path.ends_with("trash") { :blocked } else { :vacant }
     }
   }
 
   var made = Set<Text>()
-  for batch in batches_of(ledger, [Spots(), Spots(), seen], []) {
+  for batch in batches_of(ledger, [Seen {}, Seen {}, Seen { spots }], []) {
     for file in batch.files {
       path = if batch.folder is some(folder) { "{folder}/{file.path}" } else { file.path }
       expect made.add(path)

@@ -15,7 +15,7 @@ import ./records
 import ./report
 import ./script { write_script }
 import ./specimens { sort_by_specimen, specimen_of }
-import ./spots { Spots, look_along }
+import ./spots { Seen, look_along }
 import ./survey { Survey }
 
 // Counts the independent copies of each record on an expedition's drives, shows what the loss of
@@ -194,12 +194,12 @@ fn plan_copies(found: Survey, options: Options) -> Plan {
 
 // Looks at the paths that the copies would keep on each drive. Where nothing is seen, they go into
 // a new folder.
-fn look_for_spots(ledger: Ledger, options: Options) -> List<Spots> {
+fn look_for_spots(ledger: Ledger, options: Options) -> List<Seen> {
   claim options.same_paths or every seen in result { seen.is_empty() }
   claim every to, seen in result {
     seen.is_empty()
-      or (any look_along(_, drive, folder) returned spots {
-        spots == seen
+      or (any look_along(_, drive, folder) returned answer {
+        answer == seen
           and drive == ledger.targets[to].drive
           and to < options.drives.size
           and folder == options.drives[to].0.path()
@@ -208,9 +208,9 @@ fn look_for_spots(ledger: Ledger, options: Options) -> List<Spots> {
 
   List.filled_by(ledger.targets.size, to => {
     target = ledger.targets[to]
-    if not options.same_paths or target.room is not :free(_) { return Spots() }
+    if not options.same_paths or target.room is not :free(_) { return Seen {} }
     paths = ledger.proposals.filter(each => each.to == to).map(each => each.file.path)
-    look_along(paths, target.drive, options.drives[to].0.path()) catch _ { Spots() }
+    look_along(paths, target.drive, options.drives[to].0.path()) catch _ { Seen {} }
   })
 }
 

@@ -8,12 +8,17 @@ import ./drives { Drive }
 import ./scan
 
 // What's at a path. A folder is a real one that a survey goes through, and a name is only vacant if
-// a survey would look at what's put there. A companion is one that a copy would have if it kept its
-// path. Anything else is blocked.
-pub type Spot = vacant | writable_folder | read_only_folder | companion | blocked
+// a survey would look at what's put there. Anything else is blocked.
+pub type Spot = vacant | writable_folder | read_only_folder | blocked
 
 // By their paths below one drive's folder. A path that isn't here can't be used.
 pub type Spots = Map<Text, Spot>
+
+// What was seen on one drive. `companions` has the paths of those that the copies would have there,
+// if they kept their own.
+pub data Seen { spots: Spots = Map(), companions: List<Text> = [] }
+
+pub spec fn Seen.is_empty(self) -> Bool { @spots.is_empty() and @companions.is_empty() }
 
 pub spec fn is_above(folder: [u8], path: [u8]) -> Bool {
   folder.size < path.size and path[..folder.size] == folder and path[folder.size] == '/'
@@ -33,7 +38,7 @@ pub fn folders_of(path: Str) -> List<Text> {
 
 // The system's answer is about the name itself, so a link is neither vacant nor a folder.
 spec fn was_seen(path: Str, spot: Spot, drive: Drive) -> Bool {
-  spot is :companion | :blocked or any file_details.metadata_in(_, asked) returned answer {
+  spot is :blocked or any file_details.metadata_in(_, asked) returned answer {
     asked == path
       and if answer is some(metadata) {
         spot != :vacant and metadata.kind == :folder and metadata.device == drive.disk
@@ -44,16 +49,16 @@ spec fn was_seen(path: Str, spot: Spot, drive: Drive) -> Bool {
 }
 
 // Looks at each file's path, at the folders on its way, and for its companions.
-pub fn look_along(paths: [Text], drive: Drive, folder: Path) -> Spots {
+pub fn look_along(paths: [Text], drive: Drive, folder: Path) -> Seen {
   claim if succeeds {
-    every path, spot in result { was_seen(path, spot, drive) }
+    every path, spot in result.spots { was_seen(path, spot, drive) }
   }
 
   var spots: Spots = Map()
   top = io.Folder.open_to_read(folder)
 
   // The drive may have been unplugged since it was measured.
-  if file_details.metadata_of(top).device != drive.disk { return spots }
+  if file_details.metadata_of(top).device != drive.disk { return Seen {} }
   real_top = io.real_path(folder)
   for path in paths {
     for above in folders_of(path) {
@@ -72,11 +77,12 @@ pub fn look_along(paths: [Text], drive: Drive, folder: Path) -> Spots {
     }
   }
 
-  for path in companions_of(paths.filter(path => is_open(path, spots)), spots, top) {
-    spots[path] = :companion
-  }
+  companions = companions_of(paths.filter(path => is_open(path, spots)), spots, top)
 
-  spots
+  // A listing shows that these names are taken, even if a damaged disk calls one missing.
+  for path in companions { spots[path] = :blocked }
+
+  Seen { spots, companions }
 }
 
 // Returns the companions that are already there. A name that can't be looked up is taken for one.
@@ -96,12 +102,6 @@ fn companions_of(paths: [Text], spots: Spots, top: io.Folder) -> List<Text> {
   found
 }
 
-pub fn companions_in(spots: Spots) -> List<Text> {
-  claim every path, spot in spots { spot != :companion or result.has(path) }
-
-  spots.filter_map((path, spot) => if spot == :companion { path } else { none })
-}
-
 // `top` is the drive's `folder`, opened.
 fn look_at(path: Str, top: io.Folder, drive: Drive, folder: Path) -> Spot {
   claim if succeeds { was_seen(path, result, drive) }
@@ -118,9 +118,7 @@ fn look_at(path: Str, top: io.Folder, drive: Drive, folder: Path) -> Spot {
 // Nothing is at the path, and nothing but the drive's own folders is on its way.
 pub spec fn is_clear(path: Str, spots: Spots) -> Bool {
   spots.get(path) == :vacant and every folder: Text {
-    if is_above(folder, path) {
-      spots.get(folder) is some(spot) and spot is not :companion | :blocked
-    }
+    if is_above(folder, path) { spots.get(folder) is some(spot) and spot is not :blocked }
   }
 }
 
@@ -138,7 +136,7 @@ pub fn is_open(path: Str, spots: Spots) -> Bool {
       :vacant => {}
       :writable_folder => can_write = true
       :read_only_folder => can_write = false
-      :companion | :blocked => return false
+      :blocked => return false
     }
   }
 

@@ -4,7 +4,7 @@ import ./disks
 with Fs, Disk, FileInfo, FileControl = FakeDisk.new()
 
 fn can_land(path: Str, folder: Path = "blue") -> Bool {
-  is_open(path, look_along([path], disks.examine(folder, "blue", "tent"), folder))
+  is_open(path, look_along([path], disks.examine(folder, "blue", "tent"), folder).spots)
 }
 
 test "a free path is open, whether or not its folders are there" {
@@ -46,7 +46,7 @@ test "no path is open on a drive that has been unplugged" {
   io.make_folders("blue")
   drive = disks.examine("blue", "blue", "tent")
   Fs.mount("blue")
-  expect not is_open("a", look_along(["a"], drive, "blue"))
+  expect not is_open("a", look_along(["a"], drive, "blue").spots)
 }
 
 test "whichever call of the disk fails, a path that's taken isn't open" {
@@ -55,7 +55,7 @@ test "whichever call of the disk fails, a path that's taken isn't open" {
   failing = each(0..30)
   Fs.failing_calls = [failing]
   found = look_along(["rex/skull.jpg"], drive, "blue") catch io.Error(_) { return }
-  expect not is_open("rex/skull.jpg", found)
+  expect not is_open("rex/skull.jpg", found.spots)
 
   // The last run gets through with no failure, so every call has been tried.
   if failing == 29 { expect Fs.failing_calls.size == 1 }
@@ -67,7 +67,7 @@ test "whichever call of the disk fails, a path isn't open unless its companion w
   failing = each(0..40)
   Fs.failing_calls = [failing]
   found = look_along(["rex/finds.db-wal"], drive, "blue") catch io.Error(_) { return }
-  expect not is_open("rex/finds.db-wal", found) or companions_in(found) == ["rex/finds.db"]
+  expect not is_open("rex/finds.db-wal", found.spots) or found.companions == ["rex/finds.db"]
 
   // The last run gets through with no failure, so every call has been tried.
   if failing == 39 { expect Fs.failing_calls.size == 1 }
@@ -78,5 +78,5 @@ test "the drive says whether a folder in other capitals holds a companion" {
   Fs.ignores_case = ignores_case
   Fs.write_file("blue/Rex/finds.db", "femur")
   found = look_along(["rex/finds.db-wal"], disks.examine("blue", "blue", "tent"), "blue")
-  expect companions_in(found).has("rex/finds.db") == ignores_case
+  expect found.companions.has("rex/finds.db") == ignores_case
 }
