@@ -2,7 +2,7 @@
 import unicode { name_key }
 import ./companions { are_unrelated, family_of }
 import ./records { File }
-import ./spots { Spots, folders_of, is_above, is_clear, is_open }
+import ./spots { Spots, folders_of, is_above, is_vacant_on_drive, can_create_file }
 
 // The copies from one drive. Those that are set aside go into a new folder.
 pub data Split { in_place: List<File>, set_aside: List<File> }
@@ -30,15 +30,23 @@ pub spec fn Arrivals.expects(self, path: Str) -> Bool {
 }
 
 // `files` are all those that come from one drive, and `spots` are those of the drive they go to.
-// `barred` has the families that they can't join there.
-pub fn Arrivals.admit(edit self, files: [File], spots: Spots, barred: Set<Text>) -> Split {
+// `stranger_families` are those that have a companion there which the files' own drive lacks.
+pub fn Arrivals.admit(
+  edit self,
+  files: [File],
+  spots: Spots,
+  stranger_families: Set<Text>,
+) -> Split {
   claim every file: File {
     result.in_place.count_of(file) + result.set_aside.count_of(file) == files.count_of(file)
   }
 
   // A copy replaces nothing that's on the drive, and nothing that's on its way there.
-  claim every file in result.in_place { is_clear(file.path, spots) and @expects(file.path) }
-  claim every file in result.in_place { not barred.has(family_of(file.path)) }
+  claim every file in result.in_place {
+    is_vacant_on_drive(file.path, spots) and @expects(file.path)
+  }
+
+  claim every file in result.in_place { not stranger_families.has(family_of(file.path)) }
   claim every path: Text {
     if (old self).expects(path) {
       @expects(path) and every file in result.in_place {
@@ -47,10 +55,10 @@ pub fn Arrivals.admit(edit self, files: [File], spots: Spots, barred: Set<Text>)
     }
   }
 
-  // One is only set aside if its way is barred, or it shares a missing folder with one whose is.
+  // One is only set aside if it has an obstacle, or shares a missing folder with one that does.
   claim every file in result.set_aside {
     any other in files {
-      not (old self).has_way_for(other.path, spots, barred)
+      (old self).has_obstacle(other.path, spots, stranger_families)
         and (other == file or (old self).share_a_missing_folder(file.path, other.path, spots))
     }
   }
@@ -58,12 +66,12 @@ pub fn Arrivals.admit(edit self, files: [File], spots: Spots, barred: Set<Text>)
   // The ledger charged for each of their folders once, so none may be made in both places.
   claim every file in result.in_place {
     every other in result.set_aside {
-      (old self).has_way_for(other.path, spots, barred)
+      not (old self).has_obstacle(other.path, spots, stranger_families)
         or not (old self).share_a_missing_folder(file.path, other.path, spots)
     }
   }
 
-  made_aside = @folders_made_aside(files, spots, barred)
+  made_aside = @folders_made_aside(files, spots, stranger_families)
   var split = Split { in_place: [], set_aside: [] }
   for file in files {
     invariant every other in split.set_aside { files.has(other) }
@@ -71,7 +79,7 @@ pub fn Arrivals.admit(edit self, files: [File], spots: Spots, barred: Set<Text>)
       every folder in made_aside { not is_above(folder, kept.path) }
     }
 
-    if @has_way_for(file.path, spots, barred)
+    if not @has_obstacle(file.path, spots, stranger_families)
         and not folders_of(file.path).any(folder => made_aside.has(folder)) {
       split.in_place.push(file)
     } else {
@@ -88,12 +96,17 @@ pub fn Arrivals.admit(edit self, files: [File], spots: Spots, barred: Set<Text>)
   split
 }
 
-// Returns the missing folders of the files whose way is barred.
-fn Arrivals.folders_made_aside(self, files: [File], spots: Spots, barred: Set<Text>) -> Set<Text> {
+// Returns the missing folders of the files that have an obstacle.
+fn Arrivals.folders_made_aside(
+  self,
+  files: [File],
+  spots: Spots,
+  stranger_families: Set<Text>,
+) -> Set<Text> {
   claim every folder: Text {
     result.has(folder)
       == (@is_missing(folder, spots) and any file in files {
-        not @has_way_for(file.path, spots, barred) and is_above(folder, file.path)
+        @has_obstacle(file.path, spots, stranger_families) and is_above(folder, file.path)
       })
   }
 
@@ -102,11 +115,11 @@ fn Arrivals.folders_made_aside(self, files: [File], spots: Spots, barred: Set<Te
     invariant every folder: Text {
       folders.has(folder)
         == (@is_missing(folder, spots) and any each in files[..done] {
-          not @has_way_for(each.path, spots, barred) and is_above(folder, each.path)
+          @has_obstacle(each.path, spots, stranger_families) and is_above(folder, each.path)
         })
     }
 
-    if @has_way_for(file.path, spots, barred) { continue }
+    if not @has_obstacle(file.path, spots, stranger_families) { continue }
     folders.extend(folders_of(file.path).filter(folder => @is_missing(folder, spots)))
   }
 
@@ -119,19 +132,24 @@ spec fn Arrivals.share_a_missing_folder(self, a: Str, b: Str, spots: Spots) -> B
   }
 }
 
-fn Arrivals.has_way_for(self, path: Str, spots: Spots, barred: Set<Text>) -> Bool {
-  claim if result { is_clear(path, spots) and not barred.has(family_of(path)) }
+// There are three kinds of obstacle: the drive can't take a file at that path, the copy would have
+// a stranger for a companion, or it clashes with an earlier drive's copy.
+fn Arrivals.has_obstacle(self, path: Str, spots: Spots, stranger_families: Set<Text>) -> Bool {
+  claim result or (is_vacant_on_drive(path, spots) and not stranger_families.has(family_of(path)))
   claim every other: Text {
-    if result and @expects(other) { not collide(path, other) and are_unrelated(path, other) }
+    if not result and @expects(other) { not collide(path, other) and are_unrelated(path, other) }
   }
 
   family = family_of(path)
-  is_open(path, spots)
-    and not barred.has(family)
-    and not @families.has(family)
-    and not @file_keys.has(name_key(path))
-    and not @folder_keys.has(name_key(path))
-    and not folders_of(path).any(folder => @file_keys.has(name_key(folder)))
+  not can_create_file(path, spots) or stranger_families.has(family) or @clashes_with(path, family)
+}
+
+// Whether an earlier drive's copy would be this one's companion, or would collide with it.
+fn Arrivals.clashes_with(self, path: Str, family: Str) -> Bool {
+  @families.has(family)
+    or @file_keys.has(name_key(path))
+    or @folder_keys.has(name_key(path))
+    or folders_of(path).any(folder => @file_keys.has(name_key(folder)))
 }
 
 fn Arrivals.is_missing(self, folder: Str, spots: Spots) -> Bool {

@@ -1,10 +1,10 @@
-// Says where the proposed copies go. Unless its own path was found open, each goes below a new
+// Says where the proposed copies go. Unless its own path can be used, each goes below a new
 // folder, so that it can't replace a file, or pass through a link to some other drive.
 import ./arrivals { Arrivals, Split, collide }
-import ./companions { are_unrelated, barred_families, family_of, holdings_at, is_on_both }
+import ./companions { are_unrelated, families_with_strangers, family_of, holdings_at, is_on_both }
 import ./ledger { Ledger, Proposal }
 import ./records { File, Record }
-import ./spots { Seen, Spots, is_clear }
+import ./spots { Seen, Spots, is_vacant_on_drive }
 
 const folder_prefix = "real-copies-"
 
@@ -42,7 +42,7 @@ pub spec fn have_new_folders(batches: [Batch], ledger: Ledger) -> Bool {
   }
 }
 
-// Each copy that keeps its path was seen to have a clear one, and no new folder has the name that
+// Each copy that keeps its path was seen to have a vacant one, and no new folder has the name that
 // such a path begins with.
 pub spec fn replace_nothing(batches: [Batch], seen: [Seen]) -> Bool {
   every batch in batches {
@@ -50,7 +50,7 @@ pub spec fn replace_nothing(batches: [Batch], seen: [Seen]) -> Bool {
       and if batch.folder is some(folder) {
         every path, _ in there.spots { path.has('/') or path.lower_ascii() != folder }
       } else {
-        every file in batch.files { is_clear(file.path, there.spots) }
+        every file in batch.files { is_vacant_on_drive(file.path, there.spots) }
       }
   }
 }
@@ -135,13 +135,13 @@ pub fn batches_of(ledger: Ledger, seen: [Seen], records: [Record]) -> List<Batch
           == if is_done { ledger.proposals.count_of(proposal) } else { 0 }
       }
 
-      barred = barred_families(companions, from, to, holdings)
+      stranger_families = families_with_strangers(companions, from, to, holdings)
       prove every path in companions {
-        barred.has(family_of(path)) or is_on_both(path, from, to, records)
+        stranger_families.has(family_of(path)) or is_on_both(path, from, to, records)
       }
 
       Split { in_place, set_aside } =
-        arrivals.admit(files_sent(ledger.proposals, from, to), spots, barred)
+        arrivals.admit(files_sent(ledger.proposals, from, to), spots, stranger_families)
       if not in_place.is_empty() {
         kept = Batch { from, to, folder: none, files: in_place }
         prove meets_no_stranger(kept, companions, records)

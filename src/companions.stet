@@ -48,19 +48,24 @@ pub fn holdings_at(paths: Set<Text>, records: [Record]) -> Holdings {
   holdings
 }
 
-// `there` has files and links on the drive `to`. This returns the families that a copy can't join,
-// since one of those isn't also on the drive `from`.
-pub fn barred_families(there: [Text], from: Size, to: Size, holdings: Holdings) -> Set<Text> {
+// `companions` are on the drive `to`. One is a stranger unless the drive `from` has it too, and no
+// copy from that drive may join a stranger's family.
+pub fn families_with_strangers(
+  companions: [Text],
+  from: Size,
+  to: Size,
+  holdings: Holdings,
+) -> Set<Text> {
   claim every records: List<Record> {
     if are_true_of(holdings, records) {
-      every path in there {
+      every path in companions {
         result.has(family_of(path)) or is_on_both(path, from, to, records)
       }
     }
   }
 
   var families = Set<Text>()
-  for path in there {
+  for path in companions {
     is_shared = holdings.get((to, path)) is some(record) and holdings.get((from, path)) == record
     if not is_shared { families.add(family_of(path)) }
   }

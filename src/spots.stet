@@ -77,7 +77,7 @@ pub fn look_along(paths: [Text], drive: Drive, folder: Path) -> Seen {
     }
   }
 
-  companions = companions_of(paths.filter(path => is_open(path, spots)), spots, top)
+  companions = companions_of(paths.filter(path => can_create_file(path, spots)), spots, top)
 
   // A listing shows that these names are taken, even if a damaged disk calls one missing.
   for path in companions { spots[path] = :blocked }
@@ -116,16 +116,17 @@ fn look_at(path: Str, top: io.Folder, drive: Drive, folder: Path) -> Spot {
 }
 
 // Nothing is at the path, and nothing but the drive's own folders is on its way.
-pub spec fn is_clear(path: Str, spots: Spots) -> Bool {
+pub spec fn is_vacant_on_drive(path: Str, spots: Spots) -> Bool {
   spots.get(path) == :vacant and every folder: Text {
     if is_above(folder, path) { spots.get(folder) is some(spot) and spot is not :blocked }
   }
 }
 
-// Whether a new file can be made at this path, on a drive whose own folder can be written.
-pub fn is_open(path: Str, spots: Spots) -> Bool {
-  claim if result { is_clear(path, spots) }
-  claim if is_clear(path, spots) and not result {
+// Whether the path is vacant on the drive, and the last folder that's there on its way can be
+// written. The drive's own folder is taken to be writable.
+pub fn can_create_file(path: Str, spots: Spots) -> Bool {
+  claim if result { is_vacant_on_drive(path, spots) }
+  claim if is_vacant_on_drive(path, spots) and not result {
     any folder, spot in spots { is_above(folder, path) and spot == :read_only_folder }
   }
 

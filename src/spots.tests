@@ -4,10 +4,10 @@ import ./disks
 with Fs, Disk, FileInfo, FileControl = FakeDisk.new()
 
 fn can_land(path: Str, folder: Path = "blue") -> Bool {
-  is_open(path, look_along([path], disks.examine(folder, "blue", "tent"), folder).spots)
+  can_create_file(path, look_along([path], disks.examine(folder, "blue", "tent"), folder).spots)
 }
 
-test "a free path is open, whether or not its folders are there" {
+test "a free path can be used, whether or not its folders are there" {
   Fs.write_file("blue/rex/skull.jpg", "skull")
   expect can_land(each("map.jpg", "rex/tooth.jpg", "rex/june/day2/jaw.jpg", "trike/horn.jpg"))
 
@@ -15,7 +15,7 @@ test "a free path is open, whether or not its folders are there" {
   expect can_land(each("rex/SKULL.jpg", "Rex/skull.jpg"))
 }
 
-test "a path isn't open if anything is there, or it leads through anything but the drive's folders" {
+test "a path can't be used if it's taken, or leads through anything but the drive's folders" {
   Fs.write_file("blue/rex/skull.jpg", "skull")
   Fs.write_file("blue/rex/empty.jpg", "")
   io.make_folders("blue/rex/stick")
@@ -35,39 +35,40 @@ test "each folder has to be listable, and the last one writable" {
   expect not can_land("rex/june/a") and not can_land("rex/a")
 }
 
-test "a path isn't open if it would be in the trash on its new drive" {
+test "a path can't be used if it would be in the trash on its new drive" {
   io.make_folders(each("home/.local/share", "home/.local/share/Trash"))
   expect not can_land("Trash/a", "home/.local/share")
   expect not can_land("share/Trash/a", "home/.local")
   expect can_land("Trash/a", "home")
 }
 
-test "no path is open on a drive that has been unplugged" {
+test "no path can be used on a drive that has been unplugged" {
   io.make_folders("blue")
   drive = disks.examine("blue", "blue", "tent")
   Fs.mount("blue")
-  expect not is_open("a", look_along(["a"], drive, "blue").spots)
+  expect not can_create_file("a", look_along(["a"], drive, "blue").spots)
 }
 
-test "whichever call of the disk fails, a path that's taken isn't open" {
+test "whichever call of the disk fails, a path that's taken can't be used" {
   Fs.write_file("blue/rex/skull.jpg", "skull")
   drive = disks.examine("blue", "blue", "tent")
   failing = each(0..30)
   Fs.failing_calls = [failing]
   found = look_along(["rex/skull.jpg"], drive, "blue") catch io.Error(_) { return }
-  expect not is_open("rex/skull.jpg", found.spots)
+  expect not can_create_file("rex/skull.jpg", found.spots)
 
   // The last run gets through with no failure, so every call has been tried.
   if failing == 29 { expect Fs.failing_calls.size == 1 }
 }
 
-test "whichever call of the disk fails, a path isn't open unless its companion was seen" {
+test "whichever call of the disk fails, a path can't be used unless its companion was seen" {
   Fs.write_file("blue/rex/finds.db", "femur")
   drive = disks.examine("blue", "blue", "tent")
   failing = each(0..40)
   Fs.failing_calls = [failing]
   found = look_along(["rex/finds.db-wal"], drive, "blue") catch io.Error(_) { return }
-  expect not is_open("rex/finds.db-wal", found.spots) or found.companions == ["rex/finds.db"]
+  expect not can_create_file("rex/finds.db-wal", found.spots)
+    or found.companions == ["rex/finds.db"]
 
   // The last run gets through with no failure, so every call has been tried.
   if failing == 39 { expect Fs.failing_calls.size == 1 }
