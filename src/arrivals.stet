@@ -1,7 +1,7 @@
 // Decides which of the copies that are bound for one drive keep their paths.
-import unicode { name_key }
 import ./companions { are_unrelated, family_of }
 import ./records { File }
+import ./spelling { path_key }
 import ./spots { Spots, folders_of, is_above, is_vacant_on_drive, can_create_file }
 
 // The copies from one drive. Those that are set aside go into a new folder.
@@ -22,10 +22,10 @@ pub fn Arrivals.new() -> Arrivals { Arrivals {} }
 pub spec fn collide(a: [u8], b: [u8]) -> Bool { a == b or is_above(a, b) or is_above(b, a) }
 
 pub spec fn Arrivals.expects(self, path: Str) -> Bool {
-  (if name_key(path) returns key { @file_keys.has(key) })
+  (if path_key(path) returns key { @file_keys.has(key) })
     and (if family_of(path) returns family { @families.has(family) })
     and every folder: Text {
-      if is_above(folder, path) and name_key(folder) returns key { @folder_keys.has(key) }
+      if is_above(folder, path) and path_key(folder) returns key { @folder_keys.has(key) }
     }
 }
 
@@ -147,9 +147,9 @@ fn Arrivals.has_obstacle(self, path: Str, spots: Spots, stranger_families: Set<T
 // Whether an earlier drive's copy would be this one's companion, or would collide with it.
 fn Arrivals.clashes_with(self, path: Str, family: Str) -> Bool {
   @families.has(family)
-    or @file_keys.has(name_key(path))
-    or @folder_keys.has(name_key(path))
-    or folders_of(path).any(folder => @file_keys.has(name_key(folder)))
+    or @file_keys.has(path_key(path))
+    or @folder_keys.has(path_key(path))
+    or folders_of(path).any(folder => @file_keys.has(path_key(folder)))
 }
 
 fn Arrivals.is_missing(self, folder: Str, spots: Spots) -> Bool {
@@ -162,10 +162,10 @@ fn Arrivals.add(edit self, path: Str) {
     if (old self).expects(other) { @expects(other) }
   }
 
-  @file_keys.add(name_key(path))
+  @file_keys.add(path_key(path))
   @families.add(family_of(path))
   for folder in folders_of(path) {
     @folders.add(folder)
-    @folder_keys.add(name_key(folder))
+    @folder_keys.add(path_key(folder))
   }
 }

@@ -20,7 +20,8 @@ pub BadName is Shown {
   }
 }
 
-// Returns the name that a file called this would give its drive, in lower case.
+// Returns the name that a file called this would give its drive, in lower case. That's how it's
+// shown and saved. Names are compared by `key_of`.
 fn name_from(file_name: Str) -> Text? {
   if not file_name.lower_ascii().starts_with(prefix) { return none }
   name = unicode.name_key(file_name[prefix.size..])
