@@ -3,12 +3,13 @@ import cores
 import ./catalogs { Catalog, Counted, LeftOut }
 import ./drives { Drive }
 import ./gone { find_gone }
-import ./links { Link }
+import ./hard_links { is_first, without_shared_links }
 import ./recall { Recalled }
 import ./records { File, Record }
-import ./scan { Found, Identity, Scan }
+import ./scan { Found, Scan }
 import ./shortened { Marks }
-import ./uncounted { Reason, Uncounted, is_marker, lists_file }
+import ./stray_links { judge_links, lists_links }
+import ./uncounted { Uncounted, is_marker, lists_file }
 
 pub data Survey {
   drives: List<Drive>,
@@ -127,8 +128,7 @@ fn put_together(
     is_counted(each.file, result.records) or lists_file(result.uncounted, each.file)
   }
 
-  var uncounted = scans.flat_map(each => each.links.map(link => account_for(link, scans)))
-  prove lists_links(uncounted, scans)
+  var uncounted = judge_links(scans)
   spec all_scans = scans
   spec links = uncounted
   var found = List<Found>(), marks: Marks = Map()
@@ -194,80 +194,6 @@ pub fn Survey.catalog(self, name: Str, made: Moment) -> Catalog {
 
 spec fn is_counted(file: File, counted: [Record]) -> Bool {
   any record in counted { record.files.has(file) }
-}
-
-spec fn lists_links(uncounted: [Uncounted], scans: [Scan]) -> Bool {
-  every each in scans {
-    every link in each.links {
-      any listed in uncounted { stands_for(listed, link, scans) }
-    }
-  }
-}
-
-spec fn stands_for(listed: Uncounted, link: Link, scans: [Scan]) -> Bool {
-  is_surveyed = link.end is some(end) and any each in scans { each.has_surveyed(end) }
-  listed.drive == link.drive
-    and listed.path == link.path
-    and listed.reason == if is_surveyed { :link(link.target) } else { :stray_link(link.target) }
-}
-
-// A link is never a copy. It's stray unless it ends at something that one of the scans went
-// through.
-fn account_for(link: Link, scans: [Scan]) -> Uncounted {
-  claim stands_for(result, link, scans)
-
-  is_surveyed = link.end is some(end) and scans.any(each => each.went_through(end))
-  reason: Reason = if is_surveyed { :link(link.target) } else { :stray_link(link.target) }
-  Uncounted { drive: link.drive, path: link.path, reason }
-}
-
-spec fn first_name(found: [Found], key: Identity) -> File? {
-  at = found.find_where(each => each.identity == key) else return none
-  found[at].file
-}
-
-spec fn is_first(found: [Found], at: Int) -> Bool {
-  each = found.get(at) else return false
-  key = each.identity else return true
-  first_name(found, key) is some(first) and first.drive == each.file.drive
-}
-
-// Drives that share a disk can have hard links to one file. Only the first of them has a copy.
-fn without_shared_links(
-  found: [Found],
-  drives: [Drive],
-  edit uncounted: List<Uncounted>,
-) -> List<File> {
-  claim (old uncounted).is_prefix_of(uncounted)
-  claim every file in result {
-    any at, each in found { each.file == file and is_first(found, at) }
-  }
-
-  claim every at, each in found {
-    if is_first(found, at) { result.has(each.file) } else { lists_file(uncounted, each.file) }
-  }
-
-  var files = List<File>(), first_names = Map<Identity, File>()
-  for done, Found { file, identity } in found {
-    invariant every key: Identity { first_names.get(key) == first_name(found[..done], key) }
-
-    invariant every at, each in found[..done] {
-      if is_first(found, at) { files.has(each.file) } else { lists_file(uncounted, each.file) }
-    }
-
-    if identity is some(key) {
-      first = first_names.get_or_insert(key, file)
-      if first.drive != file.drive {
-        reason: Reason = :hard_link(drives[first.drive].path_of(first.path))
-        uncounted.push(Uncounted { drive: file.drive, path: file.path, reason })
-        continue
-      }
-    }
-
-    files.push(file)
-  }
-
-  files
 }
 
 pub fn Survey.at_risk(self) -> List<Record> {
