@@ -4,7 +4,7 @@ import io
 import system { FakeDisk, OpenFile }
 import unix { FileInfo }
 import ./disks
-import ./recall { PlacedCatalog, recall }
+import ./recall { PlacedCatalog, catalog_of, recall }
 import ./survey { Survey, take_survey }
 import ./uncounted { Reason, Uncounted }
 
@@ -63,7 +63,7 @@ test "copies that stopped at a bad sector aren't a record with a backup" {
 fn catalog_with_cut(name: Str, size: Size) -> PlacedCatalog {
   Fs.write_file("then/cut", photo[..size])
   alone = take_survey([disks.examine("then", "then", "")], ["then"])
-  PlacedCatalog { catalog: alone.catalog(name, Moment.epoch()), place: "jeep" }
+  PlacedCatalog { catalog: catalog_of(alone, name, Moment.epoch()), place: "jeep" }
 }
 
 test "a copy that stopped at a bad sector isn't a record, even on a drive that's away" {

@@ -10,7 +10,7 @@ import ./drives { Drive, first_spelling }
 import ./ledger { Ledger, Target }
 import ./names
 import ./plan { Plan }
-import ./recall { PlacedCatalog, Recalled, recall }
+import ./recall { PlacedCatalog, Recalled, catalog_of, recall }
 import ./records
 import ./report
 import ./script { write_script }
@@ -316,7 +316,7 @@ fn make_catalog(folder: cli.File) -> Outcome {
   disks.check_plugged_in(drives, folders)
   name = names.read_names(drives, folders)[0]
   made = Clock.now()
-  catalog = survey.take_survey(drives, folders).catalog(name, made)
+  catalog = catalog_of(survey.take_survey(drives, folders), name, made)
   Outcome { output: catalogs.encode(catalog), exit_code: 0 }
 }
 

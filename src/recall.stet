@@ -1,9 +1,11 @@
-// Says what the leader's catalogs add to a survey of the drives that are plugged in.
-import ./catalogs { Catalog, LeftOut }
+// Turns one drive's survey into a catalog, and says what the leader's catalogs add to a later
+// survey of the drives that are plugged in.
+import ./catalogs { Catalog, Counted, LeftOut }
 import ./drives { Drive, first_spelling }
 import ./names { are_distinct }
 import ./records { File }
 import ./shortened { Marks }
+import ./survey { Survey }
 import ./uncounted { Uncounted }
 
 // `place` is as the leader typed it.
@@ -63,6 +65,30 @@ spec fn has_marks_of(marks: Marks, given: [PlacedCatalog]) -> Bool {
         any file in each.catalog.counted { file.contents == contents and own == [file.mark] }
       }
     }
+}
+
+// Returns the catalog of a drive that was surveyed alone. `recall` is its reverse.
+pub fn catalog_of(survey: Survey, name: Str, made: Moment) -> Catalog {
+  require survey.drives.size == 1
+  claim result.name == name and result.made == made
+  claim result.counted.map(each => (each.path, each.contents))
+    == survey.records.flat_map(record => record.files).map(file => (file.path, file.contents))
+  claim result.left_out.size == survey.uncounted.size
+  claim every at, listed in survey.uncounted { repeats(listed, result.left_out[at]) }
+
+  counted = survey.records.flat_map(record => record.files).map(file => {
+    mark = survey.marks[file.contents].last() else panic("a counted file isn't empty")
+    Counted { path: file.path, contents: file.contents, mark }
+  })
+
+  top = survey.drives[0].path_of("")
+  left_out = survey.uncounted.map(each => {
+    var reason = each.reason
+    if edit reason is :shortened(_, _, whole_name) { whole_name = whole_name.trim_prefix(top) }
+    LeftOut { path: each.path, reason }
+  })
+
+  Catalog { name, made, counted, left_out }
 }
 
 // `names` has the name of each of the drives that are plugged in.

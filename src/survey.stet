@@ -2,7 +2,6 @@
 part verdict
 
 import cores
-import ./catalogs { Catalog, Counted, LeftOut }
 import ./drives { Drive }
 import ./gone { find_gone }
 import ./hard_links { is_first, without_shared_links }
@@ -18,7 +17,7 @@ pub data Survey {
   records: List<Record>,
   uncounted: List<Uncounted>,
   gone: List<Record> = [],  // with the files that they had when they were cataloged
-  marks: Marks = Map(),
+  marks: Marks = Map(),     // only kept for `recall.catalog_of`, which saves each file's last
 }
 
 // `drives` are those that are plugged in, and `folders` has the folder of each.
@@ -168,30 +167,6 @@ fn put_together(
     gone: find_gone(recalled.old_files, kept, whole.beginnings),
     marks,
   }
-}
-
-// Returns the catalog of a drive that was surveyed alone.
-pub fn Survey.catalog(self, name: Str, made: Moment) -> Catalog {
-  require @drives.size == 1
-  claim result.name == name and result.made == made
-  claim result.counted.map(each => (each.path, each.contents))
-    == @records.flat_map(record => record.files).map(file => (file.path, file.contents))
-  claim result.left_out.size == @uncounted.size
-  claim every at, listed in @uncounted { recall.repeats(listed, result.left_out[at]) }
-
-  counted = @records.flat_map(record => record.files).map(file => {
-    mark = @marks[file.contents].last() else panic("a counted file isn't empty")
-    Counted { path: file.path, contents: file.contents, mark }
-  })
-
-  top = @drives[0].path_of("")
-  left_out = @uncounted.map(each => {
-    var reason = each.reason
-    if edit reason is :shortened(_, _, whole_name) { whole_name = whole_name.trim_prefix(top) }
-    LeftOut { path: each.path, reason }
-  })
-
-  Catalog { name, made, counted, left_out }
 }
 
 spec fn is_counted(file: File, counted: [Record]) -> Bool {

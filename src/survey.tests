@@ -2,7 +2,7 @@ import file_details
 import io
 import system { FakeDisk }
 import ./disks
-import ./recall { PlacedCatalog, recall }
+import ./recall { PlacedCatalog, catalog_of, recall }
 import ./samples { drives_in, file_on }
 
 fn two_drives() -> FakeDisk {
@@ -88,7 +88,7 @@ test "whichever call of the disk fails, a gone record rules out an all-clear" {
 
   // Only a second read can show that the skull doesn't begin with this.
   Fs.write_file("drive-0/rex/b", "the whole jaw")
-  catalog = take_survey(drives[..1], ["drive-0"]).catalog("red", Moment.epoch())
+  catalog = catalog_of(take_survey(drives[..1], ["drive-0"]), "red", Moment.epoch())
   io.remove("drive-0/rex/b")
   recalled = recall(drives, ["red", "blue"], [PlacedCatalog { catalog, place: "truck" }])
   failing = each(0..100)
