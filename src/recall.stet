@@ -2,9 +2,9 @@
 // survey of the drives that are plugged in.
 import ./catalogs { Catalog, Counted, LeftOut }
 import ./drives { Drive, first_spelling }
+import ./marks { LastMarks }
 import ./names { are_distinct }
 import ./records { File }
-import ./shortened { Marks }
 import ./survey { Survey }
 import ./uncounted { Uncounted }
 
@@ -16,7 +16,7 @@ pub data Recalled {
   files: List<File> = [],           // what was counted on them
   uncounted: List<Uncounted> = [],  // and what wasn't
   old_files: List<File> = [],       // what the plugged-in drives had when they were cataloged
-  marks: Marks = Map(),             // of both kinds of file
+  last_marks: LastMarks = Map(),    // of both kinds of file
 }
 
 spec fn is_cataloged(file: File, catalog: Catalog) -> Bool {
@@ -56,13 +56,13 @@ spec fn has_old_files(files: [File], names: [Text], given: [PlacedCatalog]) -> B
   }
 }
 
-spec fn has_marks_of(marks: Marks, given: [PlacedCatalog]) -> Bool {
+spec fn has_marks_of(marks: LastMarks, given: [PlacedCatalog]) -> Bool {
   (every each in given {
     every file in each.catalog.counted { marks.has(file.contents) }
   })
-    and every contents, own in marks {
+    and every contents, mark in marks {
       any each in given {
-        any file in each.catalog.counted { file.contents == contents and own == [file.mark] }
+        any file in each.catalog.counted { file.contents == contents and file.mark == mark }
       }
     }
 }
@@ -111,7 +111,7 @@ pub fn recall(plugged_in: [Drive], names: [Text], given: [PlacedCatalog]) -> Rec
     has_old_files(result.old_files, names, given)
   }
 
-  claim has_marks_of(result.marks, given)
+  claim has_marks_of(result.last_marks, given)
 
   absent = given.filter(each => not names.any(name => each.catalog.is_named(name)))
   places = plugged_in.map(drive => drive.place) + absent.map(each => each.place)
@@ -129,7 +129,13 @@ pub fn recall(plugged_in: [Drive], names: [Text], given: [PlacedCatalog]) -> Rec
     uncounted.append(catalog.left_out.map(each => list_again(each, number, away[at])))
   }
 
-  Recalled { away, files, uncounted, old_files: old_files_of(names, given), marks: marks_in(given) }
+  Recalled {
+    away,
+    files,
+    uncounted,
+    old_files: old_files_of(names, given),
+    last_marks: marks_in(given),
+  }
 }
 
 fn old_files_of(names: [Text], given: [PlacedCatalog]) -> List<File> {
@@ -150,12 +156,12 @@ fn old_files_of(names: [Text], given: [PlacedCatalog]) -> List<File> {
   files
 }
 
-fn marks_in(given: [PlacedCatalog]) -> Marks {
+fn marks_in(given: [PlacedCatalog]) -> LastMarks {
   claim has_marks_of(result, given)
 
-  var marks: Marks = Map()
+  var marks: LastMarks = Map()
   for PlacedCatalog { catalog, .. } in given {
-    for each in catalog.counted { marks[each.contents] = [each.mark] }
+    for each in catalog.counted { marks[each.contents] = each.mark }
   }
 
   marks

@@ -7,9 +7,9 @@ import io
 import unix { Metadata }
 import ./drives { Drive }
 import ./links { Link }
+import ./marks { Marks }
 import ./reading { Reading }
 import ./records { Contents, File }
-import ./shortened { Marks }
 import ./uncounted { Reason, Uncounted }
 
 // The disk and the inode of a file that has several names.

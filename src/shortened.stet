@@ -2,26 +2,17 @@
 // never match the whole file, but two of them would otherwise pass for a record with a backup.
 import io
 import ./drives { Drive }
+import ./marks { KnownMarks, LastMarks, may_begin, possible_cuts, sizes_by_last_mark }
 import ./reading { Reading }
 import ./records { Contents, File, match_by_contents }
 import ./uncounted { Reason, Uncounted, lists_file }
 
-// The marks of each file's contents, as in a `reading.Reading`. A catalog only gives the last.
-pub type Marks = Map<Contents, List<u64>>
-
 // The file `of` is longer than these contents, and begins with them.
 pub data Beginning { contents: Contents, of: File }
 
-pub data Whole { files: List<File>, beginnings: List<Beginning> }
-
-// Whether the marks leave it open that `short` is the beginning of `long`.
-pub spec fn may_begin(short: Contents, long: Contents, marks: Marks) -> Bool {
-  short.size < long.size
-    and marks.get(short) is some(own)
-    and own.last() is some(mark)
-    and marks.get(long) is some(others)
-    and others.has(mark)
-}
+// A cataloged file can't be read, so what the whole files begin with is all that shows whether one
+// is shortened, or has grown. Each such beginning is here once for each record, the longest first.
+pub data Whole { files: List<File>, cataloged_beginnings: List<Beginning> }
 
 // Whether a file with the contents `long` was read again at the size of `short`, and differed.
 spec fn was_told_apart(short: Contents, long: Contents) -> Bool {
@@ -40,15 +31,13 @@ spec fn was_a_beginning(short: Contents) -> Bool {
 }
 
 // Returns the files that are whole, and adds the rest to `uncounted`. A file is read a second time
-// only if the marks say that another may be its beginning. It also returns each of the `sought`
-// contents that a whole file begins with, once for each such record, the longest first.
+// only if the marks say that another may be its beginning.
 pub fn keep_whole(
   files: [File],
-  marks: Marks,
+  marks: KnownMarks,
   drives: [Drive],
   folders: [Path],
   edit uncounted: List<Uncounted>,
-  sought: Marks = Map(),
 ) -> Whole {
   claim (old uncounted).is_prefix_of(uncounted)
   claim every file in result.files { files.has(file) and file.contents.size > 0 }
@@ -66,10 +55,10 @@ pub fn keep_whole(
   claim every file in files { result.files.has(file) or lists_file(uncounted, file) }
   claim every file in files { result.files.has(file) or has_fault(file) }
 
-  // Each beginning was seen in a whole file, and none that's sought is missed.
-  claim every each in result.beginnings { result.files.has(each.of) and was_seen(each) }
+  // Each beginning was seen in a whole file, and none that's cataloged is missed.
+  claim every each in result.cataloged_beginnings { result.files.has(each.of) and was_seen(each) }
   claim every long in result.files {
-    was_searched(long.contents, sought, marks, result.beginnings)
+    was_searched(long.contents, marks, result.cataloged_beginnings)
   }
 
   sizes = sizes_by_last_mark(marks)
@@ -87,7 +76,7 @@ pub fn keep_whole(
     invariant every file in whole { not shortened.has(file.contents) }
     invariant every contents, _ in shortened { was_a_beginning(contents) }
     invariant every each in found { whole.has(each.of) and was_seen(each) }
-    invariant every long in whole { was_searched(long.contents, sought, marks, found) }
+    invariant every long in whole { was_searched(long.contents, marks, found) }
     invariant every long in whole { has_been_compared(long.contents, marks, shortened) }
     invariant every earlier in records[..done] {
       every file in earlier.files { whole.has(file) or lists_file(uncounted, file) }
@@ -105,10 +94,10 @@ pub fn keep_whole(
     }
 
     // One file is enough, since the record's others begin in the same way.
-    cuts = possible_cuts(marks[record.contents], size, sizes)
+    cuts = possible_cuts(marks.scanned[record.contents], size, sizes)
     (first, beginnings) =
       read_one_again(record.files, cuts, marks, folders, edit uncounted) else continue
-    prove every short, _ in marks {
+    prove every short: Contents {
       if may_begin(short, record.contents, marks) {
         beginnings.has(short) or was_told_apart(short, record.contents)
       }
@@ -117,11 +106,11 @@ pub fn keep_whole(
     name = drives[record.files[first].drive].path_of(record.files[first].path)
     note_beginnings(beginnings, size, name, marks, edit shortened)
     whole.extend(record.files[first..])
-    note_sought(beginnings, record.files[first], sought, edit found)
-    prove was_searched(record.contents, sought, marks, found)
+    note_cataloged(beginnings, record.files[first], marks.cataloged, edit found)
+    prove was_searched(record.contents, marks, found)
   }
 
-  Whole { files: whole.sorted_by(file => (file.drive, file.path[..])), beginnings: found }
+  Whole { files: whole.sorted_by(file => (file.drive, file.path[..])), cataloged_beginnings: found }
 }
 
 spec fn was_seen(beginning: Beginning) -> Bool {
@@ -132,8 +121,8 @@ spec fn was_seen(beginning: Beginning) -> Bool {
   }
 }
 
-spec fn was_searched(long: Contents, sought: Marks, marks: Marks, found: [Beginning]) -> Bool {
-  every short, _ in sought {
+spec fn was_searched(long: Contents, marks: KnownMarks, found: [Beginning]) -> Bool {
+  every short, _ in marks.cataloged {
     if may_begin(short, long, marks) {
       was_told_apart(short, long)
         or any each in found { each.contents == short and each.of.contents == long }
@@ -145,8 +134,12 @@ spec fn has_fault(file: File) -> Bool {
   file.contents.size == 0 or was_a_beginning(file.contents) or read_again(file) failed _
 }
 
-spec fn has_been_compared(long: Contents, marks: Marks, shortened: Map<Contents, Reason>) -> Bool {
-  every short, _ in marks {
+spec fn has_been_compared(
+  long: Contents,
+  marks: KnownMarks,
+  shortened: Map<Contents, Reason>,
+) -> Bool {
+  every short: Contents {
     if may_begin(short, long, marks) { shortened.has(short) or was_told_apart(short, long) }
   }
 }
@@ -155,7 +148,7 @@ spec fn has_been_compared(long: Contents, marks: Marks, shortened: Map<Contents,
 fn read_one_again(
   files: [File],
   cuts: [Size],
-  marks: Marks,
+  marks: KnownMarks,
   folders: [Path],
   edit uncounted: List<Uncounted>,
 ) -> (Size, List<Contents>)? {
@@ -189,7 +182,7 @@ fn read_one_again(
 // aren't such stumps, and adds the rest to `uncounted`.
 pub fn without_stumps(
   files: [File],
-  marks: Marks,
+  marks: KnownMarks,
   drives: [Drive],
   folders: [Path],
   edit uncounted: List<Uncounted>,
@@ -305,7 +298,7 @@ fn note_beginnings(
   beginnings: [Contents],
   whole_size: Size,
   whole_name: Str,
-  marks: Marks,
+  marks: KnownMarks,
   edit shortened: Map<Contents, Reason>,
 ) {
   claim every contents: Contents {
@@ -320,19 +313,24 @@ fn note_beginnings(
   }
 }
 
-fn note_sought(beginnings: [Contents], of: File, sought: Marks, edit found: List<Beginning>) {
+fn note_cataloged(
+  beginnings: [Contents],
+  of: File,
+  cataloged: LastMarks,
+  edit found: List<Beginning>,
+) {
   claim every each: Beginning {
     found.has(each)
       == ((old found).has(each)
-        or (each.of == of and beginnings.has(each.contents) and sought.has(each.contents)))
+        or (each.of == of and beginnings.has(each.contents) and cataloged.has(each.contents)))
   }
 
   claim every contents in beginnings {
-    if sought.has(contents) { found.has(Beginning { contents, of }) }
+    if cataloged.has(contents) { found.has(Beginning { contents, of }) }
   }
 
   for contents in beginnings {
-    if sought.has(contents) { found.push(Beginning { contents, of }) }
+    if cataloged.has(contents) { found.push(Beginning { contents, of }) }
   }
 }
 
@@ -343,42 +341,12 @@ fn leave_all_out(files: [File], reason: Reason, edit uncounted: List<Uncounted>)
   for file in files { uncounted.push(leave_out(file, reason)) }
 }
 
-fn sizes_by_last_mark(marks: Marks) -> Map<u64, Set<Size>> {
-  claim every contents, own in marks {
-    if own.last() is some(mark) { result.get(mark) is some(sizes) and sizes.has(contents.size) }
-  }
-
-  var sizes = Map<u64, Set<Size>>()
-  for contents, own in marks {
-    if own.last() is some(mark) { sizes.get_or_insert(mark, Set()).add(contents.size) }
-  }
-
-  sizes
-}
-
-// Returns the sizes of the shorter files that may be the beginning of one with these marks.
-fn possible_cuts(own: [u64], size: Size, sizes: Map<u64, Set<Size>>) -> List<Size> {
-  claim every cut in result { cut < size }
-  claim every mark in own {
-    if sizes.get(mark) is some(others) {
-      every other in others { other >= size or result.has(other) }
-    }
-  }
-
-  var cuts = List<Size>()
-  for mark in own {
-    if sizes.get(mark) is some(others) { cuts.append(others.keys().filter(other => other < size)) }
-  }
-
-  cuts.sorted()
-}
-
-fn read_again(file: File, cuts: [Size], marks: Marks, folders: [Path]) -> List<Contents> {
+fn read_again(file: File, cuts: [Size], marks: KnownMarks, folders: [Path]) -> List<Contents> {
   claim if succeeds { result.map(each => each.size) == cuts }
 
   if cuts.is_empty() { return [] }
   opened = io.Folder.open_to_read(folders[file.drive]).open(file.path)
-  first = Reading { contents: file.contents, marks: marks[file.contents] }
+  first = Reading { contents: file.contents, marks: marks.scanned[file.contents] }
   reading.read_beginnings_again(opened, first, cuts)
 }
 

@@ -5,10 +5,11 @@ import cores
 import ./drives { Drive }
 import ./gone { find_gone }
 import ./hard_links { is_first, without_shared_links }
+import ./marks { KnownMarks, Marks }
 import ./recall { Recalled }
 import ./records { File, Record }
 import ./scan { Found, Scan }
-import ./shortened { Marks }
+import ./shortened
 import ./stray_links { judge_links, lists_links }
 import ./uncounted { Uncounted, is_marker, lists_file }
 
@@ -71,12 +72,12 @@ fn put_together(
   }
 
   claim before shortened.without_stumps(files, marks, _, _, listed) {
-    (any shortened.keep_whole(_, by_marks, _, _, _, _) returned whole {
+    (any shortened.keep_whole(_, by_marks, _, _, _) returned whole {
       by_marks == marks and every file: File {
         files.has(file)
           == (whole.files.has(file)
             or (recalled.files.has(file)
-              and every each in whole.beginnings { each.contents != file.contents }))
+              and every each in whole.cataloged_beginnings { each.contents != file.contents }))
       }
     })
       and every each in old scans {
@@ -84,16 +85,13 @@ fn put_together(
       }
   }
 
-  claim before shortened.keep_whole(_, marks, _, _, _, sought) {
-    sought == recalled.marks
-      and (every contents, own in marks {
-        (any each in old scans { each.marks.get(contents) == own })
-          or (sought.get(contents) == own
-            and every each in old scans { not each.marks.has(contents) })
+  claim before shortened.keep_whole(_, marks, _, _, _) {
+    marks.cataloged == recalled.last_marks
+      and (every contents, own in marks.scanned {
+        any each in old scans { each.marks.get(contents) == own }
       })
-      and (every contents, _ in sought { marks.has(contents) })
       and every each in old scans {
-        every contents, _ in each.marks { marks.has(contents) }
+        every contents, _ in each.marks { marks.scanned.has(contents) }
       }
   }
 
@@ -119,8 +117,8 @@ fn put_together(
     gone == result.gone
       and old_files == recalled.old_files
       and (every file: File { is_counted(file, result.records) == counted.has(file) })
-      and any shortened.keep_whole(_, _, _, _, _, _) returned whole {
-        whole.beginnings == beginnings
+      and any shortened.keep_whole(_, _, _, _, _) returned whole {
+        whole.cataloged_beginnings == beginnings
       }
   }
 
@@ -132,13 +130,13 @@ fn put_together(
   var uncounted = judge_links(scans)
   spec all_scans = scans
   spec links = uncounted
-  var found = List<Found>(), marks: Marks = Map()
+  var found = List<Found>(), marks = KnownMarks { scanned: Map(), cataloged: recalled.last_marks }
   for done, each in take scans {
     invariant links.is_prefix_of(uncounted)
     invariant found == all_scans[..done].flat_map(scanned => scanned.found)
 
     invariant every scanned in all_scans[..done] {
-      every contents, _ in scanned.marks { marks.has(contents) }
+      every contents, _ in scanned.marks { marks.scanned.has(contents) }
     }
 
     invariant every scanned in all_scans[..done] {
@@ -147,14 +145,13 @@ fn put_together(
 
     found.extend(each.found)
     uncounted.extend(each.uncounted)
-    for contents, own in each.marks { marks[contents] = own }
+    for contents, own in each.marks { marks.scanned[contents] = own }
   }
 
-  for contents, last in recalled.marks { _ = marks.get_or_insert(contents, last) }
-
   files = without_shared_links(found, drives, edit uncounted)
-  whole = shortened.keep_whole(files, marks, drives, folders, edit uncounted, recalled.marks)
-  away = shortened.without_beginnings(recalled.files, whole.beginnings, drives, edit uncounted)
+  whole = shortened.keep_whole(files, marks, drives, folders, edit uncounted)
+  away =
+    shortened.without_beginnings(recalled.files, whole.cataloged_beginnings, drives, edit uncounted)
   kept = shortened.without_stumps(whole.files + away, marks, drives, folders, edit uncounted)
   prove every each in found { kept.has(each.file) or lists_file(uncounted, each.file) }
   uncounted.extend(recalled.uncounted)
@@ -164,8 +161,8 @@ fn put_together(
     drives: drives + recalled.away,
     records: records.match_by_contents(kept),
     uncounted,
-    gone: find_gone(recalled.old_files, kept, whole.beginnings),
-    marks,
+    gone: find_gone(recalled.old_files, kept, whole.cataloged_beginnings),
+    marks: take marks.scanned,
   }
 }
 
