@@ -2,7 +2,7 @@
 import ./drives { Drive }
 import ./records { File }
 import ./scan { Found, Identity }
-import ./uncounted { Reason, Uncounted, lists_file }
+import ./uncounted { Uncounted, leave_out, lists_file }
 
 spec fn first_name(found: [Found], key: Identity) -> File? {
   at = found.find_where(each => each.identity == key) else return none
@@ -41,8 +41,7 @@ pub fn without_shared_links(
     if identity is some(key) {
       first = first_names.get_or_insert(key, file)
       if first.drive != file.drive {
-        reason: Reason = :hard_link(drives[first.drive].path_of(first.path))
-        uncounted.push(Uncounted { drive: file.drive, path: file.path, reason })
+        uncounted.push(leave_out(file, :hard_link(drives[first.drive].path_of(first.path))))
         continue
       }
     }

@@ -1,11 +1,18 @@
 // Finds the files that are only the beginning of a longer one, as an interrupted copy is. They
 // never match the whole file, but two of them would otherwise pass for a record with a backup.
+//
+// A survey takes three steps, in this order:
+// - `keep_whole` drops the plugged-in files that begin another, and finds cataloged ones that do.
+// - `drop_cataloged_beginnings` drops those from the drives that are away. It reads nothing.
+// - `drop_beginnings_of_unreadable` drops files of either kind that begin an unreadable one.
 import io
 import ./drives { Drive }
 import ./marks { KnownMarks, LastMarks, may_begin, possible_cuts, sizes_by_last_mark }
 import ./reading { Reading }
 import ./records { Contents, File, match_by_contents }
-import ./uncounted { Reason, Uncounted, lists_file }
+import ./uncounted {
+  Reason, Uncounted, leave_all_out, leave_out, leave_out_by_contents, lists_file,
+}
 
 // The file `of` is longer than these contents, and begins with them.
 pub data Beginning { contents: Contents, of: File }
@@ -178,9 +185,69 @@ fn read_one_again(
   none
 }
 
+fn read_again(file: File, cuts: [Size], marks: KnownMarks, folders: [Path]) -> List<Contents> {
+  claim if succeeds { result.map(each => each.size) == cuts }
+
+  if cuts.is_empty() { return [] }
+  opened = io.Folder.open_to_read(folders[file.drive]).open(file.path)
+  first = Reading { contents: file.contents, marks: marks.scanned[file.contents] }
+  reading.read_beginnings_again(opened, first, cuts)
+}
+
+fn note_cataloged(
+  beginnings: [Contents],
+  of: File,
+  cataloged: LastMarks,
+  edit found: List<Beginning>,
+) {
+  claim every each: Beginning {
+    found.has(each)
+      == ((old found).has(each)
+        or (each.of == of and beginnings.has(each.contents) and cataloged.has(each.contents)))
+  }
+
+  claim every contents in beginnings {
+    if cataloged.has(contents) { found.has(Beginning { contents, of }) }
+  }
+
+  for contents in beginnings {
+    if cataloged.has(contents) { found.push(Beginning { contents, of }) }
+  }
+}
+
+// The files on drives that are away can't be read. Returns those that no plugged-in file was seen
+// to begin with, and adds the rest to `uncounted`.
+pub fn drop_cataloged_beginnings(
+  files: [File],
+  beginnings: [Beginning],
+  drives: [Drive],
+  edit uncounted: List<Uncounted>,
+) -> List<File> {
+  claim (old uncounted).is_prefix_of(uncounted)
+  claim every file: File {
+    result.has(file)
+      == (files.has(file) and every each in beginnings { each.contents != file.contents })
+  }
+
+  claim every file in files { result.has(file) or lists_file(uncounted, file) }
+
+  var shortened = Map<Contents, Reason>()
+  for done, Beginning { contents, of } in beginnings {
+    invariant every key: Contents {
+      shortened.has(key) == any each in beginnings[..done] { each.contents == key }
+    }
+
+    if shortened.has(contents) { continue }
+    name = drives[of.drive].path_of(of.path)
+    shortened[contents] = :shortened(contents.size, of.contents.size, name)
+  }
+
+  leave_out_by_contents(files, shortened, edit uncounted)
+}
+
 // A file with a bad sector is unreadable, and each copy of it stops there. Returns the files that
 // aren't such stumps, and adds the rest to `uncounted`.
-pub fn without_stumps(
+pub fn drop_beginnings_of_unreadable(
   files: [File],
   marks: KnownMarks,
   drives: [Drive],
@@ -222,61 +289,7 @@ pub fn without_stumps(
     note_beginnings(damaged.beginnings, damaged.size, name, marks, edit stumps)
   }
 
-  without_known(files, stumps, edit uncounted)
-}
-
-// The files on drives that are away can't be read. Returns those that no plugged-in file was seen
-// to begin with, and adds the rest to `uncounted`.
-pub fn without_beginnings(
-  files: [File],
-  beginnings: [Beginning],
-  drives: [Drive],
-  edit uncounted: List<Uncounted>,
-) -> List<File> {
-  claim (old uncounted).is_prefix_of(uncounted)
-  claim every file: File {
-    result.has(file)
-      == (files.has(file) and every each in beginnings { each.contents != file.contents })
-  }
-
-  claim every file in files { result.has(file) or lists_file(uncounted, file) }
-
-  var shortened = Map<Contents, Reason>()
-  for done, Beginning { contents, of } in beginnings {
-    invariant every key: Contents {
-      shortened.has(key) == any each in beginnings[..done] { each.contents == key }
-    }
-
-    if shortened.has(contents) { continue }
-    name = drives[of.drive].path_of(of.path)
-    shortened[contents] = :shortened(contents.size, of.contents.size, name)
-  }
-
-  without_known(files, shortened, edit uncounted)
-}
-
-fn without_known(
-  files: [File],
-  shortened: Map<Contents, Reason>,
-  edit uncounted: List<Uncounted>,
-) -> List<File> {
-  claim (old uncounted).is_prefix_of(uncounted)
-  claim every file: File {
-    result.has(file) == (files.has(file) and not shortened.has(file.contents))
-  }
-
-  claim every file in files { result.has(file) or lists_file(uncounted, file) }
-
-  var kept = List<File>()
-  for file in files {
-    if shortened.get(file.contents) is some(reason) {
-      uncounted.push(leave_out(file, reason))
-    } else {
-      kept.push(file)
-    }
-  }
-
-  kept
+  leave_out_by_contents(files, stumps, edit uncounted)
 }
 
 spec fn was_a_stump(contents: Contents) -> Bool {
@@ -311,45 +324,4 @@ fn note_beginnings(
       shortened[beginning] = :shortened(beginning.size, whole_size, whole_name)
     }
   }
-}
-
-fn note_cataloged(
-  beginnings: [Contents],
-  of: File,
-  cataloged: LastMarks,
-  edit found: List<Beginning>,
-) {
-  claim every each: Beginning {
-    found.has(each)
-      == ((old found).has(each)
-        or (each.of == of and beginnings.has(each.contents) and cataloged.has(each.contents)))
-  }
-
-  claim every contents in beginnings {
-    if cataloged.has(contents) { found.has(Beginning { contents, of }) }
-  }
-
-  for contents in beginnings {
-    if cataloged.has(contents) { found.push(Beginning { contents, of }) }
-  }
-}
-
-fn leave_all_out(files: [File], reason: Reason, edit uncounted: List<Uncounted>) {
-  claim (old uncounted).is_prefix_of(uncounted)
-  claim every file in files { lists_file(uncounted, file) }
-
-  for file in files { uncounted.push(leave_out(file, reason)) }
-}
-
-fn read_again(file: File, cuts: [Size], marks: KnownMarks, folders: [Path]) -> List<Contents> {
-  claim if succeeds { result.map(each => each.size) == cuts }
-
-  if cuts.is_empty() { return [] }
-  opened = io.Folder.open_to_read(folders[file.drive]).open(file.path)
-  first = Reading { contents: file.contents, marks: marks.scanned[file.contents] }
-  reading.read_beginnings_again(opened, first, cuts)
-}
-
-fn leave_out(file: File, reason: Reason) -> Uncounted {
-  Uncounted { drive: file.drive, path: file.path, reason }
 }

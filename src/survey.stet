@@ -67,11 +67,11 @@ fn put_together(
 
   // What's counted is just what `keep_whole` keeps, going by the marks that the scans took, and the
   // files that are away and don't begin one of those, less the stumps of what's unreadable.
-  claim any shortened.without_stumps(_, _, _, _, _) returned kept {
+  claim any shortened.drop_beginnings_of_unreadable(_, _, _, _, _) returned kept {
     every file: File { is_counted(file, result.records) == kept.has(file) }
   }
 
-  claim before shortened.without_stumps(files, marks, _, _, listed) {
+  claim before shortened.drop_beginnings_of_unreadable(files, marks, _, _, listed) {
     (any shortened.keep_whole(_, by_marks, _, _, _) returned whole {
       by_marks == marks and every file: File {
         files.has(file)
@@ -150,9 +150,19 @@ fn put_together(
 
   files = without_shared_links(found, drives, edit uncounted)
   whole = shortened.keep_whole(files, marks, drives, folders, edit uncounted)
-  away =
-    shortened.without_beginnings(recalled.files, whole.cataloged_beginnings, drives, edit uncounted)
-  kept = shortened.without_stumps(whole.files + away, marks, drives, folders, edit uncounted)
+  away = shortened.drop_cataloged_beginnings(
+    recalled.files,
+    whole.cataloged_beginnings,
+    drives,
+    edit uncounted,
+  )
+  kept = shortened.drop_beginnings_of_unreadable(
+    whole.files + away,
+    marks,
+    drives,
+    folders,
+    edit uncounted,
+  )
   prove every each in found { kept.has(each.file) or lists_file(uncounted, each.file) }
   uncounted.extend(recalled.uncounted)
   uncounted.sort_by(each => (each.drive, each.path[..]))

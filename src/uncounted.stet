@@ -1,5 +1,5 @@
 // What's on a drive, and may look like a backup, but isn't counted as one.
-import ./records { File }
+import ./records { Contents, File }
 
 pub type Reason =
   | link(target: Text)           // to a file or folder that was surveyed
@@ -31,4 +31,40 @@ pub fn Uncounted.has_hidden_name(self) -> Bool {
 
   name = @path.cut_last('/').1 else @path
   name.starts_with(".")
+}
+
+pub fn leave_out(file: File, reason: Reason) -> Uncounted {
+  Uncounted { drive: file.drive, path: file.path, reason }
+}
+
+pub fn leave_all_out(files: [File], reason: Reason, edit uncounted: List<Uncounted>) {
+  claim (old uncounted).is_prefix_of(uncounted)
+  claim every file in files { lists_file(uncounted, file) }
+
+  for file in files { uncounted.push(leave_out(file, reason)) }
+}
+
+// Adds the files whose contents have a reason to `uncounted`, and returns the rest.
+pub fn leave_out_by_contents(
+  files: [File],
+  reasons: Map<Contents, Reason>,
+  edit uncounted: List<Uncounted>,
+) -> List<File> {
+  claim (old uncounted).is_prefix_of(uncounted)
+  claim every file: File {
+    result.has(file) == (files.has(file) and not reasons.has(file.contents))
+  }
+
+  claim every file in files { result.has(file) or lists_file(uncounted, file) }
+
+  var kept = List<File>()
+  for file in files {
+    if reasons.get(file.contents) is some(reason) {
+      uncounted.push(leave_out(file, reason))
+    } else {
+      kept.push(file)
+    }
+  }
+
+  kept
 }
