@@ -27,19 +27,30 @@ pub spec fn may_begin(short: Contents, long: Contents, marks: KnownMarks) -> Boo
     and others.has(mark)
 }
 
+spec fn has_size(sizes: Map<u64, Set<Size>>, mark: u64, size: Size) -> Bool {
+  sizes.get(mark) is some(own) and own.has(size)
+}
+
 pub fn sizes_by_last_mark(marks: KnownMarks) -> Map<u64, Set<Size>> {
   claim every contents: Contents {
-    if marks.last_of(contents) is some(mark) {
-      result.get(mark) is some(sizes) and sizes.has(contents.size)
-    }
+    if marks.last_of(contents) is some(mark) { has_size(result, mark, contents.size) }
   }
 
   var sizes = Map<u64, Set<Size>>()
   for contents, own in marks.scanned {
+    invariant every each, its_marks in marks.scanned {
+      _rest.has(each) or if its_marks.last() is some(last) { has_size(sizes, last, each.size) }
+    }
+
     if own.last() is some(mark) { sizes.get_or_insert(mark, Set()).add(contents.size) }
   }
 
   for contents, mark in marks.cataloged {
+    invariant every each: Contents {
+      is_done = marks.scanned.has(each) or not _rest.has(each)
+      if is_done and marks.last_of(each) is some(last) { has_size(sizes, last, each.size) }
+    }
+
     if not marks.scanned.has(contents) { sizes.get_or_insert(mark, Set()).add(contents.size) }
   }
 
