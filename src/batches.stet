@@ -136,6 +136,8 @@ pub fn batches_of(ledger: Ledger, seen: [Seen], records: [Record]) -> List<Batch
       }
 
       stranger_families = families_with_strangers(companions, from, to, holdings)
+
+      // So a copy that joins no such family only meets companions that its original has.
       prove every path in companions {
         stranger_families.has(family_of(path)) or is_on_both(path, from, to, records)
       }

@@ -44,6 +44,7 @@ fn marked_lengths(size: Size) -> List<Size> {
 
   var lengths = List<Size>(), length = 1
   while length <= size {
+    // The next length is always the next power of two.
     invariant length == 1 << lengths.size
 
     lengths.push(length)

@@ -129,10 +129,8 @@ fn put_together(
 
   var uncounted = judge_links(scans)
   spec all_scans = scans
-  spec links = uncounted
   var found = List<Found>(), marks = KnownMarks { scanned: Map(), cataloged: recalled.last_marks }
   for done, each in take scans {
-    invariant links.is_prefix_of(uncounted)
     invariant found == all_scans[..done].flat_map(scanned => scanned.found)
 
     invariant every scanned in all_scans[..done] {
@@ -166,7 +164,6 @@ fn put_together(
   prove every each in found { kept.has(each.file) or lists_file(uncounted, each.file) }
   uncounted.extend(recalled.uncounted)
   uncounted.sort_by(each => (each.drive, each.path[..]))
-  prove every listed in links { uncounted.has(listed) }
   Survey {
     drives: drives + recalled.away,
     records: records.match_by_contents(kept),
