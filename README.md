@@ -143,8 +143,10 @@ goes on with the rest, and exits with 1.
 
 ## Drives that are away
 A *catalog* lets a drive count while it isn't plugged in. Name each drive by an empty file at its
-top, and catalog it before it leaves. To go on with the trial:
+top, and catalog it before it leaves. To go on with the trial, first delete blue's link to red,
+which would be stray in blue's catalog:
 
+    rm blue/rex/skull.jpg
     touch red/.drive-red blue/.drive-blue
     real-copies --make-catalog red > red.new && mv red.new red.cat
     real-copies --make-catalog blue > blue.new && mv blue.new blue.cat
@@ -225,8 +227,8 @@ take the system's answers as true. Each point also names the part that's only te
 - **Only real files count.** A plugged-in file only counts if it's a regular file on its drive's
   disk that isn't empty and was read to its end. Hard links to one file count on one drive only.
   Opening the right file, and noticing that it changed as it was read, are only tested.
-- **No counted plugged-in file is the beginning of another.** Finding every beginning of a damaged
-  file is only tested.
+- **Of the counted files on plugged-in drives, none is the beginning of another.** Finding every
+  beginning of a damaged file is only tested.
 - **A record is at risk exactly when all its counted files are in one place.** Files are one record
   if they have the same size and SHA-256 digest, and a drive is one copy however many of them it
   holds. Which spellings are one place, and which specimen a record is under, are only tested.
@@ -240,13 +242,14 @@ take the system's answers as true. Each point also names the part that's only te
   in NOTES.md. That they make no more folders than that with `--same-paths` is only tested.
 - **Each record at risk on a plugged-in drive gets one proposed copy,** to a writable drive in
   another place, or is listed as having no room. It's only listed so if no such drive, as it was
-  measured, could take it beside the other copies. That a drive is measured whenever it can be is
-  only tested.
+  measured, could take the file that was chosen for it beside the other copies. That this file is a
+  plugged-in one, and that a drive is measured whenever it can be, are only tested.
 - **No copy is proposed over something that the survey saw.** It goes into a folder with a new name,
   or to a path that was seen to be free, where no companion was seen that its original lacks.
   Finding the companions, and which of the free paths are used, are only tested.
 - **The script has a command for each copy in the report,** with the size and digest that were
-  surveyed. All that those commands do is only tested, and so is the quoting of names in them.
+  surveyed. All that those commands do is only tested, including that a copy lands where the report
+  says. So is the quoting of names in them.
 
 The rest of the report is only tested too, and so is how these parts add up. The tests compare the
 program with slow models on generated drives, and try it with bad sectors, failing disks and damaged
